@@ -1,0 +1,24 @@
+// How a flange lies on the die, and how it rises as the ram comes down.
+
+part of backgauge
+
+// The shortest flange that can be gauged on this die. Its edge has to be outside the clearance,
+// and even with no clearance it has to overhang the shoulder.
+pub fn Die.shortest_flange(self) -> Int { max(@opening.ceil_div(2) + @clearance, @opening / 2 + 1) }
+
+// The deepest that the ram can go with the flange's edge still below `height`.
+//
+// The flange tips up about the die's shoulder. It tips fastest if the sheet curves all the way
+// between the shoulders, and even then the sine of its angle is at most 4 * depth / opening. A
+// sharp fold tips half as fast, so that more familiar model would pull the fingers back too late.
+fn last_safe_depth(die: Die, thickness: Length, bend: Bend, height: Coordinate) -> Int {
+  require bend.flange_length >= die.shortest_flange()
+  require height > bend.edge_height + thickness
+
+  // An edge below the die's top swings back toward the finger as soon as the flange tips.
+  if bend.edge_height < 0 { return 0 }
+
+  headroom = height - (bend.edge_height + thickness)
+  twice_overhang = 2 * bend.flange_length - die.opening
+  (headroom * die.opening - 1) / (2 * twice_overhang)
+}

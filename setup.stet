@@ -1,0 +1,32 @@
+// What the caller tells us about the die and the part.
+//
+// Every number is in whole micrometres, along one of these axes:
+// - X is depth, from the die's centre line toward the back of the machine.
+// - R is height above the die's top.
+// - Z runs along the bend, from left to right.
+// - Ram depth counts down from the pinch point, where the punch first holds the sheet.
+
+part of backgauge
+
+// This is far beyond any press, and keeps the product of two lengths within an Int.
+const kilometre = 1_000_000_000
+
+pub type Coordinate = Int where -kilometre <= it <= kilometre
+pub type Distance = Int where 0 <= it <= kilometre
+pub type Length = Int where 0 < it <= kilometre
+
+// A stretch of one axis, including both ends.
+pub data Span { min: Coordinate, max: Coordinate } where min <= max
+
+// A V-die. Fingers stay `clearance` away from its opening.
+pub data Die { opening: Length, clearance: Distance }
+
+// One bend, as the part lies on the die just before it's made.
+pub data Bend {
+  // From the bend line back to the edge that's gauged.
+  flange_length: Length,
+  // Where that edge is along Z.
+  edge: Span,
+  // The R of that edge's underside. It's 0 unless an earlier bend has raised or lowered the edge.
+  edge_height: Coordinate = 0,
+}
