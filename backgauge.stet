@@ -4,4 +4,4 @@ pub module
 
 must not panic
 
-part setup, flange
+part setup, flange, finger

@@ -1,5 +1,15 @@
 const v16 = Die { opening: 16_000, clearance: 2_000 }
 
+const standard = Finger {
+  x: Span { min: 5_000, max: 600_000 },
+  r: Span { min: -20_000, max: 150_000 },
+  z: Span { min: 0, max: 1_000_000 },
+  width: 40_000,
+  face_height: 12_000,
+  retract_stroke: 20_000,
+  ram_travel_during_retract: 200,
+}
+
 // A flat flange whose edge is 400 mm long.
 fn flange(length: Length) -> Bend {
   Bend { flange_length: length, edge: Span { min: 300_000, max: 700_000 } }
@@ -58,4 +68,73 @@ test "however the sheet curves, the edge is below the finger until the last safe
       }
     }
   }
+}
+
+// What a finger can do for a bend in 2 mm sheet.
+fn reach(finger: Finger, bend: Bend) -> Reach { finger.reach(v16, 2_000, bend) }
+
+test "a finger stands at the flange's length, and pulls straight back in time" {
+  found = reach(standard, flange(48_000))
+  expect found.min_z == 320_000 and found.max_z == 680_000
+  expect found.stop_at(500_000) == Stop {
+    position: Position { x: 48_000, r: 12_000, z: 500_000 },
+    retract: Retract {
+      to: Position { x: 68_000, r: 12_000, z: 500_000 },
+      start_depth: 799,
+      finish_depth: 999,
+    },
+  }
+}
+
+test "a finger that can't go as high pulls back sooner" {
+  found = reach(Finger { ..standard, r: Span { min: 0, max: 7_000 } }, flange(48_000))
+  expect found.r == 7_000 and found.finish_depth == 499
+}
+
+test "a flange that never reaches the finger still gets a depth that the ram can reach" {
+  found = reach(standard, flange(10_000))
+  expect found.start_depth == 8_000 and found.finish_depth == 8_200
+}
+
+test "a lowered edge can only be gauged if the ram waits" {
+  lowered = Bend { ..flange(48_000), edge_height: -15_000 }
+  expect reach(standard, lowered) fails :retract_too_slow(0)
+  found = reach(Finger { ..standard, ram_travel_during_retract: 0 }, lowered)
+  expect found.r == -3_000 and found.finish_depth == 0
+}
+
+test "the depth and the whole retract have to be within the travel" {
+  finger = Finger { ..standard, x: Span { min: 20_000, max: 100_000 } }
+  expect reach(finger, flange(19_999)) fails :depth_out_of_reach
+  expect reach(finger, flange(each(20_000, 80_000))) succeeds
+  expect reach(finger, flange(80_001)) fails :no_room_to_retract
+  expect reach(finger, flange(100_001)) fails :depth_out_of_reach
+}
+
+test "the face has to cover the edge and stand above it" {
+  bend = flange(48_000)
+  expect reach(Finger { ..standard, face_height: 2_000 }, bend) fails :face_too_low
+  expect reach(standard, Bend {
+    ..bend,
+    edge_height: each(148_000, -32_001),
+  }) fails :height_out_of_reach
+}
+
+test "the finger's whole width has to be on the edge" {
+  bend = Bend { ..flange(48_000), edge: Span { min: 0, max: 40_000 } }
+  expect reach(standard, bend) succeeds
+  expect reach(Finger { ..standard, width: 40_001 }, bend) fails :wider_than_edge
+  expect reach(
+    Finger { ..standard, z: Span { min: 20_001, max: 90_000 } },
+    bend,
+  ) fails :edge_out_of_reach
+}
+
+test "a retract can't start before the sheet is pinched" {
+  bend = flange(48_000)
+  expect reach(Finger { ..standard, ram_travel_during_retract: 999 }, bend).start_depth == 0
+  expect reach(
+    Finger { ..standard, ram_travel_during_retract: 1_000 },
+    bend,
+  ) fails :retract_too_slow(999)
 }

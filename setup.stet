@@ -1,4 +1,4 @@
-// What the caller tells us about the die and the part.
+// What the caller tells us about the machine, the die and the part.
 //
 // Every number is in whole micrometres, along one of these axes:
 // - X is depth, from the die's centre line toward the back of the machine.
@@ -17,6 +17,21 @@ pub type Length = Int where 0 < it <= kilometre
 
 // A stretch of one axis, including both ends.
 pub data Span { min: Coordinate, max: Coordinate } where min <= max
+
+// One finger and its three axes.
+pub data Finger {
+  // The travel of each axis, as limits on the finger's Position.
+  x: Span,
+  r: Span,
+  z: Span,
+  // The size of the face that the sheet is pushed against.
+  width: Length,
+  face_height: Length,
+  // How far the finger pulls back along X.
+  retract_stroke: Length,
+  // How far the ram moves while it does. This is 0 if the ram waits for it.
+  ram_travel_during_retract: Distance,
+}
 
 // A V-die. Fingers stay `clearance` away from its opening.
 pub data Die { opening: Length, clearance: Distance }

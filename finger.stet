@@ -1,0 +1,70 @@
+// Where one finger can stand against a flange's edge, and when it has to pull back.
+
+part of backgauge
+
+// Where a finger is: the X of its face, the R of the face's top, and the Z of the face's middle.
+pub data Position { x: Int, r: Int, z: Int }
+
+// The finger has to start back toward `to` by the time that the ram is at `start_depth`, and then
+// it's there by `finish_depth`. It may start sooner, once the sheet is pinched.
+pub data Retract { to: Position, start_depth: Int, finish_depth: Int }
+
+// A finger that the edge rests on.
+pub data Stop { position: Position, retract: Retract }
+
+// Why one finger can't be used for a bend.
+pub type Obstacle =
+  | depth_out_of_reach
+  | no_room_to_retract
+  | face_too_low
+  | height_out_of_reach
+  | wider_than_edge
+  | edge_out_of_reach
+  | retract_too_slow(last_safe_depth: Int)
+
+// What a finger can do for one bend. Only its Z is left to choose, from `min_z` to `max_z`.
+type Reach {
+  x: Int,
+  r: Int,
+  min_z: Int,
+  max_z: Int,
+  retract_x: Int,
+  start_depth: Int,
+  finish_depth: Int,
+}
+
+fn Finger.reach(self, die: Die, thickness: Length, bend: Bend) -> Reach fails Obstacle {
+  require bend.flange_length >= die.shortest_flange()
+
+  x = bend.flange_length
+  if not (@x.min <= x <= @x.max) { fail :depth_out_of_reach }
+  retract_x = x + @retract_stroke
+  if retract_x > @x.max { fail :no_room_to_retract }
+
+  // The higher the finger stands, the longer the flange takes to reach it. It can go up until the
+  // bottom of its face is level with the sheet's underside.
+  if @face_height <= thickness { fail :face_too_low }
+  r = min(bend.edge_height + @face_height, @r.max)
+  if r < @r.min or r <= bend.edge_height + thickness { fail :height_out_of_reach }
+
+  half_width = @width.ceil_div(2)
+  if bend.edge.max - bend.edge.min < 2 * half_width { fail :wider_than_edge }
+  min_z = max(bend.edge.min + half_width, @z.min)
+  max_z = min(bend.edge.max - half_width, @z.max)
+  if min_z > max_z { fail :edge_out_of_reach }
+
+  deadline = last_safe_depth(die, thickness, bend, r)
+  if @ram_travel_during_retract > deadline { fail :retract_too_slow(deadline) }
+
+  // A very short flange's deadline can be deeper than the ram will ever go. By half the opening,
+  // the bend is already square.
+  start_depth = min(deadline - @ram_travel_during_retract, die.opening / 2)
+  finish_depth = start_depth + @ram_travel_during_retract
+  Reach { x, r, min_z, max_z, retract_x, start_depth, finish_depth }
+}
+
+fn Reach.stop_at(self, z: Int) -> Stop {
+  position = Position { x: @x, r: @r, z }
+  to = Position { ..position, x: @retract_x }
+  Stop { position, retract: Retract { to, start_depth: @start_depth, finish_depth: @finish_depth } }
+}
