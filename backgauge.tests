@@ -138,3 +138,53 @@ test "a retract can't start before the sheet is pinched" {
     bend,
   ) fails :retract_too_slow(999)
 }
+
+const twins = Backgauge { left: standard, right: standard, finger_gap: 10_000 }
+
+fn blank_of(bends: [Bend]) -> Blank { Blank { thickness: 2_000, bends } }
+
+fn outcome_of(gauge: Backgauge, bend: Bend) -> Outcome { plan(gauge, v16, blank_of([bend]))[0] }
+
+// A flange whose edge begins at Z = 300 mm.
+fn tab(edge_length: Length) -> Bend {
+  Bend { flange_length: 48_000, edge: Span { min: 300_000, max: 300_000 + edge_length } }
+}
+
+test "two fingers stand at the ends of the edge, at the same depth" {
+  :two_fingers(left, right) = outcome_of(twins, flange(48_000)) else panic("not placed")
+  expect left.position == Position { x: 48_000, r: 12_000, z: 320_000 }
+  expect right.position == Position { x: 48_000, r: 12_000, z: 680_000 }
+}
+
+test "on an edge that's longer than their travel, the fingers go as far as they can" {
+  bend = Bend { flange_length: 48_000, edge: Span { min: -500_000, max: 2_000_000 } }
+  :two_fingers(left, right) = outcome_of(twins, bend) else panic("not placed")
+  expect left.position.z == 0 and right.position.z == 1_000_000
+}
+
+test "each finger has its own height and retract depth" {
+  gauge = Backgauge { ..twins, right: Finger { ..standard, face_height: 22_000 } }
+  :two_fingers(left, right) = outcome_of(gauge, flange(48_000)) else panic("not placed")
+  expect left.position.r == 12_000 and left.retract.finish_depth == 999
+  expect right.position.r == 22_000 and right.retract.finish_depth == 1_999
+}
+
+test "two fingers need both their widths and the gap between them" {
+  expect outcome_of(twins, tab(90_000)) is :two_fingers(_, _)
+  expect outcome_of(twins, tab(89_999)) == :refused(:no_room_for_two)
+}
+
+test "a refusal names the finger that's blocked" {
+  short = Finger { ..standard, x: Span { min: 0, max: 40_000 } }
+  expect outcome_of(Backgauge { ..twins, left: short }, flange(48_000))
+    == :refused(:finger_blocked(:left, :depth_out_of_reach))
+  expect outcome_of(Backgauge { ..twins, right: short }, flange(48_000))
+    == :refused(:finger_blocked(:right, :depth_out_of_reach))
+}
+
+test "a bend that's refused doesn't stop the ones after it" {
+  outcomes = plan(twins, v16, blank_of([flange(9_999), flange(10_000)]))
+  expect outcomes is [:refused(:flange_too_short(10_000)), :two_fingers(_, _)]
+}
+
+expect plan(twins, v16, blank_of([])) == []

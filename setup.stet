@@ -33,6 +33,9 @@ pub data Finger {
   ram_travel_during_retract: Distance,
 }
 
+// Two fingers that can't pass each other, or come closer along Z than `finger_gap`.
+pub data Backgauge { left: Finger, right: Finger, finger_gap: Distance = 0 }
+
 // A V-die. Fingers stay `clearance` away from its opening.
 pub data Die { opening: Length, clearance: Distance }
 
@@ -45,3 +48,6 @@ pub data Bend {
   // The R of that edge's underside. It's 0 unless an earlier bend has raised or lowered the edge.
   edge_height: Coordinate = 0,
 }
+
+// A flat blank, with its bends in the order that they're made.
+pub data Blank { thickness: Length, bends: List<Bend> }

@@ -1,0 +1,33 @@
+// Places both of a backgauge's fingers for one bend.
+
+part of backgauge
+
+pub type Side = left | right
+
+// Why a bend can't be gauged.
+pub type Refusal =
+  | flange_too_short(shortest: Int)
+  | finger_blocked(Side, Obstacle)
+  | no_room_for_two
+
+pub type Outcome = two_fingers(left: Stop, right: Stop) | refused(Refusal)
+
+fn place_two(gauge: Backgauge, die: Die, thickness: Length, bend: Bend) -> Outcome {
+  shortest = die.shortest_flange()
+  if bend.flange_length < shortest { return :refused(:flange_too_short(shortest)) }
+
+  left = gauge.left.reach(die, thickness, bend) catch obstacle {
+    return :refused(:finger_blocked(:left, obstacle))
+  }
+
+  right = gauge.right.reach(die, thickness, bend) catch obstacle {
+    return :refused(:finger_blocked(:right, obstacle))
+  }
+
+  // The further apart the fingers are, the better they square the part.
+  if right.max_z - left.min_z < gauge.least_spacing() { return :refused(:no_room_for_two) }
+  :two_fingers(left.stop_at(left.min_z), right.stop_at(right.max_z))
+}
+
+// The least distance along Z from the middle of one finger to the middle of the other.
+fn Backgauge.least_spacing(self) -> Int { (@left.width + @right.width).ceil_div(2) + @finger_gap }
