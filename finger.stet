@@ -36,6 +36,20 @@ type Reach {
 fn Finger.reach(self, die: Die, thickness: Length, bend: Bend) -> Reach fails Obstacle {
   require bend.flange_length >= die.shortest_flange()
 
+  // It's safe anywhere in the range, and no safe stop is outside it.
+  claim if succeeds { result.min_z <= result.max_z }
+  claim if succeeds {
+    every z in result.min_z..=result.max_z {
+      is_safe_stop(self, die, thickness, bend, result.stop_at(z))
+    }
+  }
+
+  claim every stop: Stop {
+    if is_safe_stop(self, die, thickness, bend, stop) {
+      succeeds and result.min_z <= stop.position.z <= result.max_z
+    }
+  }
+
   x = bend.flange_length
   if not (@x.min <= x <= @x.max) { fail :depth_out_of_reach }
   retract_x = x + @retract_stroke

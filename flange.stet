@@ -15,6 +15,13 @@ fn last_safe_depth(die: Die, thickness: Length, bend: Bend, height: Coordinate) 
   require bend.flange_length >= die.shortest_flange()
   require height > bend.edge_height + thickness
 
+  claim result >= 0
+  claim every depth: Int {
+    if depth >= 0 {
+      edge_is_below(die, thickness, bend, depth, height) == (depth <= result)
+    }
+  }
+
   // An edge below the die's top swings back toward the finger as soon as the flange tips.
   if bend.edge_height < 0 { return 0 }
 

@@ -13,6 +13,8 @@ pub type Refusal =
 pub type Outcome = two_fingers(left: Stop, right: Stop) | refused(Refusal)
 
 fn place_two(gauge: Backgauge, die: Die, thickness: Length, bend: Bend) -> Outcome {
+  claim is_right_for_two(gauge, die, thickness, bend, result)
+
   shortest = die.shortest_flange()
   if bend.flange_length < shortest { return :refused(:flange_too_short(shortest)) }
 

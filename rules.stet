@@ -1,0 +1,87 @@
+// The rules in NOTES.md, as the claims use them. They call nothing that the planner does, so that
+// one slip can't change both. Lengths are doubled where half of one may not be a whole number.
+
+part of backgauge
+
+spec fn is_safe_pair(
+  gauge: Backgauge,
+  die: Die,
+  thickness: Int,
+  bend: Bend,
+  left: Stop,
+  right: Stop,
+) -> Bool {
+  is_safe_stop(gauge.left, die, thickness, bend, left)
+    and is_safe_stop(gauge.right, die, thickness, bend, right)
+    and left.position.x == right.position.x
+    and are_apart(gauge, left.position, right.position)
+}
+
+spec fn is_safe_stop(finger: Finger, die: Die, thickness: Int, bend: Bend, stop: Stop) -> Bool {
+  edge_rests_on(finger, die, thickness, bend, stop.position)
+    and clears_die(die, stop.position)
+    and clears_die(die, stop.retract.to)
+    and is_within_travel(finger, stop.position)
+    and is_within_travel(finger, stop.retract.to)
+    and is_full_retract(finger, stop)
+    and edge_is_below(die, thickness, bend, stop.retract.finish_depth, stop.position.r)
+}
+
+// The flange lies over the die's shoulder, and its edge meets the finger's face across the sheet's
+// whole thickness and the finger's whole width.
+spec fn edge_rests_on(finger: Finger, die: Die, thickness: Int, bend: Bend, at: Position) -> Bool {
+  2 * bend.flange_length > die.opening
+    and at.x == bend.flange_length
+    and at.r - finger.face_height <= bend.edge_height
+    and bend.edge_height + thickness <= at.r
+    and 2 * bend.edge.min <= 2 * at.z - finger.width
+    and 2 * at.z + finger.width <= 2 * bend.edge.max
+}
+
+spec fn clears_die(die: Die, at: Position) -> Bool { 2 * at.x >= die.opening + 2 * die.clearance }
+
+spec fn is_within_travel(finger: Finger, at: Position) -> Bool {
+  finger.x.min <= at.x <= finger.x.max
+    and finger.r.min <= at.r <= finger.r.max
+    and finger.z.min <= at.z <= finger.z.max
+}
+
+spec fn are_apart(gauge: Backgauge, left: Position, right: Position) -> Bool {
+  2 * left.z + gauge.left.width + 2 * gauge.finger_gap <= 2 * right.z - gauge.right.width
+}
+
+// The finger waits until the sheet is pinched, and then has the time to go straight back by its
+// whole stroke.
+spec fn is_full_retract(finger: Finger, stop: Stop) -> Bool {
+  stop.retract.start_depth >= 0
+    and stop.retract.finish_depth == stop.retract.start_depth + finger.ram_travel_during_retract
+    and stop.retract.to.x == stop.position.x + finger.retract_stroke
+    and stop.retract.to.r == stop.position.r
+    and stop.retract.to.z == stop.position.z
+}
+
+// With the ram at `depth`, the top of the edge is below `height`, even if it has risen by all of
+// 4 * depth * overhang / opening. An edge that hangs below the die's top mustn't have moved at all.
+spec fn edge_is_below(die: Die, thickness: Int, bend: Bend, depth: Int, height: Int) -> Bool {
+  (bend.edge_height >= 0 or depth == 0)
+    and 2 * depth * (2 * bend.flange_length - die.opening)
+      < (height - bend.edge_height - thickness) * die.opening
+}
+
+// Whether an outcome is right for a bend that needs two fingers.
+spec fn is_right_for_two(
+  gauge: Backgauge,
+  die: Die,
+  thickness: Int,
+  bend: Bend,
+  outcome: Outcome,
+) -> Bool {
+  match outcome {
+    :two_fingers(left, right) => is_safe_pair(gauge, die, thickness, bend, left, right)
+    :refused(_) => has_no_safe_pair(gauge, die, thickness, bend)
+  }
+}
+
+spec fn has_no_safe_pair(gauge: Backgauge, die: Die, thickness: Int, bend: Bend) -> Bool {
+  every left: Stop, right: Stop { not is_safe_pair(gauge, die, thickness, bend, left, right) }
+}
