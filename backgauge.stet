@@ -4,7 +4,7 @@ pub module
 
 must not panic
 
-part setup, flange, finger, placement, rules
+part setup, flange, finger, placement, single, rules
 
 // Returns an outcome for each of the blank's bends, in order. A bend that two fingers can't gauge
 // is refused, and the others are still placed.
@@ -15,4 +15,43 @@ pub fn plan(gauge: Backgauge, die: Die, blank: Blank) -> List<Outcome> {
   }
 
   blank.bends.map(bend => place_two(gauge, die, blank.thickness, bend))
+}
+
+// A bend was chosen by an index that the blank doesn't have.
+pub data NoSuchBend { index: Int }
+
+// Like `plan`, but a chosen bend gets one finger if two can't gauge it. Bends are chosen by their
+// index in `blank.bends`, from 0.
+pub restricted fn plan_allowing_single_finger(
+  gauge: Backgauge,
+  die: Die,
+  blank: Blank,
+  chosen: [Int],
+) -> List<Outcome> fails NoSuchBend {
+  weakens "A chosen bend may rest on only one finger, which can't hold the part square to the die."
+
+  claim fails == any index in chosen { index < 0 or index >= blank.bends.size }
+  claim if succeeds { result.size == blank.bends.size }
+  claim if succeeds {
+    every i, bend in blank.bends {
+      if chosen.has(i) {
+        is_right_for_one_or_two(gauge, die, blank.thickness, bend, result[i])
+      } else {
+        is_right_for_two(gauge, die, blank.thickness, bend, result[i])
+      }
+    }
+  }
+
+  for index in chosen {
+    if index < 0 or index >= blank.bends.size { fail NoSuchBend { index } }
+  }
+
+  allowed = Set.of(chosen)
+  List.filled_by(blank.bends.size, i => {
+    if allowed.has(i) {
+      place_one_or_two(gauge, die, blank.thickness, blank.bends[i])
+    } else {
+      place_two(gauge, die, blank.thickness, blank.bends[i])
+    }
+  })
 }

@@ -188,3 +188,59 @@ test "a bend that's refused doesn't stop the ones after it" {
 }
 
 expect plan(twins, v16, blank_of([])) == []
+
+fn outcome_if_chosen(gauge: Backgauge, bend: Bend) -> Outcome {
+  plan_allowing_single_finger(gauge, v16, blank_of([bend]), [0])[0]
+}
+
+test "only a chosen bend gets one finger, and only if two don't fit" {
+  blank = blank_of([tab(60_000), tab(60_000), tab(90_000)])
+  expect plan_allowing_single_finger(twins, v16, blank, [2, 1, 1])
+    is [:refused(:no_room_for_two), :one_finger(_, _, _), :two_fingers(_, _)]
+  expect plan_allowing_single_finger(twins, v16, blank, []) == plan(twins, v16, blank)
+}
+
+test "choosing a bend that isn't there fails" {
+  index = each(-1, 1)
+  expect plan_allowing_single_finger(twins, v16, blank_of([tab(60_000)]), [
+    0,
+    index,
+  ]) fails NoSuchBend { index }
+}
+
+test "one finger stands in the middle of the edge, and the other is parked" {
+  :one_finger(side, stop, parked) = outcome_if_chosen(twins, tab(60_000)) else panic("not placed")
+  expect side == :left
+  expect stop.position == Position { x: 48_000, r: 12_000, z: 330_000 }
+  expect parked == Position { x: 600_000, r: 150_000, z: 1_000_000 }
+}
+
+test "the finger that gets nearer the middle is used" {
+  gauge = Backgauge { ..twins, left: Finger { ..standard, z: Span { min: 0, max: 325_000 } } }
+  :one_finger(side, stop, parked) = outcome_if_chosen(gauge, tab(60_000)) else panic("not placed")
+  expect side == :right and stop.position.z == 330_000 and parked.z == 0
+}
+
+test "a short flange is gauged by the only finger that comes far enough forward" {
+  distant = Finger { ..standard, x: Span { min: 30_000, max: 600_000 } }
+  expect outcome_if_chosen(Backgauge { ..twins, left: distant }, flange(12_000))
+    is :one_finger(:right, _, _)
+  expect outcome_if_chosen(Backgauge { ..twins, right: distant }, flange(12_000))
+    is :one_finger(:left, _, _)
+}
+
+test "one finger can't go inside the die's clearance either" {
+  expect outcome_if_chosen(twins, flange(9_999)) == :refused(:flange_too_short(10_000))
+}
+
+test "a finger isn't parked where the sheet would hit it" {
+  gauge = Backgauge { ..twins, right: Finger { ..standard, x: Span { min: 0, max: 67_999 } } }
+  expect outcome_if_chosen(gauge, flange(48_000))
+    == :refused(:both_fingers_blocked(:other_finger_in_the_way, :no_room_to_retract))
+}
+
+test "a finger isn't sent into the one that's parked" {
+  cramped = Finger { ..standard, z: Span { min: 300_000, max: 360_000 } }
+  expect outcome_if_chosen(Backgauge { ..twins, left: cramped, right: cramped }, tab(60_000))
+    == :refused(:both_fingers_blocked(:other_finger_in_the_way, :other_finger_in_the_way))
+}

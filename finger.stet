@@ -3,7 +3,7 @@
 part of backgauge
 
 // Where a finger is: the X of its face, the R of the face's top, and the Z of the face's middle.
-pub data Position { x: Int, r: Int, z: Int }
+pub data Position { x: Coordinate, r: Coordinate, z: Coordinate }
 
 // The finger has to start back toward `to` by the time that the ram is at `start_depth`, and then
 // it's there by `finish_depth`. It may start sooner, once the sheet is pinched.
@@ -21,14 +21,15 @@ pub type Obstacle =
   | wider_than_edge
   | edge_out_of_reach
   | retract_too_slow(last_safe_depth: Int)
+  | other_finger_in_the_way
 
 // What a finger can do for one bend. Only its Z is left to choose, from `min_z` to `max_z`.
 type Reach {
-  x: Int,
-  r: Int,
-  min_z: Int,
-  max_z: Int,
-  retract_x: Int,
+  x: Coordinate,
+  r: Coordinate,
+  min_z: Coordinate,
+  max_z: Coordinate,
+  retract_x: Coordinate,
   start_depth: Int,
   finish_depth: Int,
 }
@@ -77,7 +78,7 @@ fn Finger.reach(self, die: Die, thickness: Length, bend: Bend) -> Reach fails Ob
   Reach { x, r, min_z, max_z, retract_x, start_depth, finish_depth }
 }
 
-fn Reach.stop_at(self, z: Int) -> Stop {
+fn Reach.stop_at(self, z: Coordinate) -> Stop {
   position = Position { x: @x, r: @r, z }
   to = Position { ..position, x: @retract_x }
   Stop { position, retract: Retract { to, start_depth: @start_depth, finish_depth: @finish_depth } }

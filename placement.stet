@@ -9,8 +9,13 @@ pub type Refusal =
   | flange_too_short(shortest: Int)
   | finger_blocked(Side, Obstacle)
   | no_room_for_two
+  | both_fingers_blocked(left: Obstacle, right: Obstacle)
 
-pub type Outcome = two_fingers(left: Stop, right: Stop) | refused(Refusal)
+pub type Outcome =
+  | two_fingers(left: Stop, right: Stop)
+  // Only `plan_allowing_single_finger` gives this. The other finger waits at `parked`.
+  | one_finger(side: Side, stop: Stop, parked: Position)
+  | refused(Refusal)
 
 fn place_two(gauge: Backgauge, die: Die, thickness: Length, bend: Bend) -> Outcome {
   claim is_right_for_two(gauge, die, thickness, bend, result)

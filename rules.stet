@@ -78,10 +78,68 @@ spec fn is_right_for_two(
 ) -> Bool {
   match outcome {
     :two_fingers(left, right) => is_safe_pair(gauge, die, thickness, bend, left, right)
+    :one_finger(_, _, _) => false
     :refused(_) => has_no_safe_pair(gauge, die, thickness, bend)
   }
 }
 
 spec fn has_no_safe_pair(gauge: Backgauge, die: Die, thickness: Int, bend: Bend) -> Bool {
   every left: Stop, right: Stop { not is_safe_pair(gauge, die, thickness, bend, left, right) }
+}
+
+// Whether an outcome is right for a bend that was chosen in the single-finger call.
+spec fn is_right_for_one_or_two(
+  gauge: Backgauge,
+  die: Die,
+  thickness: Int,
+  bend: Bend,
+  outcome: Outcome,
+) -> Bool {
+  match outcome {
+    :two_fingers(left, right) => is_safe_pair(gauge, die, thickness, bend, left, right)
+    :one_finger(side, stop, parked) => is_safe_single(
+      gauge, die, thickness, bend, side, stop, parked,
+    ) and has_no_safe_pair(gauge, die, thickness, bend)
+    :refused(_) => has_no_safe_pair(gauge, die, thickness, bend)
+      and has_no_safe_single(gauge, die, thickness, bend, :left)
+      and has_no_safe_single(gauge, die, thickness, bend, :right)
+  }
+}
+
+spec fn is_safe_single(
+  gauge: Backgauge,
+  die: Die,
+  thickness: Int,
+  bend: Bend,
+  side: Side,
+  stop: Stop,
+  parked: Position,
+) -> Bool {
+  match side {
+    :left => is_safe_stop(gauge.left, die, thickness, bend, stop)
+      and is_safely_parked(gauge.right, die, bend, parked)
+      and are_apart(gauge, stop.position, parked)
+    :right => is_safe_stop(gauge.right, die, thickness, bend, stop)
+      and is_safely_parked(gauge.left, die, bend, parked)
+      and are_apart(gauge, parked, stop.position)
+  }
+}
+
+// The finger is at least as far behind the edge as if it had already pulled back.
+spec fn is_safely_parked(finger: Finger, die: Die, bend: Bend, at: Position) -> Bool {
+  at.x >= bend.flange_length + finger.retract_stroke
+    and clears_die(die, at)
+    and is_within_travel(finger, at)
+}
+
+spec fn has_no_safe_single(
+  gauge: Backgauge,
+  die: Die,
+  thickness: Int,
+  bend: Bend,
+  side: Side,
+) -> Bool {
+  every stop: Stop, parked: Position {
+    not is_safe_single(gauge, die, thickness, bend, side, stop, parked)
+  }
 }
