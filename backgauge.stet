@@ -4,7 +4,7 @@ pub module
 
 must not panic
 
-part setup, flange, finger, placement, single, rules
+part setup, flange, finger, placement, single, messages, rules
 
 // Returns an outcome for each of the blank's bends, in order. A bend that two fingers can't gauge
 // is refused, and the others are still placed.

@@ -244,3 +244,14 @@ test "a finger isn't sent into the one that's parked" {
   expect outcome_if_chosen(Backgauge { ..twins, left: cramped, right: cramped }, tab(60_000))
     == :refused(:both_fingers_blocked(:other_finger_in_the_way, :other_finger_in_the_way))
 }
+
+test "a failure or a refusal reads as a sentence" {
+  expect "{Refusal.flange_too_short(10_000)}"
+    == "the flange has to be at least 10000 µm long to clear this die"
+  expect "{Refusal.finger_blocked(:right, :retract_too_slow(99))}"
+    == "the right finger can't finish pulling back by a ram depth of 99 µm"
+  expect "{Refusal.both_fingers_blocked(:wider_than_edge, :no_room_to_retract)}"
+    == "the left finger is too wide for the edge, "
+      + "and the right finger has too little X travel left to pull back"
+  expect "{NoSuchBend { index: 7 }}" == "the blank has no bend at index 7"
+}

@@ -1,0 +1,35 @@
+// Says what went wrong, in words for a press brake programmer.
+
+part of backgauge
+
+pub Refusal is Shown {
+  fn text(self) -> Text {
+    match self {
+      :flange_too_short(shortest) =>
+        "the flange has to be at least {shortest} µm long to clear this die"
+      :finger_blocked(side, obstacle) => "the {side} finger {obstacle}"
+      :no_room_for_two => "there's no room for two fingers side by side on the edge"
+      :both_fingers_blocked(left, right) => "the left finger {left}, and the right finger {right}"
+    }
+  }
+}
+
+// Each of these follows the words "the left finger" or "the right finger".
+pub Obstacle is Shown {
+  fn text(self) -> Text {
+    match self {
+      :depth_out_of_reach => "can't reach the edge within its X travel"
+      :no_room_to_retract => "has too little X travel left to pull back"
+      :face_too_low => "has a face that's no taller than the sheet is thick"
+      :height_out_of_reach => "can't cover the edge within its R travel"
+      :wider_than_edge => "is too wide for the edge"
+      :edge_out_of_reach => "can't get onto the edge within its Z travel"
+      :retract_too_slow(depth) => "can't finish pulling back by a ram depth of {depth} µm"
+      :other_finger_in_the_way => "needs the other one parked clear, and there's no room for that"
+    }
+  }
+}
+
+pub NoSuchBend is Shown {
+  fn text(self) -> Text { "the blank has no bend at index {@index}" }
+}
