@@ -255,3 +255,15 @@ test "a failure or a refusal reads as a sentence" {
       + "and the right finger has too little X travel left to pull back"
   expect "{NoSuchBend { index: 7 }}" == "the blank has no bend at index 7"
 }
+
+test "the largest numbers are still exact" {
+  everywhere = Span { min: -kilometre, max: kilometre }
+  giant = Finger { ..standard, x: everywhere, r: everywhere, z: everywhere, face_height: kilometre }
+  die = Die { opening: kilometre, clearance: 0 }
+  bend = Bend { flange_length: kilometre - 20_000, edge: everywhere }
+  blank = Blank { thickness: 50_000, bends: [bend] }
+  outcomes = plan(Backgauge { left: giant, right: giant }, die, blank)
+  expect outcomes is [:two_fingers(left, right)]
+    and left.retract.to == Position { x: kilometre, r: kilometre, z: 20_000 - kilometre }
+    and right.retract.finish_depth == 499_994_999
+}

@@ -1,0 +1,50 @@
+// Harm that must never happen, as a caller would see it. These claims use none of the definitions
+// in rules.stet, so a mistake there can't hide here too.
+
+import ./backgauge { Backgauge, Bend, Blank, Die, Outcome, Position, Stop }
+
+spec fn stops(outcome: Outcome) -> [Stop] {
+  match outcome {
+    :two_fingers(left, right) => [left, right]
+    :one_finger(_, stop, _) => [stop]
+    :refused(_) => []
+  }
+}
+
+// Whether a finger is out from under the punch, and out of the sheet's way as it's pushed in.
+spec fn is_out_of_the_way(die: Die, bend: Bend, at: Position) -> Bool {
+  2 * at.x > die.opening and at.x >= bend.flange_length
+}
+
+spec fn is_harmless(die: Die, blank: Blank, bend: Bend, outcome: Outcome) -> Bool {
+  (if outcome is :one_finger(_, _, parked) { is_out_of_the_way(die, bend, parked) })
+    and every stop in stops(outcome) {
+      is_out_of_the_way(die, bend, stop.position)
+        // The sheet can't ride over the finger, and isn't let go before the punch holds it.
+        and stop.position.r > bend.edge_height + blank.thickness
+        and stop.retract.start_depth >= 0
+        // The finger moves away from the punch.
+        and stop.retract.to.x > stop.position.x
+    }
+}
+
+pub proof fn plan_does_no_harm(gauge: Backgauge, die: Die, blank: Blank) {
+  claim every i, outcome in backgauge.plan(gauge, die, blank) {
+    is_harmless(die, blank, blank.bends[i], outcome) and outcome is not :one_finger(_, _, _)
+  }
+}
+
+pub fn plan_with_single_fingers_does_no_harm(
+  gauge: Backgauge,
+  die: Die,
+  blank: Blank,
+  chosen: [Int],
+) -> List<Outcome> {
+  claim if every index in chosen { 0 <= index < blank.bends.size } {
+    succeeds
+      and result.size == blank.bends.size
+      and every i, outcome in result { is_harmless(die, blank, blank.bends[i], outcome) }
+  }
+
+  backgauge.plan_allowing_single_finger(gauge, die, blank, chosen)
+}
