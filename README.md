@@ -81,7 +81,8 @@ For every machine, die and blank, through both calls:
 - No finger is inside the die's opening plus its clearance, or outside its travel, whether it's gauging, pulled back or parked.
 - The two fingers are at least `finger_gap` apart along Z, and a parked one is at least its retract stroke behind the edge.
 - Each retract starts at or after the pinch, and finishes while the edge is still below the top of that finger. This supposes that the edge rises by at most `4 × ram depth × overhang / opening`, where the overhang is the flange's length beyond the die's shoulder.
-- A bend is only refused if no placement meets the conditions in rules.stet. Those also ask that a finger's whole width is on the edge, that its face covers the sheet's thickness, and that it finishes pulling back at the pinch if the edge hangs below the die's top.
+- If the edge hangs below the die's top, both fingers are at least that far behind it before the ram passes the pinch point.
+- A bend is only refused if no placement meets the conditions in rules.stet. Those also ask that a finger's whole width is on the edge, and that its face covers the sheet's thickness.
 
 ## What's only tested
 - That limit on the edge's rise. It's compared with trigonometry for sharp and curved air bends, and hasn't been tried on a real press.

@@ -103,6 +103,14 @@ test "a lowered edge can only be gauged if the ram waits" {
   expect found.r == -3_000 and found.finish_depth == 0
 }
 
+test "a finger has to pull back beyond the swing of a lowered edge" {
+  finger = Finger { ..standard, ram_travel_during_retract: 0 }
+  expect reach(finger, Bend { ..flange(48_000), edge_height: -20_000 }) succeeds
+  expect reach(finger, Bend { ..flange(48_000), edge_height: -20_001 }) fails :retract_too_short(
+    20_001
+  )
+}
+
 test "the depth and the whole retract have to be within the travel" {
   finger = Finger { ..standard, x: Span { min: 20_000, max: 100_000 } }
   expect reach(finger, flange(19_999)) fails :depth_out_of_reach
@@ -237,6 +245,15 @@ test "a finger isn't parked where the sheet would hit it" {
   gauge = Backgauge { ..twins, right: Finger { ..standard, x: Span { min: 0, max: 67_999 } } }
   expect outcome_if_chosen(gauge, flange(48_000))
     == :refused(:both_fingers_blocked(:other_finger_in_the_way, :no_room_to_retract))
+}
+
+test "a finger isn't parked where a lowered edge would swing into it" {
+  left = Finger { ..standard, retract_stroke: 30_000, ram_travel_during_retract: 0 }
+  right = Finger { ..standard, x: Span { min: 0, max: 72_999 } }
+  expect outcome_if_chosen(
+    Backgauge { left, right },
+    Bend { ..flange(48_000), edge_height: -25_000 },
+  ) == :refused(:both_fingers_blocked(:other_finger_in_the_way, :retract_too_short(25_000)))
 }
 
 test "a finger isn't sent into the one that's parked" {

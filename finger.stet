@@ -20,6 +20,7 @@ pub type Obstacle =
   | height_out_of_reach
   | wider_than_edge
   | edge_out_of_reach
+  | retract_too_short(least_stroke: Int)
   | retract_too_slow(last_safe_depth: Int)
   | other_finger_in_the_way
 
@@ -68,6 +69,7 @@ fn Finger.reach(self, die: Die, thickness: Length, bend: Bend) -> Reach fails Ob
   max_z = min(bend.edge.max - half_width, @z.max)
   if min_z > max_z { fail :edge_out_of_reach }
 
+  if @retract_stroke < bend.back_swing() { fail :retract_too_short(bend.back_swing()) }
   deadline = last_safe_depth(die, thickness, bend, r)
   if @ram_travel_during_retract > deadline { fail :retract_too_slow(deadline) }
 

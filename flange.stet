@@ -29,3 +29,7 @@ fn last_safe_depth(die: Die, thickness: Length, bend: Bend, height: Coordinate) 
   twice_overhang = 2 * bend.flange_length - die.opening
   (headroom * die.opening - 1) / (2 * twice_overhang)
 }
+
+// How far behind its starting place the edge can swing as the flange tips up. Only an edge that
+// hangs below the die's top moves back, and by no more than it hangs.
+fn Bend.back_swing(self) -> Int { max(-@edge_height, 0) }

@@ -24,6 +24,7 @@ pub Obstacle is Shown {
       :height_out_of_reach => "can't cover the edge within its R travel"
       :wider_than_edge => "is too wide for the edge"
       :edge_out_of_reach => "can't get onto the edge within its Z travel"
+      :retract_too_short(stroke) => "has to pull back {stroke} µm to clear the edge as it swings"
       :retract_too_slow(depth) => "can't finish pulling back by a ram depth of {depth} µm"
       :other_finger_in_the_way => "needs the other one parked clear, and there's no room for that"
     }

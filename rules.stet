@@ -24,6 +24,7 @@ spec fn is_safe_stop(finger: Finger, die: Die, thickness: Int, bend: Bend, stop:
     and is_within_travel(finger, stop.position)
     and is_within_travel(finger, stop.retract.to)
     and is_full_retract(finger, stop)
+    and clears_swing(bend, stop.retract.to)
     and edge_is_below(die, thickness, bend, stop.retract.finish_depth, stop.position.r)
 }
 
@@ -39,6 +40,11 @@ spec fn edge_rests_on(finger: Finger, die: Die, thickness: Int, bend: Bend, at: 
 }
 
 spec fn clears_die(die: Die, at: Position) -> Bool { 2 * at.x >= die.opening + 2 * die.clearance }
+
+// An edge that hangs below the die's top can swing back by as much as it hangs.
+spec fn clears_swing(bend: Bend, at: Position) -> Bool {
+  at.x >= bend.flange_length - bend.edge_height
+}
 
 spec fn is_within_travel(finger: Finger, at: Position) -> Bool {
   finger.x.min <= at.x <= finger.x.max
@@ -128,6 +134,7 @@ spec fn is_safe_single(
 // The finger is at least as far behind the edge as if it had already pulled back.
 spec fn is_safely_parked(finger: Finger, die: Die, bend: Bend, at: Position) -> Bool {
   at.x >= bend.flange_length + finger.retract_stroke
+    and clears_swing(bend, at)
     and clears_die(die, at)
     and is_within_travel(finger, at)
 }
