@@ -229,6 +229,30 @@ test "the finger that gets nearer the middle is used" {
   expect side == :right and stop.position.z == 330_000 and parked.z == 0
 }
 
+// The finger that gauges a tab alone, if the left one can only go as far as `left_z` and the right
+// one can only come as far as `right_z`.
+fn side_used(bend: Bend, left_z: Distance, right_z: Distance) -> Side {
+  left = Finger { ..standard, z: Span { min: 0, max: left_z } }
+  right = Finger { ..standard, z: Span { min: right_z, max: 1_000_000 } }
+  :one_finger(side, _, _) =
+    outcome_if_chosen(Backgauge { ..twins, left, right }, bend) else panic("not placed")
+  side
+}
+
+test "if neither finger gets to the middle, the nearer one is used, or the left in a tie" {
+  // The middle is at 330_000.
+  expect side_used(tab(60_000), 328_000, 335_000) == :left
+  expect side_used(tab(60_000), 325_000, 332_000) == :right
+  expect side_used(tab(60_000), 325_000, 335_000) == :left
+}
+
+test "the middle of an edge can fall between two micrometres" {
+  // The middle is at 330_000.5.
+  expect side_used(tab(60_001), 330_000, 330_001) == :left
+  expect side_used(tab(60_001), 329_999, 330_001) == :right
+  expect side_used(tab(60_001), 329_999, 330_002) == :left
+}
+
 test "a short flange is gauged by the only finger that comes far enough forward" {
   distant = Finger { ..standard, x: Span { min: 30_000, max: 600_000 } }
   expect outcome_if_chosen(Backgauge { ..twins, left: distant }, flange(12_000))

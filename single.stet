@@ -51,10 +51,11 @@ fn place_one(gauge: Backgauge, side: Side, die: Die, thickness: Length, bend: Be
   :placed(stop, Position { x: idle.x.max, r: idle.r.max, z: parked_z })
 }
 
-// The part is least likely to pivot on a finger that's near the middle of its edge.
+// The part is least likely to pivot on a finger that's near the middle of its edge. The distances
+// are doubled, since the middle may fall between two micrometres.
 fn is_more_central(bend: Bend, stop: Stop, other: Stop) -> Bool {
-  middle = bend.edge.middle()
-  (stop.position.z - middle).abs() < (other.position.z - middle).abs()
+  twice_middle = bend.edge.min + bend.edge.max
+  (2 * stop.position.z - twice_middle).abs() < (2 * other.position.z - twice_middle).abs()
 }
 
 fn Span.middle(self) -> Int { (@min + @max).floor_div(2) }
