@@ -83,10 +83,12 @@ For every machine, die and blank, through both calls:
 - Each retract starts at or after the pinch, and finishes while the edge is still below the top of that finger. This supposes that the edge rises by at most `4 × ram depth × overhang / opening`, where the overhang is the flange's length beyond the die's shoulder.
 - If the edge hangs below the die's top, both fingers are at least that far behind it before the ram passes the pinch point.
 - A bend is only refused if no placement meets the conditions in rules.stet. Those also ask that a finger's whole width is on the edge, and that its face covers the sheet's thickness.
+- Of the placements that meet them, two fingers stand as far apart as they can. A single finger stands as near the middle of the edge as either could, the left wins a tie, and the other is parked at the back and top of its travel, at its own end of Z.
+- Each finger stands as high as it can, and its `start_depth` is the latest that's safe, up to half the die's opening.
 
 ## What's only tested
 - That limit on the edge's rise. It's compared with trigonometry for sharp and curved air bends, and hasn't been tried on a real press.
-- Which reason a refusal gives, and which of the safe placements is picked.
+- Which reason a refusal gives.
 - That the ban stops a build.
 
 Nothing checks the rest of the part against the punch or the machine, or the fingers' paths from one bend to the next. NOTES.md has the assumptions.

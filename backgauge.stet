@@ -4,7 +4,7 @@ pub module
 
 must not panic
 
-part setup, flange, finger, placement, single, messages, rules
+part setup, flange, finger, placement, single, messages, rules, choices
 
 // Returns an outcome for each of the blank's bends, in order. A bend that two fingers can't gauge
 // is refused, and the others are still placed.
@@ -12,6 +12,7 @@ pub fn plan(gauge: Backgauge, die: Die, blank: Blank) -> List<Outcome> {
   claim result.size == blank.bends.size
   claim every i, bend in blank.bends {
     is_right_for_two(gauge, die, blank.thickness, bend, result[i])
+      and is_best_choice(gauge, die, blank.thickness, bend, result[i])
   }
 
   blank.bends.map(bend => place_two(gauge, die, blank.thickness, bend))
@@ -40,6 +41,10 @@ pub restricted fn plan_allowing_single_finger(
         is_right_for_two(gauge, die, blank.thickness, bend, result[i])
       }
     }
+  }
+
+  claim if succeeds {
+    every i, bend in blank.bends { is_best_choice(gauge, die, blank.thickness, bend, result[i]) }
   }
 
   for index in chosen {

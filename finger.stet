@@ -43,6 +43,7 @@ fn Finger.reach(self, die: Die, thickness: Length, bend: Bend) -> Reach fails Ob
   claim if succeeds {
     every z in result.min_z..=result.max_z {
       is_safe_stop(self, die, thickness, bend, result.stop_at(z))
+        and is_highest_and_latest(self, die, thickness, bend, result.stop_at(z))
     }
   }
 
