@@ -47,7 +47,7 @@ That prints:
 ```text
 X 25000 R 15000 Z 445000, pull back at 2858
 X 25000 R 15000 Z 805000, pull back at 2858
-can't be gauged: there's no room for two fingers side by side on the edge
+can't be gauged: there's no room for two fingers side by side on the edge within their Z travel
 ```
 
 demo/main.stet prints a fuller setup sheet. Build it with `stet build demo/main.stet -o tmp/demo`.

@@ -297,6 +297,48 @@ test "a failure or a refusal reads as a sentence" {
   expect "{NoSuchBend { index: 7 }}" == "the blank has no bend at index 7"
 }
 
+// What a programmer reads when a bend is refused.
+fn words_for(outcome: Outcome) -> Text {
+  :refused(reason) = outcome else panic("not refused")
+  "{reason}"
+}
+
+fn words_with_left(left: Finger, bend: Bend) -> Text {
+  words_for(outcome_of(Backgauge { ..twins, left }, bend))
+}
+
+test "the words for a blocked finger name the axis or the size that's at fault" {
+  expect words_with_left(standard, flange(600_001))
+    == "the left finger can't reach the edge within its X travel"
+  expect words_with_left(standard, flange(580_001))
+    == "the left finger has too little X travel left to pull back"
+  expect words_with_left(Finger { ..standard, face_height: 2_000 }, flange(48_000))
+    == "the left finger has a face that's no taller than the sheet is thick"
+  expect words_with_left(standard, Bend { ..flange(48_000), edge_height: each(200_000, -50_000) })
+    == "the left finger can't cover the edge within its R travel"
+  expect words_with_left(standard, tab(39_999)) == "the left finger is too wide for the edge"
+  expect words_with_left(Finger { ..standard, z: Span { min: 0, max: 300_000 } }, flange(48_000))
+    == "the left finger can't get onto the edge within its Z travel"
+  expect words_with_left(standard, Bend { ..flange(48_000), edge_height: -25_000 })
+    == "the left finger has to pull back 25000 µm to clear the edge as it swings"
+  expect words_with_left(standard, flange(408_000))
+    == "the left finger can't finish pulling back by a ram depth of 99 µm"
+}
+
+test "the words for two blocked fingers give each its own obstacle" {
+  gauge = Backgauge { ..twins, right: Finger { ..standard, x: Span { min: 0, max: 67_999 } } }
+  expect words_for(outcome_if_chosen(gauge, flange(48_000)))
+    == "the left finger needs the other one parked clear, and there's no room for that, "
+      + "and the right finger has too little X travel left to pull back"
+}
+
+test "the words for no room fit a short edge, and a long one that's mostly beyond the travel" {
+  // This edge would take two fingers if the part were moved to the left.
+  off_the_end = Bend { flange_length: 48_000, edge: Span { min: 950_000, max: 1_350_000 } }
+  expect words_for(outcome_of(twins, each(tab(89_999), off_the_end)))
+    == "there's no room for two fingers side by side on the edge within their Z travel"
+}
+
 test "the largest numbers are still exact" {
   everywhere = Span { min: -kilometre, max: kilometre }
   giant = Finger { ..standard, x: everywhere, r: everywhere, z: everywhere, face_height: kilometre }

@@ -8,7 +8,8 @@ pub Refusal is Shown {
       :flange_too_short(shortest) =>
         "the flange has to be at least {shortest} µm long to clear this die"
       :finger_blocked(side, obstacle) => "the {side} finger {obstacle}"
-      :no_room_for_two => "there's no room for two fingers side by side on the edge"
+      :no_room_for_two =>
+        "there's no room for two fingers side by side on the edge within their Z travel"
       :both_fingers_blocked(left, right) => "the left finger {left}, and the right finger {right}"
     }
   }
