@@ -85,10 +85,11 @@ For every machine, die and blank, through both calls:
 - A bend is only refused if no placement meets the conditions in rules.stet. Those also ask that a finger's whole width is on the edge, and that its face covers the sheet's thickness.
 - Of the placements that meet them, two fingers stand as far apart as they can. A single finger stands as near the middle of the edge as either could, the left wins a tie, and the other is parked at the back and top of its travel, at its own end of Z.
 - Each finger stands as high as it can, and its `start_depth` is the latest that's safe, up to half the die's opening.
+- A refusal's reason is true of the bend and of the finger that it names, and so is any number in it. A bend that was chosen is refused with an obstacle for each finger, unless its flange is too short. reasons.stet says what each reason means.
 
 ## What's only tested
 - That limit on the edge's rise. It's compared with trigonometry for sharp and curved air bends, and hasn't been tried on a real press.
-- Which reason a refusal gives.
+- The words for each reason. Every sentence is checked on a bend that causes it.
 - That the ban stops a build.
 
 Nothing checks the rest of the part against the punch or the machine, or the fingers' paths from one bend to the next. NOTES.md has the assumptions.

@@ -4,7 +4,7 @@ pub module
 
 must not panic
 
-part setup, flange, finger, placement, single, messages, rules, choices
+part setup, flange, finger, placement, single, messages, rules, choices, reasons
 
 // Returns an outcome for each of the blank's bends, in order. A bend that two fingers can't gauge
 // is refused, and the others are still placed.
@@ -13,6 +13,7 @@ pub fn plan(gauge: Backgauge, die: Die, blank: Blank) -> List<Outcome> {
   claim every i, bend in blank.bends {
     is_right_for_two(gauge, die, blank.thickness, bend, result[i])
       and is_best_choice(gauge, die, blank.thickness, bend, result[i])
+      and has_true_reason_for_two(gauge, die, blank.thickness, bend, result[i])
   }
 
   blank.bends.map(bend => place_two(gauge, die, blank.thickness, bend))
@@ -37,8 +38,10 @@ pub restricted fn plan_allowing_single_finger(
     every i, bend in blank.bends {
       if chosen.has(i) {
         is_right_for_one_or_two(gauge, die, blank.thickness, bend, result[i])
+          and has_true_reason_for_one(gauge, die, blank.thickness, bend, result[i])
       } else {
         is_right_for_two(gauge, die, blank.thickness, bend, result[i])
+          and has_true_reason_for_two(gauge, die, blank.thickness, bend, result[i])
       }
     }
   }

@@ -53,6 +53,8 @@ fn Finger.reach(self, die: Die, thickness: Length, bend: Bend) -> Reach fails Ob
     }
   }
 
+  claim if fails Obstacle(obstacle) { is_true_of_finger(self, die, thickness, bend, obstacle) }
+
   x = bend.flange_length
   if not (@x.min <= x <= @x.max) { fail :depth_out_of_reach }
   retract_x = x + @retract_stroke
@@ -66,6 +68,7 @@ fn Finger.reach(self, die: Die, thickness: Length, bend: Bend) -> Reach fails Ob
 
   half_width = @width.ceil_div(2)
   if bend.edge.max - bend.edge.min < 2 * half_width { fail :wider_than_edge }
+  prove is_on_edge(self, bend, bend.edge.min + half_width)
   min_z = max(bend.edge.min + half_width, @z.min)
   max_z = min(bend.edge.max - half_width, @z.max)
   if min_z > max_z { fail :edge_out_of_reach }

@@ -4,7 +4,11 @@ part of backgauge
 
 // The shortest flange that can be gauged on this die. Its edge has to be outside the clearance,
 // and even with no clearance it has to overhang the shoulder.
-pub fn Die.shortest_flange(self) -> Int { max(@opening.ceil_div(2) + @clearance, @opening / 2 + 1) }
+pub fn Die.shortest_flange(self) -> Int {
+  claim is_shortest_flange(self, result)
+
+  max(@opening.ceil_div(2) + @clearance, @opening / 2 + 1)
+}
 
 // The deepest that the ram can go with the flange's edge still below `height`.
 //

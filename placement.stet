@@ -20,6 +20,7 @@ pub type Outcome =
 fn place_two(gauge: Backgauge, die: Die, thickness: Length, bend: Bend) -> Outcome {
   claim is_right_for_two(gauge, die, thickness, bend, result)
   claim is_best_choice(gauge, die, thickness, bend, result)
+  claim has_true_reason_for_two(gauge, die, thickness, bend, result)
 
   shortest = die.shortest_flange()
   if bend.flange_length < shortest { return :refused(:flange_too_short(shortest)) }

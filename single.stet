@@ -7,6 +7,7 @@ type Attempt = placed(stop: Stop, parked: Position) | blocked(Obstacle)
 fn place_one_or_two(gauge: Backgauge, die: Die, thickness: Length, bend: Bend) -> Outcome {
   claim is_right_for_one_or_two(gauge, die, thickness, bend, result)
   claim is_best_choice(gauge, die, thickness, bend, result)
+  claim has_true_reason_for_one(gauge, die, thickness, bend, result)
 
   // One finger is no help if the flange doesn't clear the die.
   pair = place_two(gauge, die, thickness, bend)
@@ -31,7 +32,8 @@ fn place_one(gauge: Backgauge, side: Side, die: Die, thickness: Length, bend: Be
   claim match result {
     :placed(stop, parked) => is_safe_single(gauge, die, thickness, bend, side, stop, parked)
       and is_best_for_side(gauge, die, thickness, bend, side, stop, parked)
-    :blocked(_) => has_no_safe_single(gauge, die, thickness, bend, side)
+    :blocked(obstacle) => has_no_safe_single(gauge, die, thickness, bend, side)
+      and is_true_of_side(gauge, die, thickness, bend, side, obstacle)
   }
 
   working = if side is :left { gauge.left } else { gauge.right }
