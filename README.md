@@ -88,7 +88,7 @@ For every machine, die and blank, through both calls:
 - A refusal's reason is true of the bend and of the finger that it names, and so is any number in it. A bend that was chosen is refused with an obstacle for each finger, unless its flange is too short. reasons.stet says what each reason means.
 
 ## What's only tested
-- That limit on the edge's rise. It's compared with trigonometry for sharp and curved air bends, and hasn't been tried on a real press.
+- That limit on the edge's rise, and that an edge swings back no further than it hangs. Both are compared with trigonometry for sharp and curved air bends, and neither has been tried on a real press.
 - The words for each reason. Every sentence is checked on a bend that causes it.
 - That the ban stops a build.
 

@@ -36,9 +36,19 @@ test "a raised edge has less headroom, and a lowered one leaves no time at all" 
 // The height of the top corner of the flange's edge, by trigonometry. The sheet's underside curves
 // with `radius` under the punch, and runs straight from there over the shoulder.
 fn edge_top(die: Die, thickness: F64, bend: Bend, radius: F64, angle: F64) -> F64 {
-  to_shoulder = radius * angle + straight_run(die, radius, angle)
-  (F64(bend.flange_length) - to_shoulder) * angle.sin()
+  past_shoulder(die, bend, radius, angle) * angle.sin()
     + (F64(bend.edge_height) + thickness) * angle.cos()
+}
+
+// The X of the edge's bottom corner, which is the furthest back once the flange has tipped.
+fn edge_back(die: Die, bend: Bend, radius: F64, angle: F64) -> F64 {
+  F64(die.opening) / 2.0
+    + past_shoulder(die, bend, radius, angle) * angle.cos()
+    - F64(bend.edge_height) * angle.sin()
+}
+
+fn past_shoulder(die: Die, bend: Bend, radius: F64, angle: F64) -> F64 {
+  F64(bend.flange_length) - radius * angle - straight_run(die, radius, angle)
 }
 
 fn ram_depth(die: Die, radius: F64, angle: F64) -> F64 {
@@ -68,6 +78,35 @@ test "however the sheet curves, the edge is below the finger until the last safe
       }
     }
   }
+}
+
+// How far behind its starting place the edge gets, as the flange tips up to 89 degrees.
+fn furthest_swing(die: Die, bend: Bend) -> F64 {
+  var furthest = 0.0
+  for degrees in 1..=89 {
+    angle = F64(degrees).to_radians()
+    for curve in [0.0, 0.25, 0.5, 1.0] {
+      radius = curve * F64(die.opening) / 2.0 / angle.sin()
+      furthest = max(furthest, edge_back(die, bend, radius, angle) - F64(bend.flange_length))
+    }
+  }
+
+  furthest
+}
+
+test "however the sheet curves, the edge swings back no further than is allowed for" {
+  die = Die { opening: each(6_000, 16_001, 80_000), clearance: 0 }
+  bend = Bend {
+    ..flange(die.opening / 2 + each(1, 2_000, 40_000, 1_500_000)),
+    edge_height: each(30_000, 0, -1, -2_000, -30_000, -500_000),
+  }
+
+  expect furthest_swing(die, bend) <= F64(bend.back_swing())
+}
+
+test "a short flange that hangs far down needs nearly all of that allowance" {
+  bend = Bend { ..flange(10_000), edge_height: -500_000 }
+  expect furthest_swing(v16, bend) > 0.97 * F64(bend.back_swing())
 }
 
 // What a finger can do for a bend in 2 mm sheet.
