@@ -2,6 +2,7 @@
 
 ## Open questions
 - **How fast does the flange rise?** SPEC.md gives no model. We assume air bending in a symmetric V-die, and take the fastest case, in which the sheet curves all the way from one shoulder to the other. The edge then rises by at most `4 × ram depth × overhang / opening`, where the overhang is the flange's length beyond the shoulder. That's about twice the rate of a sharp fold, so fingers pull back early. Someone should confirm it on a real press.
+- **How far does the edge swing back?** We assume that the flange is rigid, tips about a sharp shoulder no further than upright, and is never pushed out of the die. An edge then swings back by at most what it hangs below the die's top, and a flat or raised one not at all. That leaves out sag, whip, and the stretch of the sheet's underside, which could nudge even a flat edge back a little. No margin is added for those, so this needs confirming on a press too.
 - **Where do the other numbers come from?** The retract rule can't be worked out from the inputs that SPEC.md lists. So the caller also gives the sheet's thickness, each edge's extent along the bend, and each finger's face height, retract stroke and the ram's travel during a retract. None of these has a default.
 - **Should earlier bends change later ones?** The package doesn't fold the part. The caller gives each flange's length and its edge's height as they are when that bend is made. It's assumed that nothing on the part sticks out behind that edge, or hangs down lower beside it.
 

@@ -80,15 +80,19 @@ For every machine, die and blank, through both calls:
 - The edge rests on two fingers at the flange's depth. A bend only gets one finger if it was chosen and two can't gauge it.
 - No finger is inside the die's opening plus its clearance, or outside its travel, whether it's gauging, pulled back or parked.
 - The two fingers are at least `finger_gap` apart along Z, and a parked one is at least its retract stroke behind the edge.
-- Each retract starts at or after the pinch, and finishes while the edge is still below the top of that finger. This supposes that the edge rises by at most `4 × ram depth × overhang / opening`, where the overhang is the flange's length beyond the die's shoulder.
-- If the edge hangs below the die's top, both fingers are at least that far behind it before the ram passes the pinch point.
+- Each retract starts at or after the pinch. Until it has finished, the edge stays below the top of that finger and doesn't push into it.
+- The edge never swings back past a finger that's pulled back or parked. If it hangs below the die's top, both fingers are at least that far behind it before the ram passes the pinch point.
 - A bend is only refused if no placement meets the conditions in rules.stet. Those also ask that a finger's whole width is on the edge, and that its face covers the sheet's thickness.
 - Of the placements that meet them, two fingers stand as far apart as they can. A single finger stands as near the middle of the edge as either could, the left wins a tie, and the other is parked at the back and top of its travel, at its own end of Z.
 - Each finger stands as high as it can, and its `start_depth` is the latest that's safe, up to half the die's opening.
 - A refusal's reason is true of the bend and of the finger that it names, and so is any number in it. A bend that was chosen is refused with an obstacle for each finger, unless its flange is too short. reasons.stet says what each reason means.
 
+The proofs about the moving edge are for an ideal air bend, which tipping.stet describes. The sheet curves with any radius under the punch, and the flange stays rigid as it tips about the die's shoulder, from flat to upright. From that it's proved that the edge rises by at most `4 × ram depth × overhang / opening`, where the overhang is the flange's length beyond the shoulder, and that it swings back no further than it hangs. **That a real sheet moves this way is assumed.** Nothing has been tried on a press.
+
+"As it can", "safe" and "true" are judged by those two limits, which are cautious. So a bend may be refused that a press could have gauged.
+
 ## What's only tested
-- That limit on the edge's rise, and that an edge swings back no further than it hangs. Both are compared with trigonometry for sharp and curved air bends, and neither has been tried on a real press.
+- That tipping.stet's geometry is written down correctly. Both limits are also compared with separate trigonometry, for sharp and curved air bends.
 - The words for each reason. Every sentence is checked on a bend that causes it.
 - That the ban stops a build.
 

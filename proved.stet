@@ -2,6 +2,7 @@
 // in rules.stet, so a mistake there can't hide here too.
 
 import ./backgauge { Backgauge, Bend, Blank, Die, Outcome, Position, Stop }
+import ./tipping { Pose, edge_is_in_front, edge_is_under, is_air_bend, ram_is_no_deeper }
 
 spec fn stops(outcome: Outcome) -> [Stop] {
   match outcome {
@@ -16,8 +17,27 @@ spec fn is_out_of_the_way(die: Die, bend: Bend, at: Position) -> Bool {
   2 * at.x > die.opening and at.x >= bend.flange_length
 }
 
+// The edge never swings back as far as a finger that waits here.
+spec fn is_never_hit(die: Die, bend: Bend, at: Position) -> Bool {
+  every pose: Pose {
+    if is_air_bend(die, bend, pose) { edge_is_in_front(die, bend, pose, at.x) }
+  }
+}
+
+// Until the finger has finished pulling back, the edge neither pushes into it nor rises to its top.
+spec fn leaves_in_time(die: Die, thickness: Int, bend: Bend, stop: Stop) -> Bool {
+  every pose: Pose {
+    if is_air_bend(die, bend, pose) and ram_is_no_deeper(pose, stop.retract.finish_depth) {
+      edge_is_in_front(die, bend, pose, stop.position.x)
+        and edge_is_under(thickness, bend, pose, stop.position.r)
+    }
+  }
+}
+
 spec fn is_harmless(die: Die, blank: Blank, bend: Bend, outcome: Outcome) -> Bool {
-  (if outcome is :one_finger(_, _, parked) { is_out_of_the_way(die, bend, parked) })
+  (if outcome is :one_finger(_, _, parked) {
+    is_out_of_the_way(die, bend, parked) and is_never_hit(die, bend, parked)
+  })
     and every stop in stops(outcome) {
       is_out_of_the_way(die, bend, stop.position)
         // The sheet can't ride over the finger, and isn't let go before the punch holds it.
@@ -25,6 +45,8 @@ spec fn is_harmless(die: Die, blank: Blank, bend: Bend, outcome: Outcome) -> Boo
         and stop.retract.start_depth >= 0
         // The finger moves away from the punch.
         and stop.retract.to.x > stop.position.x
+        and leaves_in_time(die, blank.thickness, bend, stop)
+        and is_never_hit(die, bend, stop.retract.to)
     }
 }
 
