@@ -69,13 +69,8 @@ pub proof fn swing_is_limited(die: Die, bend: Bend, pose: Pose, x: Int) {
   claim edge_is_in_front(die, bend, pose, x)
 
   u = pose.unit
-  flat = 2 * bend.flange_length - die.opening
-  mul_monotonic(2 * pose.overhang, flat * u, pose.cos)
-  mul_monotonic(pose.cos, u, flat * u)
-  prove 2 * pose.overhang * pose.cos <= flat * u * u
-  room = x - bend.flange_length
-  prove -bend.edge_height * pose.sin <= room * u
-  mul_monotonic(-bend.edge_height * pose.sin, room * u, u)
+  twice_overhang = 2 * bend.flange_length - die.opening
+  mul_monotonic(pose.cos, u, twice_overhang * u)
 }
 
 // The sine of the flange's angle is at most 4 * depth / opening, however the sheet curves.
@@ -87,13 +82,12 @@ pub proof fn tilt_is_limited(die: Die, bend: Bend, pose: Pose, depth: Int) {
   claim die.opening * pose.sin <= 4 * depth * pose.unit
 
   (u, s, c) = (pose.unit, pose.sin, pose.cos)
-  mul_nonnegative(u - c, u - c)
+
+  // This is where the 4 comes from: sin² is (1 + cos)(1 - cos), so a curve can tip the flange twice
+  // as far as a sharp fold does for the same depth.
   prove s * s <= 2 * u * (u - c)
-  mul_monotonic(s * s, 2 * u * (u - c), pose.radius)
-  mul_monotonic(c, 2 * u, pose.run * s)
   multiply_both_sides(2 * (pose.radius * s + pose.run * c), die.opening * u * u, s)
   mul_monotonic(pose.radius * (u - c) + pose.run * s, depth * u * u, u)
-  prove die.opening * s * (u * u) <= 4 * depth * u * (u * u)
 }
 
 // The edge rises by at most 4 * depth * overhang / opening.
@@ -110,17 +104,13 @@ pub proof fn rise_is_limited(die: Die, thickness: Int, bend: Bend, pose: Pose, d
 
   claim edge_is_under(thickness, bend, pose, r)
 
+  // The edge rises by at most its overhang times the sine, and this limits the sine.
   tilt_is_limited(die, bend, pose, depth)
   (u, s, c) = (pose.unit, pose.sin, pose.cos)
-  flat = 2 * bend.flange_length - die.opening
+  twice_overhang = 2 * bend.flange_length - die.opening
   top = bend.edge_height + thickness
-  mul_monotonic(die.opening * s, 4 * depth * u, flat)
-  prove 2 * depth * flat * u < (r - top) * die.opening * u
-  prove flat * s * die.opening < 2 * (r - top) * u * die.opening
-  prove flat * s < 2 * (r - top) * u
-  prove flat * s * u < 2 * (r - top) * u * u
-  mul_monotonic(2 * pose.overhang, flat * u, s)
+  prove twice_overhang * s * die.opening < 2 * (r - top) * u * die.opening
+  prove twice_overhang * s * u < 2 * (r - top) * u * u
   prove if depth == 0 { s == 0 and c == u }
   prove top * c <= top * u
-  mul_monotonic(top * c, top * u, u)
 }
