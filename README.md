@@ -76,7 +76,7 @@ limits
 
 ## What's proved
 For every machine, die and blank, through both calls:
-- Each bend gets one outcome, in order, and neither call panics.
+- Each bend gets one outcome, in order, and neither call panics or runs forever. The single-finger call fails just when a chosen index isn't in the blank.
 - The edge rests on two fingers at the flange's depth. A bend only gets one finger if it was chosen and two can't gauge it.
 - No finger is inside the die's opening plus its clearance, or outside its travel, whether it's gauging, pulled back or parked.
 - The two fingers are at least `finger_gap` apart along Z, and a parked one is at least its retract stroke behind the edge.
@@ -89,11 +89,14 @@ For every machine, die and blank, through both calls:
 
 The proofs about the moving edge are for an ideal air bend, which tipping.stet describes. The sheet curves with any radius under the punch, and the flange stays rigid as it tips about the die's shoulder, from flat to upright. From that it's proved that the edge rises by at most `4 × ram depth × overhang / opening`, where the overhang is the flange's length beyond the shoulder, and that it swings back no further than it hangs. **That a real sheet moves this way is assumed.** Nothing has been tried on a press.
 
-"As it can", "safe" and "true" are judged by those two limits, which are cautious. So a bend may be refused that a press could have gauged.
+The claims about refusals, their reasons and the best placement go by those two limits, which are cautious. So a bend may be refused that a press could have gauged, and a reason may ask for a longer or quicker retract than it really needs.
 
 ## What's only tested
 - That tipping.stet's geometry is written down correctly. Both limits are also compared with separate trigonometry, for sharp and curved air bends.
 - The words for each reason. Every sentence is checked on a bend that causes it.
 - That the ban stops a build.
+
+## What's checked at run time
+The limits on sizes, positions and a `Span`'s order are checked where your program builds each value. The proofs take those values as given, and can't tell whether they match the real machine and part.
 
 Nothing checks the rest of the part against the punch or the machine, or the fingers' paths from one bend to the next. NOTES.md has the assumptions.

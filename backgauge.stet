@@ -9,6 +9,7 @@ part setup, flange, finger, placement, single, messages, rules, choices, reasons
 // Returns an outcome for each of the blank's bends, in order. A bend that two fingers can't gauge
 // is refused, and the others are still placed.
 pub fn plan(gauge: Backgauge, die: Die, blank: Blank) -> List<Outcome> {
+  claim terminates
   claim result.size == blank.bends.size
   claim every i, bend in blank.bends {
     is_right_for_two(gauge, die, blank.thickness, bend, result[i])
@@ -32,6 +33,7 @@ pub restricted fn plan_allowing_single_finger(
 ) -> List<Outcome> fails NoSuchBend {
   weakens "A chosen bend may rest on only one finger, which can't hold the part square to the die."
 
+  claim terminates
   claim fails == any index in chosen { index < 0 or index >= blank.bends.size }
   claim if succeeds { result.size == blank.bends.size }
   claim if succeeds {

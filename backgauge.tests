@@ -389,3 +389,18 @@ test "the largest numbers are still exact" {
     and left.retract.to == Position { x: kilometre, r: kilometre, z: 20_000 - kilometre }
     and right.retract.finish_depth == 499_994_999
 }
+
+test "a size or a position can be anything up to a kilometre, and no more" {
+  expect Length.of(each(1, 1_000_000_000)) is not none
+  expect Length.of(each(0, 1_000_000_001)) is none
+  expect Distance.of(each(0, 1_000_000_000)) is not none
+  expect Distance.of(each(-1, 1_000_000_001)) is none
+  expect Coordinate.of(each(-1_000_000_000, 1_000_000_000)) is not none
+  expect Coordinate.of(each(-1_000_000_001, 1_000_000_001)) is none
+}
+
+test "fingers may touch unless they're given a gap" {
+  gauge = Backgauge { left: standard, right: standard }
+  expect outcome_of(gauge, tab(80_000)) is :two_fingers(_, _)
+  expect outcome_of(gauge, tab(79_999)) == :refused(:no_room_for_two)
+}
