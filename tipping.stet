@@ -67,10 +67,6 @@ pub proof fn swing_is_limited(die: Die, bend: Bend, pose: Pose, x: Int) {
   require x >= bend.flange_length - bend.edge_height or pose.sin == 0
 
   claim edge_is_in_front(die, bend, pose, x)
-
-  u = pose.unit
-  twice_overhang = 2 * bend.flange_length - die.opening
-  mul_monotonic(pose.cos, u, twice_overhang * u)
 }
 
 // The sine of the flange's angle is at most 4 * depth / opening, however the sheet curves.
@@ -83,8 +79,8 @@ pub proof fn tilt_is_limited(die: Die, bend: Bend, pose: Pose, depth: Int) {
 
   (u, s, c) = (pose.unit, pose.sin, pose.cos)
 
-  // This is where the 4 comes from: sin² is (1 + cos)(1 - cos), so a curve can tip the flange twice
-  // as far as a sharp fold does for the same depth.
+  // This is where the 4 comes from: sin² is (1 + cos)(1 - cos), so a curve can tip the flange
+  // twice as far as a sharp fold does for the same depth.
   prove s * s <= 2 * u * (u - c)
   multiply_both_sides(2 * (pose.radius * s + pose.run * c), die.opening * u * u, s)
   mul_monotonic(pose.radius * (u - c) + pose.run * s, depth * u * u, u)
@@ -111,6 +107,4 @@ pub proof fn rise_is_limited(die: Die, thickness: Int, bend: Bend, pose: Pose, d
   top = bend.edge_height + thickness
   prove twice_overhang * s * die.opening < 2 * (r - top) * u * die.opening
   prove twice_overhang * s * u < 2 * (r - top) * u * u
-  prove if depth == 0 { s == 0 and c == u }
-  prove top * c <= top * u
 }
