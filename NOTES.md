@@ -18,6 +18,7 @@
 - A finger exactly at the end of the die's clearance is allowed. But even with no clearance, the flange has to reach past the die's shoulder, or it would drop in.
 - A finger's whole width has to be on the edge, and its face has to cover the sheet's whole thickness and stand above it. Its middle is at a whole micrometre, so a finger of odd width needs an edge that's 1 µm longer.
 - A refusal gives one true reason, or one for each finger if the bend was chosen. There may be others, so putting it right doesn't promise that the bend can be gauged.
+- The fingers may touch each other, unless the backgauge is given a `finger_gap`.
 - Two fingers stand as far apart as they can, which squares the part best, and each as high as it can, which gives it the most time to pull back.
 - A retract never starts before the punch has pinched the sheet, and it's never cut short to fit the travel.
 - An edge that hangs below the die's top swings back into the fingers as soon as the ram moves. It can only be gauged if the ram waits at the pinch point while they pull back. They, and a parked finger, have to end up at least as far behind the edge as it hangs down.

@@ -92,11 +92,12 @@ The proofs about the moving edge are for an ideal air bend, which tipping.stet d
 The claims about refusals, their reasons and the best placement go by those two limits, which are cautious. So a bend may be refused that a press could have gauged, and a reason may ask for a longer or quicker retract than it really needs.
 
 ## What's only tested
-- That tipping.stet's geometry is written down correctly. Both limits are also compared with separate trigonometry, for sharp and curved air bends.
+- That the two limits also hold with real sines and cosines. The proofs use fractions, as fine as you like, so the rise and the swing are each compared with separate trigonometry, for sharp and curved air bends.
 - The words for each reason. Every sentence is checked on a bend that causes it.
 - That the ban stops a build.
 
 ## What's checked at run time
 The limits on sizes, positions and a `Span`'s order are checked where your program builds each value. The proofs take those values as given, and can't tell whether they match the real machine and part.
 
+## What isn't checked
 Nothing checks the rest of the part against the punch or the machine, or the fingers' paths from one bend to the next. NOTES.md has the assumptions.
