@@ -67,7 +67,7 @@ Every number is in whole micrometres. A size or a position can be up to a kilome
 
     backgauge.plan_allowing_single_finger(gauge, die, blank, [1])
 
-One finger can't hold the part square, so a shop can ban that call in its package.stet. A program that makes it then doesn't build.
+One finger can't hold the part square, so a shop can ban that call in its package.stet. A program that makes it then doesn't build. Even with no ban, someone else's package can only make it if the shop grants that.
 
 ```limits
 limits
@@ -77,7 +77,7 @@ limits
 ## What's proved
 For every machine, die and blank, through both calls:
 - Each bend gets one outcome, in order, and neither call panics or runs forever. The single-finger call fails just when a chosen index isn't in the blank.
-- The edge rests on two fingers at the flange's depth. A bend only gets one finger if it was chosen and two can't gauge it.
+- The edge rests on two fingers at the flange's depth. A bend only gets one finger if it was chosen and two can't gauge it. No other public function leads to the code that places one finger.
 - No finger is inside the die's opening plus its clearance, or outside its travel, whether it's gauging, pulled back or parked.
 - The two fingers are at least `finger_gap` apart along Z, and a parked one is at least its retract stroke behind the edge.
 - Each retract starts at or after the pinch. Until it has finished, the edge stays below the top of that finger and doesn't push into it.
@@ -94,7 +94,7 @@ The claims about refusals, their reasons and the best placement go by those two 
 ## What's only tested
 - That the two limits also hold with real sines and cosines. The proofs use fractions, as fine as you like, so the rise and the swing are each compared with separate trigonometry, for sharp and curved air bends.
 - The words for each reason. Every sentence is checked on a bend that causes it.
-- That the ban stops a build.
+- That a build is stopped by the ban, by a ban on every opt-out, or by a package that makes the call with no grant.
 
 ## What's checked at run time
 The limits on sizes, positions and a `Span`'s order are checked where your program builds each value. The proofs take those values as given, and can't tell whether they match the real machine and part.

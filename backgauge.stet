@@ -6,6 +6,9 @@ must not panic
 
 part setup, flange, finger, placement, single, messages, rules, choices, reasons
 
+// A shop bans one finger by naming that one call, so no other public function may lead to it.
+claim never uses place_one except [plan_allowing_single_finger]
+
 // Returns an outcome for each of the blank's bends, in order. A bend that two fingers can't gauge
 // is refused, and the others are still placed.
 pub fn plan(gauge: Backgauge, die: Die, blank: Blank) -> List<Outcome> {

@@ -4,10 +4,20 @@ set -e
 
 package=$PWD
 shop=$(mktemp -d)
-trap 'rm -rf "$shop"' EXIT
+vendor=$(mktemp -d)
+trap 'rm -rf "$shop" "$vendor"' EXIT
 
 # Prints the block of README.md that's marked with the given word.
 readme_block() { sed -n "/^\`\`\`$1\$/,/^\`\`\`\$/p" "$package/README.md" | sed '1d;$d'; }
+
+# The build has to fail, with a message that matches the given pattern.
+expect_refusal() {
+  if stet build > refusal 2>&1; then
+    echo "It was built, and should have been refused."
+    exit 1
+  fi
+  grep "$1" refusal
+}
 
 cd "$shop"
 mkdir src
@@ -26,13 +36,30 @@ readme_block text | diff - printed
 echo "The ban stops a program that makes the single-finger call."
 sed 's/plan(gauge, die, blank)/plan_allowing_single_finger(gauge, die, blank, [1])/' src/main.stet > edited
 mv edited src/main.stet
-if stet build > refusal 2>&1; then
-  echo "It was built in spite of the ban."
-  exit 1
-fi
-grep 'plan_allowing_single_finger, which nobody may use' refusal
+expect_refusal 'plan_allowing_single_finger, which nobody may use'
+
+echo "So does a ban on every opt-out, which doesn't name the call."
+{ cat without-ban; printf '\nlimits\n  nobody may use other opt-outs\n'; } > package.stet
+expect_refusal 'refuses .*plan_allowing_single_finger'
 
 echo "Without the ban, that program gauges the tab on one finger."
 cp without-ban package.stet
 stet build
 tmp/main | grep -x 'only the left finger'
+
+echo "Even with no ban, someone else's package needs the shop's grant to make the call."
+cp "$package/package.stet" "$vendor"
+cat > "$vendor/cam.stet" <<'END'
+pub module
+
+import shop/backgauge { Backgauge, Blank, Die, NoSuchBend, Outcome }
+
+pub fn plan(gauge: Backgauge, die: Die, blank: Blank) -> List<Outcome> fails NoSuchBend
+  uses backgauge.plan_allowing_single_finger {
+  backgauge.plan_allowing_single_finger(gauge, die, blank, [1])
+}
+END
+(cd "$vendor" && stet add "$package" shop/backgauge)
+stet add "$vendor" acme/cam
+{ echo 'import acme/cam'; readme_block stet | sed 's/backgauge.plan(/cam.plan(/'; } > src/main.stet
+expect_refusal 'package-not-granted.*plan_allowing_single_finger'
