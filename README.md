@@ -97,7 +97,7 @@ The claims about refusals, their reasons and the best placement go by those two 
 - That a build is stopped by the ban, by a ban on every opt-out, or by a package that makes the call with no grant.
 
 ## What's checked at run time
-The limits on sizes, positions and a `Span`'s order are checked where your program builds each value. The proofs take those values as given, and can't tell whether they match the real machine and part.
+The limits on sizes, positions and a `Span`'s order are checked where your program builds each value. It's proved that every number within those limits is accepted, and so is every `Span` that's in order. The proofs can't tell whether your values match the real machine and part.
 
 ## What isn't checked
 Nothing checks the rest of the part against the punch or the machine, or the fingers' paths from one bend to the next. NOTES.md has the assumptions.

@@ -209,6 +209,15 @@ test "on an edge that's longer than their travel, the fingers go as far as they 
   expect left.position.z == 0 and right.position.z == 1_000_000
 }
 
+test "fingers whose R and Z are set by hand stay where they are" {
+  r = Span { min: 12_000, max: 12_000 }
+  left = Finger { ..standard, r, z: Span { min: 400_000, max: 400_000 } }
+  right = Finger { ..standard, r, z: Span { min: 600_000, max: 600_000 } }
+  expect outcome_of(Backgauge { left, right }, flange(48_000)) is :two_fingers(first, second)
+    and first.position == Position { x: 48_000, r: 12_000, z: 400_000 }
+    and second.position == Position { x: 48_000, r: 12_000, z: 600_000 }
+}
+
 test "each finger has its own height and retract depth" {
   gauge = Backgauge { ..twins, right: Finger { ..standard, face_height: 22_000 } }
   :two_fingers(left, right) = outcome_of(gauge, flange(48_000)) else panic("not placed")

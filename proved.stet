@@ -1,7 +1,9 @@
 // Harm that must never happen, as a caller would see it. These claims use none of the definitions
 // in rules.stet, so a mistake there can't hide here too.
 
-import ./backgauge { Backgauge, Bend, Blank, Die, Outcome, Position, Stop }
+import ./backgauge {
+  Backgauge, Bend, Blank, Coordinate, Die, Distance, Length, Outcome, Position, Span, Stop,
+}
 import ./tipping { Pose, edge_is_in_front, edge_is_under, is_air_bend, ram_is_no_deeper }
 
 spec fn stops(outcome: Outcome) -> [Stop] {
@@ -69,4 +71,21 @@ pub fn plan_with_single_fingers_does_no_harm(
   }
 
   backgauge.plan_allowing_single_finger(gauge, die, blank, chosen)
+}
+
+// Every other claim takes its inputs as given, and would stay true if a type shut out a real
+// machine or part.
+pub proof fn sizes_go_up_to_a_kilometre(n: Int) {
+  claim (Length.of(n) is not none) == (1 <= n <= 1_000_000_000)
+  claim (Distance.of(n) is not none) == (0 <= n <= 1_000_000_000)
+  claim (Coordinate.of(n) is not none) == (-1_000_000_000 <= n <= 1_000_000_000)
+}
+
+// That includes the travel of an axis that can't move.
+pub fn any_ordered_span_can_be_built(min: Coordinate, max: Coordinate) -> Span {
+  require min <= max
+
+  claim never panics
+
+  Span { min, max }
 }
