@@ -76,7 +76,7 @@ limits
 
 ## What's proved
 For every machine, die and blank, through both calls:
-- Each bend gets one outcome, in order, and neither call panics or runs forever. The single-finger call fails just when a chosen index isn't in the blank.
+- Each bend gets one outcome, in order, and neither call panics or runs forever. The single-finger call fails just when a chosen index isn't in the blank, and names such an index.
 - The edge rests on two fingers at the flange's depth. A bend only gets one finger if it was chosen and two can't gauge it. No other public function leads to the code that places one finger.
 - No finger is inside the die's opening plus its clearance, or outside its travel, whether it's gauging, pulled back or parked.
 - The two fingers are at least `finger_gap` apart along Z, and a parked one is at least its retract stroke behind the edge.

@@ -38,6 +38,10 @@ pub restricted fn plan_allowing_single_finger(
 
   claim terminates
   claim fails == any index in chosen { index < 0 or index >= blank.bends.size }
+  claim if fails NoSuchBend(missing) {
+    chosen.has(missing.index) and not (0 <= missing.index < blank.bends.size)
+  }
+
   claim if succeeds { result.size == blank.bends.size }
   claim if succeeds {
     every i, bend in blank.bends {
