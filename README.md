@@ -87,7 +87,7 @@ For every machine, die and blank, through both calls:
 - Each finger stands as high as it can, and its `start_depth` is the latest that's safe, up to half the die's opening.
 - A refusal's reason is true of the bend and of the finger that it names, and so is any number in it. A bend that was chosen is refused with an obstacle for each finger, unless its flange is too short. reasons.stet says what each reason means.
 
-The proofs about the moving edge are for an ideal air bend, which tipping.stet describes. The sheet curves with any radius under the punch, and the flange stays rigid as it tips about the die's shoulder, from flat to upright. From that it's proved that the edge rises by at most `4 × ram depth × overhang / opening`, where the overhang is the flange's length beyond the shoulder, and that it swings back no further than it hangs. **That a real sheet moves this way is assumed.** Nothing has been tried on a press.
+The proofs about the moving edge are for an ideal air bend, which tipping.stet describes. The sheet curves with any radius under the punch, and the flange stays rigid as it tips about the die's shoulder, from flat to upright. It doesn't sag, and its underside doesn't stretch. From that it's proved that the edge rises by at most `4 × ram depth × overhang / opening`, where the overhang is the flange's length beyond the shoulder, and that it swings back no further than it hangs. **That a real sheet moves this way is assumed.** Nothing has been tried on a press.
 
 The claims about refusals, their reasons and the best placement go by those two limits, which are cautious. So a bend may be refused that a press could have gauged, and a reason may ask for a longer or quicker retract than it really needs.
 
@@ -100,4 +100,10 @@ The claims about refusals, their reasons and the best placement go by those two 
 The limits on sizes, positions and a `Span`'s order are checked where your program builds each value. It's proved that every number within those limits is accepted, and so is every `Span` that's in order. The proofs can't tell whether your values match the real machine and part.
 
 ## What isn't checked
-Nothing checks the rest of the part against the punch or the machine, or the fingers' paths from one bend to the next. NOTES.md has the assumptions.
+- **Sag.** The bottom of a finger's face is usually level with the sheet's underside, so a long, thin flange can droop and slide under it. To leave a margin, give a `face_height` that's less than the real one.
+- **The die's body.** A face can reach below the die's top, so give a `clearance` that goes past the back of the die.
+- **Stretch.** A real sheet's underside stretches as it's bent, and pushes the edge back a little. On thick plate, start the retract at the pinch.
+- **The rest of the part.** Only the gauged edge is followed, and earlier bends don't change later ones. Anything else can hit the punch, the machine or a finger, as a trough in the flange may when it swings back.
+- **Moves between bends.** One finger's next position may be beyond where the other stands now, so your program has to order the moves.
+
+NOTES.md has the assumptions.

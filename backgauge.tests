@@ -130,7 +130,7 @@ test "a finger that can't go as high pulls back sooner" {
   expect found.r == 7_000 and found.finish_depth == 499
 }
 
-test "a flange that never reaches the finger still gets a depth that the ram can reach" {
+test "a flange that never reaches the finger has its retract start at half the opening" {
   found = reach(standard, flange(10_000))
   expect found.start_depth == 8_000 and found.finish_depth == 8_200
 }
