@@ -413,3 +413,74 @@ test "fingers may touch unless they're given a gap" {
   expect outcome_of(gauge, tab(80_000)) is :two_fingers(_, _)
   expect outcome_of(gauge, tab(79_999)) == :refused(:no_room_for_two)
 }
+
+// README.md's machine and die.
+const shop_finger = Finger { ..standard, z: Span { min: 0, max: 1_250_000 }, face_height: 15_000 }
+const wide_v16 = Die { ..v16, width: 60_000 }
+
+// The ram waits while this one pulls back.
+const awaited_finger = Finger { ..shop_finger, ram_travel_during_retract: 0 }
+
+// This one can't lift its face above the die's top.
+const low_finger = Finger { ..shop_finger, r: Span { min: -20_000, max: 5_000 } }
+
+fn shop_flange(length: Length) -> Bend {
+  Bend { flange_length: length, edge: Span { min: 425_000, max: 825_000 } }
+}
+
+fn pair_outcome(finger: Finger, die: Die, bend: Bend, thickness: Length = 2_000) -> Outcome {
+  gauge = Backgauge { left: finger, right: finger, finger_gap: 10_000 }
+  plan(gauge, die, Blank { thickness, bends: [bend] })[0]
+}
+
+// The R and the start depth that both fingers get at the ends of a `shop_flange`.
+fn height_and_start(finger: Finger, die: Die, bend: Bend, thickness: Length = 2_000) -> (Int, Int) {
+  :two_fingers(left, right) = pair_outcome(finger, die, bend, thickness) else panic("not placed")
+  expect left.position == Position { x: bend.flange_length, r: right.position.r, z: 445_000 }
+  expect right.position == Position { ..left.position, z: 805_000 }
+  expect left.retract.start_depth == right.retract.start_depth
+  (left.position.r, left.retract.start_depth)
+}
+
+test "a face that's level with the die's top may stand over its body" {
+  expect height_and_start(shop_finger, wide_v16, shop_flange(10_000)) == (15_000, 8_000)
+}
+
+test "a finger doesn't follow a hanging edge into the die's body" {
+  inside = Bend { ..shop_flange(25_000), edge_height: -10_000 }
+  expect words_for(pair_outcome(awaited_finger, wide_v16, inside))
+    == "the left finger would hit the die's body"
+  behind = Bend { ..inside, flange_length: 32_000 }
+  expect height_and_start(awaited_finger, wide_v16, behind) == (5_000, 0)
+}
+
+test "a finger that can't rise above the die stays the clearance behind its body" {
+  expect words_for(pair_outcome(low_finger, wide_v16, shop_flange(each(10_000, 31_999))))
+    == "the left finger would hit the die's body"
+  expect height_and_start(low_finger, wide_v16, shop_flange(32_000)) == (5_000, 299)
+  expect words_for(pair_outcome(low_finger, Die { ..v16, width: 60_001 }, shop_flange(32_000)))
+    == "the left finger would hit the die's body"
+}
+
+test "a width that's left out, or is no more than the opening, changes nothing" {
+  die = each(v16, Die { ..v16, width: 1 }, Die { ..v16, width: 16_000 })
+  expect height_and_start(low_finger, die, shop_flange(10_000)) == (5_000, 5_799)
+}
+
+// A short tab is gauged alone, beside a `low_finger` whose X travel ends at `right_x`.
+fn outcome_beside_low_finger(right_x: Distance) -> Outcome {
+  right = Finger { ..low_finger, x: Span { min: 0, max: right_x } }
+  gauge = Backgauge { left: shop_finger, right, finger_gap: 10_000 }
+  bend = Bend { flange_length: 10_000, edge: Span { min: 595_000, max: 655_000 } }
+  plan_allowing_single_finger(gauge, wide_v16, blank_of([bend]), [0])[0]
+}
+
+test "a finger isn't parked in the die's body" {
+  :one_finger(side, stop, parked) = outcome_beside_low_finger(32_000) else panic("not placed")
+  expect side == :left and stop.retract.start_depth == 8_000
+  expect stop.position == Position { x: 10_000, r: 15_000, z: 625_000 }
+  expect parked == Position { x: 32_000, r: 5_000, z: 1_250_000 }
+  expect words_for(outcome_beside_low_finger(31_999))
+    == "the left finger needs the other one parked clear, and there's no room for that, "
+      + "and the right finger would hit the die's body"
+}

@@ -37,7 +37,13 @@ pub data Finger {
 pub data Backgauge { left: Finger, right: Finger, finger_gap: Distance = 0 }
 
 // A V-die. Fingers stay `clearance` away from its opening.
-pub data Die { opening: Length, clearance: Distance }
+pub data Die {
+  opening: Length,
+  clearance: Distance,
+  // The whole body's, centred on the bend line. A face that reaches below the die's top stays
+  // `clearance` behind the body too. A width that's no more than the opening changes nothing.
+  width: Distance = 0,
+}
 
 // One bend, as the part lies on the die just before it's made.
 pub data Bend {
