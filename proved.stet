@@ -2,17 +2,9 @@
 // in rules.stet, so a mistake there can't hide here too.
 
 import ./backgauge {
-  Backgauge, Bend, Blank, Coordinate, Die, Distance, Length, Outcome, Position, Span, Stop,
+  Backgauge, Bend, Blank, Coordinate, Die, Distance, Finger, Length, Outcome, Position, Span, Stop,
 }
 import ./tipping { Pose, edge_is_in_front, edge_is_under, is_air_bend, ram_is_no_deeper }
-
-spec fn stops(outcome: Outcome) -> [Stop] {
-  match outcome {
-    :two_fingers(left, right) => [left, right]
-    :one_finger(_, stop, _) => [stop]
-    :refused(_) => []
-  }
-}
 
 // Whether a finger is out from under the punch, and out of the sheet's way as it's pushed in.
 spec fn is_out_of_the_way(die: Die, bend: Bend, at: Position) -> Bool {
@@ -36,25 +28,55 @@ spec fn leaves_in_time(die: Die, thickness: Int, bend: Bend, stop: Stop) -> Bool
   }
 }
 
-spec fn is_harmless(die: Die, blank: Blank, bend: Bend, outcome: Outcome) -> Bool {
-  (if outcome is :one_finger(_, _, parked) {
-    is_out_of_the_way(die, bend, parked) and is_never_hit(die, bend, parked)
-  })
-    and every stop in stops(outcome) {
-      is_out_of_the_way(die, bend, stop.position)
-        // The sheet can't ride over the finger, and isn't let go before the punch holds it.
-        and stop.position.r > bend.edge_height + blank.thickness
-        and stop.retract.start_depth >= 0
-        // The finger moves away from the punch.
-        and stop.retract.to.x > stop.position.x
-        and leaves_in_time(die, blank.thickness, bend, stop)
-        and is_never_hit(die, bend, stop.retract.to)
-    }
+// No point of the face is in the die, or within the clearance of it.
+spec fn is_outside_die(finger: Finger, die: Die, x: Int, top: Int) -> Bool {
+  every r in top - finger.face_height..=top {
+    not (r < 0 and 2 * (x.abs() - die.clearance) < max(die.width, die.opening))
+  }
+}
+
+spec fn gauges_harmlessly(finger: Finger, die: Die, blank: Blank, bend: Bend, stop: Stop) -> Bool {
+  is_out_of_the_way(die, bend, stop.position)
+    // The sheet can't ride over the finger, and isn't let go before the punch holds it.
+    and stop.position.r > bend.edge_height + blank.thickness
+    and stop.retract.start_depth >= 0
+    // The finger moves away from the punch, and is outside the die all the way.
+    and stop.retract.to.x > stop.position.x
+    and stop.retract.to.r == stop.position.r
+    and (every x in stop.position.x..=stop.retract.to.x {
+      is_outside_die(finger, die, x, stop.position.r)
+    })
+    and leaves_in_time(die, blank.thickness, bend, stop)
+    and is_never_hit(die, bend, stop.retract.to)
+}
+
+spec fn waits_harmlessly(finger: Finger, die: Die, bend: Bend, at: Position) -> Bool {
+  is_out_of_the_way(die, bend, at)
+    and is_outside_die(finger, die, at.x, at.r)
+    and is_never_hit(die, bend, at)
+}
+
+spec fn is_harmless(
+  gauge: Backgauge,
+  die: Die,
+  blank: Blank,
+  bend: Bend,
+  outcome: Outcome,
+) -> Bool {
+  match outcome {
+    :two_fingers(left, right) => gauges_harmlessly(gauge.left, die, blank, bend, left)
+      and gauges_harmlessly(gauge.right, die, blank, bend, right)
+    :one_finger(:left, stop, parked) => gauges_harmlessly(gauge.left, die, blank, bend, stop)
+      and waits_harmlessly(gauge.right, die, bend, parked)
+    :one_finger(:right, stop, parked) => gauges_harmlessly(gauge.right, die, blank, bend, stop)
+      and waits_harmlessly(gauge.left, die, bend, parked)
+    :refused(_) => true
+  }
 }
 
 pub proof fn plan_does_no_harm(gauge: Backgauge, die: Die, blank: Blank) {
   claim every i, outcome in backgauge.plan(gauge, die, blank) {
-    is_harmless(die, blank, blank.bends[i], outcome) and outcome is not :one_finger(_, _, _)
+    is_harmless(gauge, die, blank, blank.bends[i], outcome) and outcome is not :one_finger(_, _, _)
   }
 }
 
@@ -67,7 +89,7 @@ pub fn plan_with_single_fingers_does_no_harm(
   claim if every index in chosen { 0 <= index < blank.bends.size } {
     succeeds
       and result.size == blank.bends.size
-      and every i, outcome in result { is_harmless(die, blank, blank.bends[i], outcome) }
+      and every i, outcome in result { is_harmless(gauge, die, blank, blank.bends[i], outcome) }
   }
 
   backgauge.plan_allowing_single_finger(gauge, die, blank, chosen)

@@ -19,8 +19,8 @@ spec fn is_safe_pair(
 
 spec fn is_safe_stop(finger: Finger, die: Die, thickness: Int, bend: Bend, stop: Stop) -> Bool {
   edge_rests_on(finger, die, thickness, bend, stop.position)
-    and clears_die(die, stop.position)
-    and clears_die(die, stop.retract.to)
+    and clears_die(finger, die, stop.position)
+    and clears_die(finger, die, stop.retract.to)
     and is_within_travel(finger, stop.position)
     and is_within_travel(finger, stop.retract.to)
     and is_full_retract(finger, stop)
@@ -39,7 +39,14 @@ spec fn edge_rests_on(finger: Finger, die: Die, thickness: Int, bend: Bend, at: 
     and 2 * at.z + finger.width <= 2 * bend.edge.max
 }
 
-spec fn clears_die(die: Die, at: Position) -> Bool { 2 * at.x >= die.opening + 2 * die.clearance }
+spec fn clears_die(finger: Finger, die: Die, at: Position) -> Bool {
+  2 * at.x >= die.opening + 2 * die.clearance and clears_body(finger, die, at.x, at.r)
+}
+
+// The face is over the die's top, or else it's the clearance behind the die's body.
+spec fn clears_body(finger: Finger, die: Die, x: Int, r: Int) -> Bool {
+  r >= finger.face_height or 2 * x >= die.width + 2 * die.clearance
+}
 
 // An edge that hangs below the die's top can swing back by as much as it hangs.
 spec fn clears_swing(bend: Bend, at: Position) -> Bool {
@@ -135,7 +142,7 @@ spec fn is_safe_single(
 spec fn is_safely_parked(finger: Finger, die: Die, bend: Bend, at: Position) -> Bool {
   at.x >= bend.flange_length + finger.retract_stroke
     and clears_swing(bend, at)
-    and clears_die(die, at)
+    and clears_die(finger, die, at)
     and is_within_travel(finger, at)
 }
 
