@@ -20,7 +20,7 @@ fn main() {
   }
 
   gauge = Backgauge { left: finger, right: finger, finger_gap: 10_000 }
-  die = Die { opening: 16_000, clearance: 2_000 }
+  die = Die { opening: 16_000, clearance: 2_000, width: 60_000 }
   blank = Blank {
     thickness: 2_000,
     bends: [
@@ -59,8 +59,14 @@ Every number is in whole micrometres. A size or a position can be up to a kilome
 | X, `flange_length` | From the die's centre line back to the finger's face, or to the flange's edge |
 | R | From the die's top up to the top of the finger's face |
 | `edge_height` | From the die's top up to the edge's underside. Give it if an earlier bend has moved the edge |
+| The die's `width` | Across its whole body, which is centred on the bend line |
 | Z, `edge` | Along the bend, from left to right. A finger's Z is the middle of its face |
 | Ram depth | Down from where the punch pinches the sheet. Start a retract between 0 and its `start_depth` |
+
+## The die's body
+A face reaches below the die's top if the edge hangs down, or the R travel is short. It then has to stand at least the `clearance` behind the die's body, or the bend is refused. A face whose bottom is level with the die's top, or higher, may stand over the body.
+
+**Give the die its `width`.** If that's left out, or is no more than the opening, fingers are only kept clear of the opening.
 
 ## Gauging on one finger
 `plan` never gives `:one_finger`. If a flange leaves no room for two, choose its bend by its index in `blank.bends`:
@@ -79,6 +85,7 @@ For every machine, die and blank, through both calls:
 - Each bend gets one outcome, in order, and neither call panics or runs forever. The single-finger call fails just when a chosen index isn't in the blank, and names such an index.
 - The edge rests on two fingers at the flange's depth. A bend only gets one finger if it was chosen and two can't gauge it. No other public function leads to the code that places one finger.
 - No finger is inside the die's opening plus its clearance, or outside its travel, whether it's gauging, pulled back or parked.
+- No part of a face is below the die's top and within the die's body plus its clearance, whether it's gauging, on its way back, pulled back or parked.
 - The two fingers are at least `finger_gap` apart along Z, and a parked one is at least its retract stroke behind the edge.
 - Each retract starts at or after the pinch. Until it has finished, the edge stays below the top of that finger and doesn't push into it.
 - The edge never swings back past a finger that's pulled back or parked. If it hangs below the die's top, both fingers are at least that far behind it before the ram passes the pinch point.
@@ -101,9 +108,8 @@ The limits on sizes, positions and a `Span`'s order are checked where your progr
 
 ## What isn't checked
 - **Sag.** The bottom of a finger's face is usually level with the sheet's underside, so a long, thin flange can droop and slide under it. To leave a margin, give a `face_height` that's less than the real one.
-- **The die's body.** A face can reach below the die's top, so give a `clearance` that goes past the back of the die.
 - **Stretch.** A real sheet's underside stretches as it's bent, and pushes the edge back a little. On thick plate, start the retract at the pinch.
 - **The rest of the part.** Only the gauged edge is followed, and earlier bends don't change later ones. Anything else can hit the punch, the machine or a finger, as a trough in the flange may when it swings back.
-- **Moves between bends.** One finger's next position may be beyond where the other stands now, so your program has to order the moves.
+- **Moves between bends.** One finger's next position may be beyond where the other stands now, and a straight line to it may cut through the die's body. So your program has to order the moves.
 
 NOTES.md has the assumptions.

@@ -18,6 +18,7 @@ pub type Obstacle =
   | no_room_to_retract
   | face_too_low
   | height_out_of_reach
+  | die_body_in_the_way
   | wider_than_edge
   | edge_out_of_reach
   | retract_too_short(least_stroke: Int)
@@ -65,6 +66,10 @@ fn Finger.reach(self, die: Die, thickness: Length, bend: Bend) -> Reach fails Ob
   if @face_height <= thickness { fail :face_too_low }
   r = min(bend.edge_height + @face_height, @r.max)
   if r < @r.min or r <= bend.edge_height + thickness { fail :height_out_of_reach }
+  prove covers_edge(self, thickness, bend, r)
+
+  // Standing lower would be no help, and pulling back only takes it further from the die.
+  if @hits_die_body(die, x, r) { fail :die_body_in_the_way }
 
   half_width = @width.ceil_div(2)
   if bend.edge.max - bend.edge.min < 2 * half_width { fail :wider_than_edge }
@@ -82,6 +87,11 @@ fn Finger.reach(self, die: Die, thickness: Length, bend: Bend) -> Reach fails Ob
   start_depth = min(deadline - @ram_travel_during_retract, die.opening / 2)
   finish_depth = start_depth + @ram_travel_during_retract
   Reach { x, r, min_z, max_z, retract_x, start_depth, finish_depth }
+}
+
+// Whether the face would reach below the die's top, and be less than the clearance behind its body.
+fn Finger.hits_die_body(self, die: Die, x: Coordinate, r: Coordinate) -> Bool {
+  r - @face_height < 0 and x < die.width.ceil_div(2) + die.clearance
 }
 
 fn Reach.stop_at(self, z: Coordinate) -> Stop {

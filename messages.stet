@@ -23,6 +23,7 @@ pub Obstacle is Shown {
       :no_room_to_retract => "has too little X travel left to pull back"
       :face_too_low => "has a face that's no taller than the sheet is thick"
       :height_out_of_reach => "can't cover the edge within its R travel"
+      :die_body_in_the_way => "would hit the die's body"
       :wider_than_edge => "is too wide for the edge"
       :edge_out_of_reach => "can't get onto the edge within its Z travel"
       :retract_too_short(stroke) => "has to pull back {stroke} µm to clear the edge as it swings"

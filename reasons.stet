@@ -87,6 +87,12 @@ spec fn is_true_of_finger(
     :face_too_low => finger.face_height <= thickness
     :height_out_of_reach => finger.face_height > thickness
       and every r in finger.r.min..=finger.r.max { not covers_edge(finger, thickness, bend, r) }
+    :die_body_in_the_way => die.width > die.opening
+      and (any r in finger.r.min..=finger.r.max { covers_edge(finger, thickness, bend, r) })
+      and every r in finger.r.min..=finger.r.max {
+        not (covers_edge(finger, thickness, bend, r)
+          and clears_body(finger, die, bend.flange_length, r))
+      }
     :wider_than_edge => every z: Int { not is_on_edge(finger, bend, z) }
     :edge_out_of_reach => (any z: Int { is_on_edge(finger, bend, z) })
       and every z in finger.z.min..=finger.z.max { not is_on_edge(finger, bend, z) }
@@ -107,7 +113,9 @@ spec fn is_latest_deadline(
 ) -> Bool {
   depth >= 0
     and (any r in finger.r.min..=finger.r.max {
-      covers_edge(finger, thickness, bend, r) and edge_is_below(die, thickness, bend, depth, r)
+      covers_edge(finger, thickness, bend, r)
+        and clears_body(finger, die, bend.flange_length, r)
+        and edge_is_below(die, thickness, bend, depth, r)
     })
     and every r in finger.r.min..=finger.r.max {
       not (covers_edge(finger, thickness, bend, r)

@@ -45,6 +45,8 @@ fn place_one(gauge: Backgauge, side: Side, die: Die, thickness: Length, bend: Be
     return :blocked(:other_finger_in_the_way)
   }
 
+  if idle.hits_die_body(die, idle.x.max, idle.r.max) { return :blocked(:other_finger_in_the_way) }
+
   (parked_z, min_z, max_z) = match side {
     :left => (idle.z.max, reach.min_z, min(reach.max_z, idle.z.max - gauge.least_spacing()))
     :right => (idle.z.min, max(reach.min_z, idle.z.min + gauge.least_spacing()), reach.max_z)
