@@ -484,3 +484,54 @@ test "a finger isn't parked in the die's body" {
     == "the left finger needs the other one parked clear, and there's no room for that, "
       + "and the right finger would hit the die's body"
 }
+
+test "a face reaches down by the sag, and its retract is timed from the undrooped edge" {
+  bend = Bend { ..shop_flange(200_000), sag: 1_300 }
+  expect height_and_start(shop_finger, wide_v16, bend, thickness: 800) == (13_700, 68)
+}
+
+test "a finger that's lowered for a sag may have too little time, unless the ram waits" {
+  bend = Bend { ..shop_flange(250_000), sag: 3_000 }
+  expect height_and_start(awaited_finger, wide_v16, bend, thickness: 800) == (12_000, 185)
+  expect words_for(pair_outcome(shop_finger, wide_v16, bend, thickness: 800))
+    == "the left finger can't finish pulling back by a ram depth of 185 µm"
+}
+
+test "a face has to be taller than the sheet and its sag together" {
+  bend = Bend { ..shop_flange(100_000), sag: 12_999 }
+  expect height_and_start(awaited_finger, wide_v16, bend) == (2_001, 0)
+  expect words_for(pair_outcome(awaited_finger, wide_v16, Bend { ..bend, sag: 13_000 }))
+    == "the left finger has a face that's too short for the sheet and its sag"
+}
+
+test "a face that's too short for the sheet alone isn't blamed on the sag" {
+  bend = Bend { ..shop_flange(100_000), sag: 1_000 }
+  expect pair_outcome(shop_finger, wide_v16, bend, thickness: 15_000)
+    == :refused(:finger_blocked(:left, :face_too_low))
+}
+
+test "a sag can't lower a face into the die's body" {
+  expect words_for(pair_outcome(shop_finger, wide_v16, Bend { ..shop_flange(10_000), sag: 1 }))
+    == "the left finger would hit the die's body"
+  raised = Bend { ..shop_flange(10_000), edge_height: 1_000, sag: 1_000 }
+  expect height_and_start(shop_finger, wide_v16, raised) == (15_000, 8_000)
+}
+
+test "the R travel has to go low enough for the sag" {
+  finger = Finger { ..shop_finger, r: Span { min: 14_000, max: 150_000 } }
+  bend = Bend { ..shop_flange(48_000), sag: 1_000 }
+  expect height_and_start(finger, wide_v16, bend) == (14_000, 999)
+  expect pair_outcome(finger, wide_v16, Bend { ..bend, sag: 1_001 })
+    == :refused(:finger_blocked(:left, :height_out_of_reach))
+}
+
+test "a sag doesn't count as hanging, even if it's more than the retract's stroke" {
+  finger = Finger { ..shop_finger, retract_stroke: 1_000 }
+  bend = Bend { ..shop_flange(48_000), sag: 3_000 }
+  expect height_and_start(finger, wide_v16, bend) == (12_000, 799)
+}
+
+test "a single finger reaches down by the sag too" {
+  expect outcome_if_chosen(twins, Bend { ..tab(60_000), sag: 3_000 }) is :one_finger(:left, stop, _)
+    and stop.position.r == 9_000
+}

@@ -53,6 +53,8 @@ pub data Bend {
   edge: Span,
   // The R of that edge's underside. It's 0 unless an earlier bend has raised or lowered the edge.
   edge_height: Coordinate = 0,
+  // The most that the edge may droop below `edge_height`.
+  sag: Distance = 0,
 }
 
 // A flat blank, with its bends in the order that they're made.
