@@ -35,10 +35,17 @@ spec fn is_outside_die(finger: Finger, die: Die, x: Int, top: Int) -> Bool {
   }
 }
 
+// However far the edge has drooped, it can neither slide under the face nor ride over it.
+spec fn catches_edge(finger: Finger, thickness: Int, bend: Bend, top: Int) -> Bool {
+  every underside in bend.edge_height - bend.sag..=bend.edge_height {
+    top - finger.face_height <= underside and underside + thickness < top
+  }
+}
+
 spec fn gauges_harmlessly(finger: Finger, die: Die, blank: Blank, bend: Bend, stop: Stop) -> Bool {
   is_out_of_the_way(die, bend, stop.position)
-    // The sheet can't ride over the finger, and isn't let go before the punch holds it.
-    and stop.position.r > bend.edge_height + blank.thickness
+    and catches_edge(finger, blank.thickness, bend, stop.position.r)
+    // The sheet isn't let go before the punch holds it.
     and stop.retract.start_depth >= 0
     // The finger moves away from the punch, and is outside the die all the way.
     and stop.retract.to.x > stop.position.x

@@ -127,9 +127,9 @@ spec fn has_safe_stop(finger: Finger, die: Die, thickness: Int, bend: Bend) -> B
   any stop: Stop { is_safe_stop(finger, die, thickness, bend, stop) }
 }
 
-// With its top at `r`, the face covers the sheet's thickness and stands above it.
+// With its top at `r`, the face covers the sag and the sheet's thickness, and stands above them.
 spec fn covers_edge(finger: Finger, thickness: Int, bend: Bend, r: Int) -> Bool {
-  r - finger.face_height <= bend.edge_height and bend.edge_height + thickness < r
+  r - finger.face_height <= bend.edge_height - bend.sag and bend.edge_height + thickness < r
 }
 
 // With its middle at `z`, the face's whole width is on the edge.

@@ -29,11 +29,11 @@ spec fn is_safe_stop(finger: Finger, die: Die, thickness: Int, bend: Bend, stop:
 }
 
 // The flange lies over the die's shoulder, and its edge meets the finger's face across the sheet's
-// whole thickness and the finger's whole width.
+// whole thickness and the finger's whole width, however far it droops within its sag.
 spec fn edge_rests_on(finger: Finger, die: Die, thickness: Int, bend: Bend, at: Position) -> Bool {
   2 * bend.flange_length > die.opening
     and at.x == bend.flange_length
-    and at.r - finger.face_height <= bend.edge_height
+    and at.r - finger.face_height <= bend.edge_height - bend.sag
     and bend.edge_height + thickness <= at.r
     and 2 * bend.edge.min <= 2 * at.z - finger.width
     and 2 * at.z + finger.width <= 2 * bend.edge.max
