@@ -59,14 +59,20 @@ Every number is in whole micrometres. A size or a position can be up to a kilome
 | X, `flange_length` | From the die's centre line back to the finger's face, or to the flange's edge |
 | R | From the die's top up to the top of the finger's face |
 | `edge_height` | From the die's top up to the edge's underside. Give it if an earlier bend has moved the edge |
+| `sag` | From the edge's underside down to the lowest that it may droop |
 | The die's `width` | Across its whole body, which is centred on the bend line |
 | Z, `edge` | Along the bend, from left to right. A finger's Z is the middle of its face |
 | Ram depth | Down from where the punch pinches the sheet. Start a retract between 0 and its `start_depth` |
 
 ## The die's body
-A face reaches below the die's top if the edge hangs down, or the R travel is short. It then has to stand at least the `clearance` behind the die's body, or the bend is refused. A face whose bottom is level with the die's top, or higher, may stand over the body.
+A face reaches below the die's top if the edge hangs or sags below it, or the R travel is short. It then has to stand at least the `clearance` behind the die's body, or the bend is refused. A face whose bottom is level with the die's top, or higher, may stand over the body.
 
 **Give the die its `width`.** If that's left out, or is no more than the opening, fingers are only kept clear of the opening.
+
+## Sag
+A long, thin flange droops, and could slide under a finger. **Give such a bend its `sag`,** which is 0 if it's left out. The package doesn't estimate it. The face then reaches that far below the edge's underside, so it has to be taller than the sheet and the sag together.
+
+The retract is timed from the undrooped height, so a lowered face has to pull back sooner. Sag doesn't make an edge count as hanging, but a face that it lowers has to clear the die's body. So leave it out for a flat flange that's short enough to lie on the die, since even 1 µm would have that bend refused.
 
 ## Gauging on one finger
 `plan` never gives `:one_finger`. If a flange leaves no room for two, choose its bend by its index in `blank.bends`:
@@ -86,15 +92,16 @@ For every machine, die and blank, through both calls:
 - The edge rests on two fingers at the flange's depth. A bend only gets one finger if it was chosen and two can't gauge it. No other public function leads to the code that places one finger.
 - No finger is inside the die's opening plus its clearance, or outside its travel, whether it's gauging, pulled back or parked.
 - No part of a face is below the die's top and within the die's body plus its clearance, whether it's gauging, on its way back, pulled back or parked.
+- A gauging face covers the sheet's whole thickness, wherever the edge lies within its sag.
 - The two fingers are at least `finger_gap` apart along Z, and a parked one is at least its retract stroke behind the edge.
 - Each retract starts at or after the pinch. Until it has finished, the edge stays below the top of that finger and doesn't push into it.
 - The edge never swings back past a finger that's pulled back or parked. If it hangs below the die's top, both fingers are at least that far behind it before the ram passes the pinch point.
-- A bend is only refused if no placement meets the conditions in rules.stet. Those also ask that a finger's whole width is on the edge, and that its face covers the sheet's thickness.
+- A bend is only refused if no placement meets the conditions in rules.stet. Those also ask that a finger's whole width is on the edge.
 - Of the placements that meet them, two fingers stand as far apart as they can. A single finger stands as near the middle of the edge as either could, the left wins a tie, and the other is parked at the back and top of its travel, at its own end of Z.
 - Each finger stands as high as it can, and its `start_depth` is the latest that's safe, up to half the die's opening.
 - A refusal's reason is true of the bend and of the finger that it names, and so is any number in it. A bend that was chosen is refused with an obstacle for each finger, unless its flange is too short. reasons.stet says what each reason means.
 
-The proofs about the moving edge are for an ideal air bend, which tipping.stet describes. The sheet curves with any radius under the punch, and the flange stays rigid as it tips about the die's shoulder, from flat to upright. It doesn't sag, and its underside doesn't stretch. From that it's proved that the edge rises by at most `4 × ram depth × overhang / opening`, where the overhang is the flange's length beyond the shoulder, and that it swings back no further than it hangs. **That a real sheet moves this way is assumed.** Nothing has been tried on a press.
+The proofs about the moving edge are for an ideal air bend, which tipping.stet describes. The sheet curves with any radius under the punch, and the flange stays rigid as it tips about the die's shoulder, from flat to upright. It starts from its undrooped height, and its underside doesn't stretch. From that it's proved that the edge rises by at most `4 × ram depth × overhang / opening`, where the overhang is the flange's length beyond the shoulder, and that it swings back no further than it hangs. **That a real sheet moves this way is assumed.** Nothing has been tried on a press.
 
 The claims about refusals, their reasons and the best placement go by those two limits, which are cautious. So a bend may be refused that a press could have gauged, and a reason may ask for a longer or quicker retract than it really needs.
 
@@ -107,7 +114,7 @@ The claims about refusals, their reasons and the best placement go by those two 
 The limits on sizes, positions and a `Span`'s order are checked where your program builds each value. It's proved that every number within those limits is accepted, and so is every `Span` that's in order. The proofs can't tell whether your values match the real machine and part.
 
 ## What isn't checked
-- **Sag.** The bottom of a finger's face is usually level with the sheet's underside, so a long, thin flange can droop and slide under it. To leave a margin, give a `face_height` that's less than the real one.
+- **How a drooped edge moves.** The face covers it, but no swing is allowed for as it straightens or tips, and nor is any whip.
 - **Stretch.** A real sheet's underside stretches as it's bent, and pushes the edge back a little. On thick plate, start the retract at the pinch.
 - **The rest of the part.** Only the gauged edge is followed, and earlier bends don't change later ones. Anything else can hit the punch, the machine or a finger, as a trough in the flange may when it swings back.
 - **Moves between bends.** One finger's next position may be beyond where the other stands now, and a straight line to it may cut through the die's body. So your program has to order the moves.

@@ -17,6 +17,7 @@ pub type Obstacle =
   | depth_out_of_reach
   | no_room_to_retract
   | face_too_low
+  | face_too_low_for_sag
   | height_out_of_reach
   | die_body_in_the_way
   | wider_than_edge
@@ -62,9 +63,10 @@ fn Finger.reach(self, die: Die, thickness: Length, bend: Bend) -> Reach fails Ob
   if retract_x > @x.max { fail :no_room_to_retract }
 
   // The higher the finger stands, the longer the flange takes to reach it. It can go up until the
-  // bottom of its face is level with the sheet's underside.
+  // bottom of its face is level with the underside of an edge that has drooped by all of its sag.
   if @face_height <= thickness { fail :face_too_low }
-  r = min(bend.edge_height + @face_height, @r.max)
+  if @face_height <= thickness + bend.sag { fail :face_too_low_for_sag }
+  r = min(bend.edge_height - bend.sag + @face_height, @r.max)
   if r < @r.min or r <= bend.edge_height + thickness { fail :height_out_of_reach }
   prove covers_edge(self, thickness, bend, r)
 

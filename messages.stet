@@ -22,6 +22,7 @@ pub Obstacle is Shown {
       :depth_out_of_reach => "can't reach the edge within its X travel"
       :no_room_to_retract => "has too little X travel left to pull back"
       :face_too_low => "has a face that's no taller than the sheet is thick"
+      :face_too_low_for_sag => "has a face that's too short for the sheet and its sag"
       :height_out_of_reach => "can't cover the edge within its R travel"
       :die_body_in_the_way => "would hit the die's body"
       :wider_than_edge => "is too wide for the edge"

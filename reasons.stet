@@ -85,7 +85,8 @@ spec fn is_true_of_finger(
     :no_room_to_retract => finger.x.min <= bend.flange_length <= finger.x.max
       and finger.x.max - bend.flange_length < finger.retract_stroke
     :face_too_low => finger.face_height <= thickness
-    :height_out_of_reach => finger.face_height > thickness
+    :face_too_low_for_sag => thickness < finger.face_height <= thickness + bend.sag
+    :height_out_of_reach => finger.face_height > thickness + bend.sag
       and every r in finger.r.min..=finger.r.max { not covers_edge(finger, thickness, bend, r) }
     :die_body_in_the_way => die.width > die.opening
       and (any r in finger.r.min..=finger.r.max { covers_edge(finger, thickness, bend, r) })
