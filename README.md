@@ -111,7 +111,7 @@ The claims about refusals, their reasons and the best placement go by those two 
 - That a build is stopped by the ban, by a ban on every opt-out, or by a package that makes the call with no grant.
 
 ## What's checked at run time
-The limits on sizes, positions and a `Span`'s order are checked where your program builds each value. It's proved that every number within those limits is accepted, and so is every `Span` that's in order. The proofs can't tell whether your values match the real machine and part.
+The limits on sizes, positions and a `Span`'s order are checked where your program builds each value. It's proved that every number within those limits is accepted, and so is every `Span` that's in order. So is every `Finger`, `Backgauge`, `Die`, `Bend` and `Blank` that's made of those, in any combination. The proofs can't tell whether your values match the real machine and part.
 
 ## What isn't checked
 - **How a drooped edge moves.** The face covers it, but no swing is allowed for as it straightens or tips, and nor is any whip.

@@ -535,3 +535,8 @@ test "a single finger reaches down by the sag too" {
   expect outcome_if_chosen(twins, Bend { ..tab(60_000), sag: 3_000 }) is :one_finger(:left, stop, _)
     and stop.position.r == 9_000
 }
+
+test "a die's clearance can be several times its opening" {
+  die = Die { opening: 8_000, clearance: 24_000 }
+  expect height_and_start(shop_finger, die, shop_flange(40_000), thickness: 1_000) == (15_000, 577)
+}

@@ -93,6 +93,8 @@ pub fn plan_with_single_fingers_does_no_harm(
   blank: Blank,
   chosen: [Int],
 ) -> List<Outcome> {
+  // This would catch a `require` on the call, which its own claims would take as given.
+  claim never panics
   claim if every index in chosen { 0 <= index < blank.bends.size } {
     succeeds
       and result.size == blank.bends.size
@@ -117,4 +119,49 @@ pub fn any_ordered_span_can_be_built(min: Coordinate, max: Coordinate) -> Span {
   claim never panics
 
   Span { min, max }
+}
+
+// No record of inputs narrows one of its fields, or ties it to another. A new field needs a
+// parameter here, even if it has a default.
+pub fn any_finger_can_be_built(
+  x: Span,
+  r: Span,
+  z: Span,
+  width: Length,
+  face_height: Length,
+  retract_stroke: Length,
+  ram_travel_during_retract: Distance,
+) -> Finger {
+  claim never panics
+
+  Finger { x, r, z, width, face_height, retract_stroke, ram_travel_during_retract }
+}
+
+pub fn any_backgauge_can_be_built(left: Finger, right: Finger, finger_gap: Distance) -> Backgauge {
+  claim never panics
+
+  Backgauge { left, right, finger_gap }
+}
+
+pub fn any_die_can_be_built(opening: Length, clearance: Distance, width: Distance) -> Die {
+  claim never panics
+
+  Die { opening, clearance, width }
+}
+
+pub fn any_bend_can_be_built(
+  flange_length: Length,
+  edge: Span,
+  edge_height: Coordinate,
+  sag: Distance,
+) -> Bend {
+  claim never panics
+
+  Bend { flange_length, edge, edge_height, sag }
+}
+
+pub fn any_blank_can_be_built(thickness: Length, take bends: List<Bend>) -> Blank {
+  claim never panics
+
+  Blank { thickness, bends }
 }
