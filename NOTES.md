@@ -24,5 +24,5 @@
 - A retract never starts before the punch has pinched the sheet, and it's never cut short to fit the travel.
 - An edge that hangs below the die's top swings back into the fingers as soon as the ram moves. It can only be gauged if the ram waits at the pinch point while they pull back. They, and a parked finger, have to end up at least as far behind the edge as it hangs down.
 - A retract starts no deeper than half the die's opening, even if the flange is too short ever to reach the finger. The bend may be finished before the ram gets that deep.
-- A bend that's chosen in the single-finger call still gets two fingers if they fit. Otherwise it gets the finger that can stand nearer the middle of the edge, or the left one in a tie. That finger stands as near the middle as it can.
+- A bend that's chosen in the single-finger call still gets two fingers if they fit. Otherwise it gets the finger that can stand nearer the middle of the edge, or the left one in a tie. That finger stands as near the middle as it can, and takes the lower Z of two equally central places.
 - An unused finger is parked at the back and top of its travel, at its own end of Z. If that isn't at least a retract stroke behind the edge, or isn't clear of the die's body, the other finger can't gauge the bend alone.

@@ -97,7 +97,7 @@ For every machine, die and blank, through both calls:
 - Each retract starts at or after the pinch. Until it has finished, the edge stays below the top of that finger and doesn't push into it.
 - The edge never swings back past a finger that's pulled back or parked. If it hangs below the die's top, both fingers are at least that far behind it before the ram passes the pinch point.
 - A bend is only refused if no placement meets the conditions in rules.stet. Those also ask that a finger's whole width is on the edge.
-- Of the placements that meet them, two fingers stand as far apart as they can. A single finger stands as near the middle of the edge as either could, the left wins a tie, and the other is parked at the back and top of its travel, at its own end of Z.
+- Of the placements that meet them, two fingers stand as far apart as they can. A single finger stands as near the middle of the edge as either could, at the lower Z of two equally central places. The left wins a tie, and the other is parked at the back and top of its travel, at its own end of Z.
 - Each finger stands as high as it can, and its `start_depth` is the latest that's safe, up to half the die's opening.
 - A refusal's reason is true of the bend and of the finger that it names, and so is any number in it. A bend that was chosen is refused with an obstacle for each finger, unless its flange is too short. reasons.stet says what each reason means.
 

@@ -540,3 +540,20 @@ test "a die's clearance can be several times its opening" {
   die = Die { opening: 8_000, clearance: 24_000 }
   expect height_and_start(shop_finger, die, shop_flange(40_000), thickness: 1_000) == (15_000, 577)
 }
+
+test "of two equally central places, a single finger takes the lower Z" {
+  gauge = Backgauge { left: shop_finger, right: shop_finger, finger_gap: 10_000 }
+  bend = Bend { flange_length: 30_000, edge: Span { min: 595_000, max: 655_001 } }
+  expect plan_allowing_single_finger(gauge, wide_v16, blank_of([bend]), [0])
+      is [:one_finger(:left, stop, _)]
+    and stop.position == Position { x: 30_000, r: 15_000, z: 625_000 }
+    and stop.retract.start_depth == 2_163
+}
+
+test "either finger takes the lower Z, even below zero" {
+  able = Finger { ..standard, z: Span { min: -1_000_000, max: 0 } }
+  unable = Finger { ..able, face_height: 2_000 }
+  gauge = each(Backgauge { left: able, right: unable }, Backgauge { left: unable, right: able })
+  bend = Bend { flange_length: 30_000, edge: Span { min: -655_001, max: -595_000 } }
+  expect outcome_if_chosen(gauge, bend) is :one_finger(_, stop, _) and stop.position.z == -625_001
+}

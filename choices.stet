@@ -53,7 +53,8 @@ spec fn is_highest_and_latest(
   }
 }
 
-// The finger on this side couldn't gauge the bend alone from any nearer the middle of the edge.
+// The finger on this side couldn't gauge the bend alone from any nearer the middle of the edge,
+// or from as near at a lower Z.
 spec fn is_best_for_side(
   gauge: Backgauge,
   die: Die,
@@ -67,12 +68,13 @@ spec fn is_best_for_side(
     and is_parked_in_corner(gauge, side, parked)
     and every other: Stop, other_parked: Position {
       if is_safe_single(gauge, die, thickness, bend, side, other, other_parked) {
-        imbalance(bend, stop) <= imbalance(bend, other)
+        is_preferred(bend, stop, other)
       }
     }
 }
 
-// The other finger couldn't gauge the bend from any nearer the middle. The left one wins a tie.
+// The other finger couldn't gauge the bend from any nearer the middle. The left one wins a tie,
+// and is then at no higher a Z.
 spec fn is_better_side(
   gauge: Backgauge,
   die: Die,
@@ -84,7 +86,7 @@ spec fn is_better_side(
   every other: Stop, parked: Position {
     match side {
       :left => if is_safe_single(gauge, die, thickness, bend, :right, other, parked) {
-        imbalance(bend, stop) <= imbalance(bend, other)
+        is_preferred(bend, stop, other)
       }
       :right => if is_safe_single(gauge, die, thickness, bend, :left, other, parked) {
         imbalance(bend, stop) < imbalance(bend, other)
@@ -99,6 +101,12 @@ spec fn is_parked_in_corner(gauge: Backgauge, working: Side, at: Position) -> Bo
     :left => at.x == gauge.right.x.max and at.r == gauge.right.r.max and at.z == gauge.right.z.max
     :right => at.x == gauge.left.x.max and at.r == gauge.left.r.max and at.z == gauge.left.z.min
   }
+}
+
+// The more central place is preferred, or the lower Z if they're equally central.
+spec fn is_preferred(bend: Bend, stop: Stop, other: Stop) -> Bool {
+  imbalance(bend, stop) < imbalance(bend, other)
+    or (imbalance(bend, stop) == imbalance(bend, other) and stop.position.z <= other.position.z)
 }
 
 // How much more of the edge is on one side of the finger than on the other.

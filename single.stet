@@ -64,4 +64,5 @@ fn is_more_central(bend: Bend, stop: Stop, other: Stop) -> Bool {
   (2 * stop.position.z - twice_middle).abs() < (2 * other.position.z - twice_middle).abs()
 }
 
+// A middle that falls between two micrometres is taken as the lower one, even below zero.
 fn Span.middle(self) -> Int { (@min + @max).floor_div(2) }
