@@ -99,6 +99,7 @@ For every machine, die and blank, through both calls:
 - A bend is only refused if no placement meets the conditions in rules.stet. Those also ask that a finger's whole width is on the edge.
 - Of the placements that meet them, two fingers stand as far apart as they can. A single finger stands as near the middle of the edge as either could, at the lower Z of two equally central places. The left wins a tie, and the other is parked at the back and top of its travel, at its own end of Z.
 - Each finger stands as high as it can, and its `start_depth` is the latest that's safe, up to half the die's opening.
+- Those rules leave no choice, so a bend has only one placement that meets them all.
 - A refusal's reason is true of the bend and of the finger that it names, and so is any number in it. A bend that was chosen is refused with an obstacle for each finger, unless its flange is too short. reasons.stet says what each reason means.
 
 The proofs about the moving edge are for an ideal air bend, which tipping.stet describes. The sheet curves with any radius under the punch, and the flange stays rigid as it tips about the die's shoulder, from flat to upright. It starts from its undrooped height, and its underside doesn't stretch. From that it's proved that the edge rises by at most `4 × ram depth × overhang / opening`, where the overhang is the flange's length beyond the shoulder, and that it swings back no further than it hangs. **That a real sheet moves this way is assumed.** Nothing has been tried on a press.

@@ -120,3 +120,27 @@ spec fn finger_on(gauge: Backgauge, side: Side) -> Finger {
     :right => gauge.right
   }
 }
+
+// The claims leave the planner no freedom: a bend has only one placement that meets them. So any
+// edit that moves a finger or a retract has to break one.
+pub proof fn placement_is_unique(
+  gauge: Backgauge,
+  die: Die,
+  thickness: Length,
+  bend: Bend,
+  one: Outcome,
+  other: Outcome,
+) {
+  require is_right_for_one_or_two(gauge, die, thickness, bend, one)
+  require is_right_for_one_or_two(gauge, die, thickness, bend, other)
+  require is_best_choice(gauge, die, thickness, bend, one)
+  require is_best_choice(gauge, die, thickness, bend, other)
+
+  claim one == other or (one is :refused(_) and other is :refused(_))
+
+  // If two different pairs were both the widest, one finger from each would make a wider one.
+  if one is :two_fingers(left, right) and other is :two_fingers(other_left, other_right) {
+    prove is_safe_pair(gauge, die, thickness, bend, left, other_right)
+      or is_safe_pair(gauge, die, thickness, bend, other_left, right)
+  }
+}
