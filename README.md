@@ -54,6 +54,8 @@ demo/main.stet prints a fuller setup sheet. Build it with `stet build demo/main.
 
 Every number is in whole micrometres. A size or a position can be up to a kilometre, and a `Span`'s `min` can't be above its `max`. Breaking those limits panics where the value is built, so test outside data first, as with `Length.of(n)`.
 
+Only `finger_gap`, `edge_height`, `sag` and the die's `width` can be left out, and each is then 0. The rest have no defaults, since a safe retract can't be worked out without them.
+
 | Number | Measured |
 |-|-|
 | X, `flange_length` | From the die's centre line back to the finger's face, or to the flange's edge |
@@ -64,6 +66,8 @@ Every number is in whole micrometres. A size or a position can be up to a kilome
 | Z, `edge` | Along the bend, from left to right. A finger's Z is the middle of its face |
 | Ram depth | Down from where the punch pinches the sheet. Start a retract between 0 and its `start_depth` |
 
+A finger may not overhang the edge, so a 30 mm tab can't be gauged on a 40 mm finger, even in the single-finger call. `:no_room_for_two` covers both an edge that's too short for two fingers and one that's too far beyond their Z travel.
+
 ## The die's body
 A face reaches below the die's top if the edge hangs or sags below it, or the R travel is short. It then has to stand at least the `clearance` behind the die's body, or the bend is refused. A face whose bottom is level with the die's top, or higher, may stand over the body.
 
@@ -72,7 +76,7 @@ A face reaches below the die's top if the edge hangs or sags below it, or the R 
 ## Sag
 A long, thin flange droops, and could slide under a finger. **Give such a bend its `sag`,** which is 0 if it's left out. The package doesn't estimate it. The face then reaches that far below the edge's underside, so it has to be taller than the sheet and the sag together.
 
-The retract is timed from the undrooped height, so a lowered face has to pull back sooner. Sag doesn't make an edge count as hanging, but a face that it lowers has to clear the die's body. So leave it out for a flat flange that's short enough to lie on the die, since even 1 µm would have that bend refused.
+The retract is timed from the undrooped height, so a lowered face has to pull back sooner. Sag doesn't make an edge count as hanging, but a face that it lowers has to clear the die's body. So a flat flange that ends within the body plus its clearance is refused if it has any sag at all.
 
 ## Gauging on one finger
 `plan` never gives `:one_finger`. If a flange leaves no room for two, choose its bend by its index in `blank.bends`:
@@ -102,9 +106,11 @@ For every machine, die and blank, through both calls:
 - Those rules leave no choice, so a bend has only one placement that meets them all.
 - A refusal's reason is true of the bend and of the finger that it names, and so is any number in it. A bend that was chosen is refused with an obstacle for each finger, unless its flange is too short. reasons.stet says what each reason means.
 
-The proofs about the moving edge are for an ideal air bend, which tipping.stet describes. The sheet curves with any radius under the punch, and the flange stays rigid as it tips about the die's shoulder, from flat to upright. It starts from its undrooped height, and its underside doesn't stretch. From that it's proved that the edge rises by at most `4 × ram depth × overhang / opening`, where the overhang is the flange's length beyond the shoulder, and that it swings back no further than it hangs. **That a real sheet moves this way is assumed.** Nothing has been tried on a press.
+The proofs about the moving edge are for an ideal air bend in a symmetric V-die, which tipping.stet describes. The sheet curves with any radius under the punch, and the flange stays rigid as it tips about the die's shoulder, from flat to upright. It starts from its undrooped height, and its underside doesn't stretch. From that it's proved that the edge rises by at most `4 × ram depth × overhang / opening`, where the overhang is the flange's length beyond the shoulder, and that it swings back no further than it hangs. **That a real sheet moves this way is assumed.** Nothing has been tried on a press.
 
 The claims about refusals, their reasons and the best placement go by those two limits, which are cautious. So a bend may be refused that a press could have gauged, and a reason may ask for a longer or quicker retract than it really needs.
+- The limit on the rise is about twice the rate of a sharp fold. The machine above can't gauge a flat 268 mm flange in 2 mm sheet, and a slow finger is refused even if the flange is too short ever to reach its top.
+- A 200 mm flange that hangs 25 mm swings less than 2 mm, but needs a 25 mm stroke.
 
 ## What's only tested
 - That the two limits also hold with real sines and cosines. The proofs use fractions, as fine as you like, so the rise and the swing are each compared with separate trigonometry, for sharp and curved air bends.
@@ -116,8 +122,8 @@ The limits on sizes, positions and a `Span`'s order are checked where your progr
 
 ## What isn't checked
 - **How a drooped edge moves.** The face covers it, but no swing is allowed for as it straightens or tips, and nor is any whip.
-- **Stretch.** A real sheet's underside stretches as it's bent, and pushes the edge back a little. On thick plate, start the retract at the pinch.
-- **The rest of the part.** Only the gauged edge is followed, and earlier bends don't change later ones. Anything else can hit the punch, the machine or a finger, as a trough in the flange may when it swings back.
+- **Stretch.** A real sheet's underside stretches as it's bent, and pushes even a flat edge into the finger. We estimate 0.04 mm for a 25 mm flange in 2 mm sheet, and 0.5 mm for a 60 mm flange in 10 mm plate. On thick plate, start the retract at the pinch.
+- **The rest of the part.** Only the gauged edge is followed, and earlier bends don't change later ones, so give each flange as it is when that bend is made. It's assumed that nothing sticks out behind the edge, and that nothing between the die and the fingers hangs below both the edge and the die's top. Anything else can hit the punch, the machine or a finger, as a trough in the flange may when it swings back.
 - **Moves between bends.** One finger's next position may be beyond where the other stands now, and a straight line to it may cut through the die's body. So your program has to order the moves.
 
-NOTES.md has the assumptions.
+NOTES.md has the rest of the rules.
