@@ -557,3 +557,12 @@ test "either finger takes the lower Z, even below zero" {
   bend = Bend { flange_length: 30_000, edge: Span { min: -655_001, max: -595_000 } }
   expect outcome_if_chosen(gauge, bend) is :one_finger(_, stop, _) and stop.position.z == -625_001
 }
+
+test "the ram can wait for one bend, and not for the next" {
+  long = flange(408_000)
+  expect plan(twins, v16, blank_of([Bend { ..long, ram_waits: true }, long]))
+      is [:two_fingers(left, right), :refused(:finger_blocked(:left, :retract_too_slow(99)))]
+    and [left, right].all(
+      stop => stop.retract.start_depth == 99 and stop.retract.finish_depth == 99
+    )
+}

@@ -82,12 +82,13 @@ fn Finger.reach(self, die: Die, thickness: Length, bend: Bend) -> Reach fails Ob
 
   if @retract_stroke < bend.back_swing() { fail :retract_too_short(bend.back_swing()) }
   deadline = last_safe_depth(die, thickness, bend, r)
-  if @ram_travel_during_retract > deadline { fail :retract_too_slow(deadline) }
+  ram_travel = if bend.ram_waits { 0 } else { @ram_travel_during_retract }
+  if ram_travel > deadline { fail :retract_too_slow(deadline) }
 
   // A very short flange's deadline can be deeper than the ram will ever go. By half the opening,
   // the bend is already square.
-  start_depth = min(deadline - @ram_travel_during_retract, die.opening / 2)
-  finish_depth = start_depth + @ram_travel_during_retract
+  start_depth = min(deadline - ram_travel, die.opening / 2)
+  finish_depth = start_depth + ram_travel
   Reach { x, r, min_z, max_z, retract_x, start_depth, finish_depth }
 }
 

@@ -154,10 +154,11 @@ pub fn any_bend_can_be_built(
   edge: Span,
   edge_height: Coordinate,
   sag: Distance,
+  ram_waits: Bool,
 ) -> Bend {
   claim never panics
 
-  Bend { flange_length, edge, edge_height, sag }
+  Bend { flange_length, edge, edge_height, sag, ram_waits }
 }
 
 pub fn any_blank_can_be_built(thickness: Length, take bends: List<Bend>) -> Blank {

@@ -23,7 +23,7 @@ spec fn is_safe_stop(finger: Finger, die: Die, thickness: Int, bend: Bend, stop:
     and clears_die(finger, die, stop.retract.to)
     and is_within_travel(finger, stop.position)
     and is_within_travel(finger, stop.retract.to)
-    and is_full_retract(finger, stop)
+    and is_full_retract(finger, bend, stop)
     and clears_swing(bend, stop.retract.to)
     and edge_is_below(die, thickness, bend, stop.retract.finish_depth, stop.position.r)
 }
@@ -65,12 +65,16 @@ spec fn are_apart(gauge: Backgauge, left: Position, right: Position) -> Bool {
 
 // The finger waits until the sheet is pinched, and then has the time to go straight back by its
 // whole stroke.
-spec fn is_full_retract(finger: Finger, stop: Stop) -> Bool {
+spec fn is_full_retract(finger: Finger, bend: Bend, stop: Stop) -> Bool {
   stop.retract.start_depth >= 0
-    and stop.retract.finish_depth == stop.retract.start_depth + finger.ram_travel_during_retract
+    and stop.retract.finish_depth == stop.retract.start_depth + ram_travel_for(finger, bend)
     and stop.retract.to.x == stop.position.x + finger.retract_stroke
     and stop.retract.to.r == stop.position.r
     and stop.retract.to.z == stop.position.z
+}
+
+spec fn ram_travel_for(finger: Finger, bend: Bend) -> Int {
+  if bend.ram_waits { 0 } else { finger.ram_travel_during_retract }
 }
 
 // With the ram at `depth`, the top of the edge is below `height`, even if it has risen by all of

@@ -55,6 +55,8 @@ pub data Bend {
   edge_height: Coordinate = 0,
   // The most that the edge may droop below `edge_height`.
   sag: Distance = 0,
+  // Whether the ram waits for the fingers to pull back, whatever it does for other bends.
+  ram_waits: Bool = false,
 }
 
 // A flat blank, with its bends in the order that they're made.
