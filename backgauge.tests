@@ -566,3 +566,19 @@ test "the ram can wait for one bend, and not for the next" {
       stop => stop.retract.start_depth == 99 and stop.retract.finish_depth == 99
     )
 }
+
+// A flat edge, with a trough before it that can swing this far behind it.
+fn swinging(swing: Distance) -> Bend { Bend { ..flange(48_000), outline: Outline { swing } } }
+
+test "if any of the part can swing behind the edge, the retract has to finish at the pinch" {
+  expect reach(standard, swinging(0)).finish_depth == 999
+  expect reach(standard, swinging(1)) fails :retract_too_slow(0)
+  expect reach(standard, Bend { ..swinging(1), ram_waits: true }).finish_depth == 0
+}
+
+test "a finger pulls back beyond the edge or the rest of the part, whichever swings further" {
+  expect reach(awaited_finger, swinging(20_000)) succeeds
+  expect reach(awaited_finger, swinging(20_001)) fails :retract_too_short(20_001)
+  hanging = Bend { ..swinging(20_001), edge_height: -25_000 }
+  expect reach(awaited_finger, hanging) fails :retract_too_short(25_000)
+}

@@ -26,14 +26,14 @@ fn last_safe_depth(die: Die, thickness: Length, bend: Bend, height: Coordinate) 
     }
   }
 
-  // An edge below the die's top swings back toward the finger as soon as the flange tips.
-  if bend.edge_height < 0 { return 0 }
+  // What hangs below the die's top swings back toward the finger as soon as the flange tips.
+  if bend.back_swing() > 0 { return 0 }
 
   headroom = height - (bend.edge_height + thickness)
   twice_overhang = 2 * bend.flange_length - die.opening
   (headroom * die.opening - 1) / (2 * twice_overhang)
 }
 
-// How far behind its starting place the edge can swing as the flange tips up. Only an edge that
-// hangs below the die's top moves back, and by no more than it hangs.
-fn Bend.back_swing(self) -> Int { max(-@edge_height, 0) }
+// How far behind the edge's starting place the flange can swing as it tips up. Only what hangs
+// below the die's top moves back, and by no more than it hangs.
+fn Bend.back_swing(self) -> Int { max(-@edge_height, @outline?.swing else 0) }

@@ -2,7 +2,8 @@
 // in rules.stet, so a mistake there can't hide here too.
 
 import ./backgauge {
-  Backgauge, Bend, Blank, Coordinate, Die, Distance, Finger, Length, Outcome, Position, Span, Stop,
+  Backgauge, Bend, Blank, Coordinate, Die, Distance, Finger, Length, Outcome, Outline, Position,
+  Span, Stop,
 }
 import ./tipping { Pose, edge_is_in_front, edge_is_under, is_air_bend, ram_is_no_deeper }
 
@@ -155,10 +156,17 @@ pub fn any_bend_can_be_built(
   edge_height: Coordinate,
   sag: Distance,
   ram_waits: Bool,
+  outline: Outline?,
 ) -> Bend {
   claim never panics
 
-  Bend { flange_length, edge, edge_height, sag, ram_waits }
+  Bend { flange_length, edge, edge_height, sag, ram_waits, outline }
+}
+
+pub fn any_outline_can_be_built(swing: Distance) -> Outline {
+  claim never panics
+
+  Outline { swing }
 }
 
 pub fn any_blank_can_be_built(thickness: Length, take bends: List<Bend>) -> Blank {

@@ -97,7 +97,8 @@ spec fn is_true_of_finger(
     :wider_than_edge => every z: Int { not is_on_edge(finger, bend, z) }
     :edge_out_of_reach => (any z: Int { is_on_edge(finger, bend, z) })
       and every z in finger.z.min..=finger.z.max { not is_on_edge(finger, bend, z) }
-    :retract_too_short(least) => least == -bend.edge_height and finger.retract_stroke < least
+    :retract_too_short(least) =>
+      least == max(-bend.edge_height, part_swing(bend)) and finger.retract_stroke < least
     :retract_too_slow(depth) => ram_travel_for(finger, bend) > depth
       and is_latest_deadline(finger, die, thickness, bend, depth)
     :other_finger_in_the_way => false

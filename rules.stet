@@ -48,9 +48,14 @@ spec fn clears_body(finger: Finger, die: Die, x: Int, r: Int) -> Bool {
   r >= finger.face_height or 2 * x >= die.width + 2 * die.clearance
 }
 
-// An edge that hangs below the die's top can swing back by as much as it hangs.
+// An edge that hangs below the die's top can swing back by as much as it hangs, and the rest of
+// the part may swing further.
 spec fn clears_swing(bend: Bend, at: Position) -> Bool {
-  at.x >= bend.flange_length - bend.edge_height
+  at.x >= bend.flange_length - bend.edge_height and at.x >= bend.flange_length + part_swing(bend)
+}
+
+spec fn part_swing(bend: Bend) -> Int {
+  if bend.outline is some(outline) { outline.swing } else { 0 }
 }
 
 spec fn is_within_travel(finger: Finger, at: Position) -> Bool {
@@ -78,9 +83,10 @@ spec fn ram_travel_for(finger: Finger, bend: Bend) -> Int {
 }
 
 // With the ram at `depth`, the top of the edge is below `height`, even if it has risen by all of
-// 4 * depth * overhang / opening. An edge that hangs below the die's top mustn't have moved at all.
+// 4 * depth * overhang / opening. If the edge hangs below the die's top, or the rest of the part
+// can swing behind it, the ram mustn't have moved at all.
 spec fn edge_is_below(die: Die, thickness: Int, bend: Bend, depth: Int, height: Int) -> Bool {
-  (bend.edge_height >= 0 or depth == 0)
+  ((bend.edge_height >= 0 and part_swing(bend) == 0) or depth == 0)
     and 2 * depth * (2 * bend.flange_length - die.opening)
       < (height - bend.edge_height - thickness) * die.opening
 }

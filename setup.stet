@@ -57,6 +57,14 @@ pub data Bend {
   sag: Distance = 0,
   // Whether the ram waits for the fingers to pull back, whatever it does for other bends.
   ram_waits: Bool = false,
+  // If this is left out, only the edge is followed.
+  outline: Outline? = none,
+}
+
+// What matters about the rest of the part, as it lies for one bend.
+pub data Outline {
+  // How far behind the edge any point on the fingers' side can swing.
+  swing: Distance,
 }
 
 // A flat blank, with its bends in the order that they're made.
