@@ -567,8 +567,17 @@ test "the ram can wait for one bend, and not for the next" {
     )
 }
 
+const flat_outline = Outline {
+  swing: 0,
+  shortest_leg: 48_000,
+  nearest_hanging: none,
+  folds_over_centre: false,
+}
+
+fn outlined(outline: Outline) -> Bend { Bend { ..flange(48_000), outline } }
+
 // A flat edge, with a trough before it that can swing this far behind it.
-fn swinging(swing: Distance) -> Bend { Bend { ..flange(48_000), outline: Outline { swing } } }
+fn swinging(swing: Distance) -> Bend { outlined(Outline { ..flat_outline, swing }) }
 
 test "if any of the part can swing behind the edge, the retract has to finish at the pinch" {
   expect reach(standard, swinging(0)).finish_depth == 999
@@ -581,4 +590,24 @@ test "a finger pulls back beyond the edge or the rest of the part, whichever swi
   expect reach(awaited_finger, swinging(20_001)) fails :retract_too_short(20_001)
   hanging = Bend { ..swinging(20_001), edge_height: -25_000 }
   expect reach(awaited_finger, hanging) fails :retract_too_short(25_000)
+}
+
+test "a part that can't lie on the die has one reason, even if the bend was chosen" {
+  (outline, words) = each(
+    (Outline { ..flat_outline, shortest_leg: 8_000 }, "a leg is too short to rest on the die"),
+    (Outline { ..flat_outline, nearest_hanging: 7_999 }, "the part would hit the die"),
+    (Outline { ..flat_outline, folds_over_centre: true }, "the part is in the punch's way"),
+  )
+
+  expect words_for(outcome_of(twins, outlined(outline))) == words
+  expect words_for(outcome_if_chosen(twins, outlined(outline))) == words
+}
+
+test "the sheet may touch the die's body, which is at least as wide as the opening" {
+  (width, nearest) = each((0, 8_000), (60_000, 30_000), (60_001, 30_001))
+  die = Die { ..v16, width }
+  touching = outlined(Outline { ..flat_outline, nearest_hanging: nearest })
+  inside = outlined(Outline { ..flat_outline, nearest_hanging: nearest - 1 })
+  expect plan(twins, die, blank_of([touching, inside]))
+    is [:two_fingers(_, _), :refused(:part_hits_die)]
 }

@@ -38,7 +38,7 @@ type Reach {
 }
 
 fn Finger.reach(self, die: Die, thickness: Length, bend: Bend) -> Reach fails Obstacle {
-  require bend.flange_length >= die.shortest_flange()
+  require bend.misfit(die) is none
 
   // It's safe anywhere in the range, and no safe stop is outside it.
   claim if succeeds { result.min_z <= result.max_z }

@@ -10,6 +10,21 @@ pub fn Die.shortest_flange(self) -> Int {
   max(@opening.ceil_div(2) + @clearance, @opening / 2 + 1)
 }
 
+// Why the part can't lie on this die for the bend, wherever the fingers are.
+fn Bend.misfit(self, die: Die) -> Refusal? {
+  if @outline is some(outline) {
+    if 2 * outline.shortest_leg <= die.opening { return :leg_too_short_to_rest }
+    if outline.nearest_hanging is some(x) and 2 * x < max(die.width, die.opening) {
+      return :part_hits_die
+    }
+
+    if outline.folds_over_centre { return :part_in_punch_way }
+  }
+
+  shortest = die.shortest_flange()
+  if @flange_length < shortest { :flange_too_short(shortest) } else { none }
+}
+
 // The deepest that the ram can go with the flange's edge still below `height`.
 //
 // The flange tips up about the die's shoulder. It tips fastest if the sheet curves all the way

@@ -11,6 +11,9 @@ pub Refusal is Shown {
       :no_room_for_two =>
         "there's no room for two fingers side by side on the edge within their Z travel"
       :both_fingers_blocked(left, right) => "the left finger {left}, and the right finger {right}"
+      :leg_too_short_to_rest => "a leg is too short to rest on the die"
+      :part_hits_die => "the part would hit the die"
+      :part_in_punch_way => "the part is in the punch's way"
     }
   }
 }

@@ -10,6 +10,10 @@ pub type Refusal =
   | finger_blocked(Side, Obstacle)
   | no_room_for_two
   | both_fingers_blocked(left: Obstacle, right: Obstacle)
+  // Only a bend that has an outline gets these.
+  | leg_too_short_to_rest
+  | part_hits_die
+  | part_in_punch_way
 
 pub type Outcome =
   | two_fingers(left: Stop, right: Stop)
@@ -22,8 +26,7 @@ fn place_two(gauge: Backgauge, die: Die, thickness: Length, bend: Bend) -> Outco
   claim is_best_choice(gauge, die, thickness, bend, result)
   claim has_true_reason_for_two(gauge, die, thickness, bend, result)
 
-  shortest = die.shortest_flange()
-  if bend.flange_length < shortest { return :refused(:flange_too_short(shortest)) }
+  if bend.misfit(die) is some(reason) { return :refused(reason) }
 
   left = gauge.left.reach(die, thickness, bend) catch obstacle {
     return :refused(:finger_blocked(:left, obstacle))

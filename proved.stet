@@ -163,10 +163,15 @@ pub fn any_bend_can_be_built(
   Bend { flange_length, edge, edge_height, sag, ram_waits, outline }
 }
 
-pub fn any_outline_can_be_built(swing: Distance) -> Outline {
+pub fn any_outline_can_be_built(
+  swing: Distance,
+  shortest_leg: Length,
+  nearest_hanging: Distance?,
+  folds_over_centre: Bool,
+) -> Outline {
   claim never panics
 
-  Outline { swing }
+  Outline { swing, shortest_leg, nearest_hanging, folds_over_centre }
 }
 
 pub fn any_blank_can_be_built(thickness: Length, take bends: List<Bend>) -> Blank {

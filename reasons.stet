@@ -14,6 +14,9 @@ spec fn has_true_reason_for_two(
   if outcome is :refused(reason) {
     match reason {
       :flange_too_short(shortest) => is_too_short(die, bend, shortest)
+      :leg_too_short_to_rest => drops_into_die(die, bend)
+      :part_hits_die => hangs_in_die(die, bend)
+      :part_in_punch_way => blocks_punch(bend)
       :finger_blocked(side, obstacle) =>
         is_true_of_finger(finger_on(gauge, side), die, thickness, bend, obstacle)
       :no_room_for_two => has_safe_stop(gauge.left, die, thickness, bend)
@@ -35,6 +38,9 @@ spec fn has_true_reason_for_one(
   if outcome is :refused(reason) {
     match reason {
       :flange_too_short(shortest) => is_too_short(die, bend, shortest)
+      :leg_too_short_to_rest => drops_into_die(die, bend)
+      :part_hits_die => hangs_in_die(die, bend)
+      :part_in_punch_way => blocks_punch(bend)
       :both_fingers_blocked(left, right) => is_true_of_side(
         gauge, die, thickness, bend, :left, left,
       ) and is_true_of_side(gauge, die, thickness, bend, :right, right)

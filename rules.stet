@@ -18,7 +18,8 @@ spec fn is_safe_pair(
 }
 
 spec fn is_safe_stop(finger: Finger, die: Die, thickness: Int, bend: Bend, stop: Stop) -> Bool {
-  edge_rests_on(finger, die, thickness, bend, stop.position)
+  not (drops_into_die(die, bend) or hangs_in_die(die, bend) or blocks_punch(bend))
+    and edge_rests_on(finger, die, thickness, bend, stop.position)
     and clears_die(finger, die, stop.position)
     and clears_die(finger, die, stop.retract.to)
     and is_within_travel(finger, stop.position)
@@ -26,6 +27,21 @@ spec fn is_safe_stop(finger: Finger, die: Die, thickness: Int, bend: Bend, stop:
     and is_full_retract(finger, bend, stop)
     and clears_swing(bend, stop.retract.to)
     and edge_is_below(die, thickness, bend, stop.retract.finish_depth, stop.position.r)
+}
+
+spec fn drops_into_die(die: Die, bend: Bend) -> Bool {
+  bend.outline is some(outline) and not (2 * outline.shortest_leg > die.opening)
+}
+
+// The sheet may touch the die's body, which is at least as wide as the opening.
+spec fn hangs_in_die(die: Die, bend: Bend) -> Bool {
+  bend.outline is some(outline)
+    and outline.nearest_hanging is some(x)
+    and (2 * x < die.width or 2 * x < die.opening)
+}
+
+spec fn blocks_punch(bend: Bend) -> Bool {
+  bend.outline is some(outline) and outline.folds_over_centre
 }
 
 // The flange lies over the die's shoulder, and its edge meets the finger's face across the sheet's

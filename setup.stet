@@ -65,6 +65,12 @@ pub data Bend {
 pub data Outline {
   // How far behind the edge any point on the fingers' side can swing.
   swing: Distance,
+  // The flat length from the bend line to the next made bend or the end, on the shorter side.
+  shortest_leg: Length,
+  // How near the centre line any sheet comes while it's below the die's top, in front or behind.
+  nearest_hanging: Distance?,
+  // Whether either side folds back as far as the centre line, above the die.
+  folds_over_centre: Bool,
 }
 
 // A flat blank, with its bends in the order that they're made.

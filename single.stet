@@ -9,9 +9,9 @@ fn place_one_or_two(gauge: Backgauge, die: Die, thickness: Length, bend: Bend) -
   claim is_best_choice(gauge, die, thickness, bend, result)
   claim has_true_reason_for_one(gauge, die, thickness, bend, result)
 
-  // One finger is no help if the flange doesn't clear the die.
+  // One finger is no help if the part doesn't fit the die.
   pair = place_two(gauge, die, thickness, bend)
-  if pair is :two_fingers(_, _) or bend.flange_length < die.shortest_flange() { return pair }
+  if pair is :two_fingers(_, _) or bend.misfit(die) is not none { return pair }
 
   on_left = place_one(gauge, :left, die, thickness, bend)
   on_right = place_one(gauge, :right, die, thickness, bend)
@@ -27,7 +27,7 @@ fn place_one_or_two(gauge: Backgauge, die: Die, thickness: Length, bend: Bend) -
 // Puts one finger as near the middle of the edge as it can go. The other waits at the back of its
 // travel, at the top and on its own side.
 fn place_one(gauge: Backgauge, side: Side, die: Die, thickness: Length, bend: Bend) -> Attempt {
-  require bend.flange_length >= die.shortest_flange()
+  require bend.misfit(die) is none
 
   claim match result {
     :placed(stop, parked) => is_safe_single(gauge, die, thickness, bend, side, stop, parked)
