@@ -4,7 +4,7 @@ pub module
 
 must not panic
 
-part setup, flange, finger, placement, single, messages, rules, choices, reasons
+part setup, profile, flange, finger, placement, single, messages, rules, choices, reasons
 
 // A shop bans one finger by naming that one call, so no other public function may lead to it.
 claim never uses place_one except [plan_allowing_single_finger]

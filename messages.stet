@@ -40,3 +40,16 @@ pub Obstacle is Shown {
 pub NoSuchBend is Shown {
   fn text(self) -> Text { "the blank has no bend at index {@index}" }
 }
+
+pub BadProfile is Shown {
+  fn text(self) -> Text {
+    match self {
+      :too_few_legs => "the profile has fewer than two legs"
+      :wrong_line_count => "the profile has to have one line between each two legs"
+      :leg_too_short(leg) => "leg {leg} is shorter than twice the sheet's thickness"
+      :too_long => "the legs, with two gains for each line, come to more than a kilometre"
+      :no_such_line(step, line) => "step {step} names line {line}, which the profile doesn't have"
+      :line_named_twice(step, line) => "step {step} names line {line}, as an earlier step did"
+    }
+  }
+}
