@@ -4,7 +4,7 @@ pub module
 
 must not panic
 
-part setup, profile, flange, finger, placement, single, messages, rules, choices, reasons
+part setup, profile, folding, flange, finger, placement, single, messages, rules, choices, reasons
 
 // A shop bans one finger by naming that one call, so no other public function may lead to it.
 claim never uses place_one except [plan_allowing_single_finger]
@@ -71,4 +71,23 @@ pub restricted fn plan_allowing_single_finger(
       place_two(gauge, die, blank.thickness, blank.bends[i])
     }
   })
+}
+
+// Returns a bend for each step, as the part lies once all of the earlier steps' bends are made.
+//
+// To choose steps for one finger, give this blank to `plan_allowing_single_finger`. A second call
+// for that would either escape a shop's ban or, if it called the first, break every build under it.
+pub fn fold(profile: Profile, steps: [Step]) -> Blank fails BadProfile {
+  claim terminates
+
+  profile.check_sizes()
+  profile.check_steps(steps)
+
+  var made = List.filled(profile.lines.size, false), bends = List<Bend>()
+  for step in steps {
+    bends.push(profile.bend_for(made, step))
+    made[step.line] = true
+  }
+
+  Blank { thickness: profile.thickness, bends }
 }

@@ -42,3 +42,41 @@ test "a bad profile's words name the culprit" {
   expect "{BadProfile.no_such_line(1, 2)}" == "step 1 names line 2, which the profile doesn't have"
   expect "{BadProfile.line_named_twice(2, 0)}" == "step 2 names line 0, as an earlier step did"
 }
+
+// The bend for the last of these steps.
+fn last_bend(profile: Profile, steps: [Step]) -> Bend { fold(profile, steps).bends[steps.size - 1] }
+
+fn depth_and_height(profile: Profile, steps: [Step]) -> (Int, Int) {
+  bend = last_bend(profile, steps)
+  (bend.flange_length, bend.edge_height)
+}
+
+test "a made bend adds its gain, and a line that isn't made yet stays flat" {
+  expect depth_and_height(channel(), from_a([0])) == (23_200, 0)
+  expect depth_and_height(channel(), from_a([0, 1])) == (98_200, 0)
+  expect depth_and_height(channel(), from_a([1])) == (119_600, 0)
+}
+
+test "the sheet is turned over for a line that folds down" {
+  (same, other) = each((Direction.up, Direction.down), (Direction.down, Direction.up))
+  legs = [18_200, 30_200, 38_200]
+  expect depth_and_height(profile_of(legs, [same, same]), from_a([0, 1])) == (32_000, 0)
+  expect depth_and_height(profile_of(legs, [other, same]), from_a([0, 1])) == (32_000, -18_000)
+}
+
+test "the outline covers the side in front of the die, but the swing doesn't" {
+  z = profile_of([18_200, 30_200, 38_200], [:up, :down])
+  expect last_bend(z, from_a([0]) + [Step { line: 1, facing: :b }]).outline
+    == Outline { swing: 0, shortest_leg: 30_200, nearest_hanging: 30_000, folds_over_centre: false }
+}
+
+test "a leg's flat length runs on across a line that isn't made" {
+  expect last_bend(channel(4_000), from_a([0])).outline?.shortest_leg == 23_200
+  expect last_bend(channel(4_000), from_a([1, 0])).outline?.shortest_leg == 4_000
+}
+
+test "a profile or a step that's at fault fails the whole call" {
+  expect fold(channel(3_999), []) fails :leg_too_short(1)
+  expect fold(channel(), from_a([0, 2])) fails :no_such_line(1, 2)
+  expect fold(channel(), []).bends == []
+}

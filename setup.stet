@@ -61,7 +61,7 @@ pub data Bend {
   outline: Outline? = none,
 }
 
-// What matters about the rest of the part, as it lies for one bend.
+// What matters about the rest of the part, as it lies for one bend. `fold` works it out.
 pub data Outline {
   // How far behind the edge any point on the fingers' side can swing.
   swing: Distance,

@@ -1,0 +1,118 @@
+// Folds a profile's earlier bends, to find how the part lies on the die for a step.
+
+part of backgauge
+
+// One leg, in cross-section. X counts from the die's centre line toward the side that the leg is
+// on, so the two sides are folded alike.
+type Rectangle { min_x: Int, max_x: Int, min_r: Int, max_r: Int }
+
+// The way that the sheet runs, going away from the step's line.
+type Heading = outward | upward | inward | downward
+
+// `made` says which lines earlier steps have made.
+fn Profile.bend_for(self, made: [Bool], step: Step) -> Bend {
+  behind = @fold_side(made, step.line, step.facing)
+  in_front = @fold_side(made, step.line, if step.facing is :a { :b } else { :a })
+
+  gauged = behind.max_by(leg => (leg.max_x, -leg.min_r)) else never
+  furthest_swing = behind.map(leg => leg.max_x + max(-leg.min_r, 0)).max() else never
+  outline = Outline {
+    swing: furthest_swing - gauged.max_x,
+    shortest_leg: min(@flat_length(made, step.line, :a), @flat_length(made, step.line, :b)),
+    nearest_hanging: nearest_hanging(behind + in_front),
+    folds_over_centre: folds_over_centre(behind) or folds_over_centre(in_front),
+  }
+
+  Bend {
+    flange_length: gauged.max_x,
+    edge: @edge,
+    edge_height: gauged.min_r,
+    sag: step.sag,
+    ram_waits: step.ram_waits,
+    outline,
+  }
+}
+
+fn nearest_hanging(legs: [Rectangle]) -> Int? {
+  legs.filter(leg => leg.min_r < 0).map(leg => 0.clamp(leg.min_x, leg.max_x).abs()).min()
+}
+
+// The first leg starts on the centre line, and doesn't count as folding back to it.
+fn folds_over_centre(side: [Rectangle]) -> Bool {
+  side[1..].any(leg => leg.min_x <= 0 <= leg.max_x and leg.max_r > 0)
+}
+
+// From `line` toward `end`, as far as the next made bend or the end itself.
+fn Profile.flat_length(self, made: [Bool], line: Int, end: End) -> Int {
+  var length = 0
+  for n in 0..@leg_count(line, end) {
+    (near_line, leg) = line_and_leg(line, end, n)
+    if made[near_line] { break }
+    length += @legs[leg]
+  }
+
+  length
+}
+
+// The legs from `line` to `end`, in that order, with the sheet turned so that `line` folds upward.
+fn Profile.fold_side(self, made: [Bool], line: Int, end: End) -> List<Rectangle> {
+  var side = List<Rectangle>(), heading = Heading.outward
+  var last = Rectangle { min_x: 0, max_x: 0, min_r: 0, max_r: @thickness }
+  for n in 0..@leg_count(line, end) {
+    (near_line, leg) = line_and_leg(line, end, n)
+
+    // Legs share a square at a made bend, and otherwise only meet.
+    joint = last.tip(heading, if made[near_line] { @thickness } else { 0 })
+    if made[near_line] { heading = turned(heading, @lines[near_line] == @lines[line]) }
+    last = joint.extended(heading, @outside_length(made, leg))
+    side.push(last)
+  }
+
+  side
+}
+
+fn Profile.leg_count(self, line: Int, end: End) -> Int {
+  if end is :a { line + 1 } else { @lines.size - line }
+}
+
+// Going from `line` toward `end`, the line that's reached after `n` legs, and the leg beyond it.
+fn line_and_leg(line: Int, end: End, n: Int) -> (Int, Int) {
+  if end is :a { (line - n, line - n) } else { (line + n, line + n + 1) }
+}
+
+fn Profile.outside_length(self, made: [Bool], leg: Int) -> Int {
+  before = if leg > 0 and made[leg - 1] { @gain } else { 0 }
+  after = if leg < made.size and made[leg] { @gain } else { 0 }
+  before + @legs[leg] + after
+}
+
+table turned(heading: Heading, toward_top_face: Bool) -> Heading {
+  :outward  | true  => :upward
+  :upward   | true  => :inward
+  :inward   | true  => :downward
+  :downward | true  => :outward
+  :outward  | false => :downward
+  :downward | false => :inward
+  :inward   | false => :upward
+  :upward   | false => :outward
+}
+
+// The last `length` of the rectangle, along `heading`.
+fn Rectangle.tip(self, heading: Heading, length: Int) -> Rectangle {
+  match heading {
+    :outward => Rectangle { ..self, min_x: @max_x - length }
+    :upward => Rectangle { ..self, min_r: @max_r - length }
+    :inward => Rectangle { ..self, max_x: @min_x + length }
+    :downward => Rectangle { ..self, max_r: @min_r + length }
+  }
+}
+
+// Starts where the rectangle does, and runs for `length` along `heading`.
+fn Rectangle.extended(self, heading: Heading, length: Int) -> Rectangle {
+  match heading {
+    :outward => Rectangle { ..self, max_x: @min_x + length }
+    :upward => Rectangle { ..self, max_r: @min_r + length }
+    :inward => Rectangle { ..self, min_x: @max_x - length }
+    :downward => Rectangle { ..self, min_r: @max_r - length }
+  }
+}
