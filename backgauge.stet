@@ -73,6 +73,21 @@ pub restricted fn plan_allowing_single_finger(
   })
 }
 
+// A step's depth and edge height are given even if it's refused.
+pub data StepAnswer { depth: Length, edge_height: Coordinate, outcome: Outcome }
+
+// Like `plan`, but works out each step's flange from the profile, and follows the rest of the part.
+pub fn plan_profile(gauge: Backgauge, die: Die, profile: Profile, steps: [Step]) -> List<StepAnswer>
+    fails BadProfile {
+  claim terminates
+
+  fold(profile, steps).bends.map(bend => StepAnswer {
+    depth: bend.flange_length,
+    edge_height: bend.edge_height,
+    outcome: place_two(gauge, die, profile.thickness, bend),
+  })
+}
+
 // Returns a bend for each step, as the part lies once all of the earlier steps' bends are made.
 //
 // To choose steps for one finger, give this blank to `plan_allowing_single_finger`. A second call

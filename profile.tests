@@ -65,8 +65,7 @@ test "the sheet is turned over for a line that folds down" {
 }
 
 test "the outline covers the side in front of the die, but the swing doesn't" {
-  z = profile_of([18_200, 30_200, 38_200], [:up, :down])
-  expect last_bend(z, from_a([0]) + [Step { line: 1, facing: :b }]).outline
+  expect last_bend(z_section(), from_a([0]) + [Step { line: 1, facing: :b }]).outline
     == Outline { swing: 0, shortest_leg: 30_200, nearest_hanging: 30_000, folds_over_centre: false }
 }
 
@@ -79,4 +78,116 @@ test "a profile or a step that's at fault fails the whole call" {
   expect fold(channel(3_999), []) fails :leg_too_short(1)
   expect fold(channel(), from_a([0, 2])) fails :no_such_line(1, 2)
   expect fold(channel(), []).bends == []
+}
+
+const shop_gauge = Backgauge { left: shop_finger, right: shop_finger, finger_gap: 10_000 }
+
+// Each step's answer on README.md's machine and die, in the ticket's words.
+fn answers(profile: Profile, steps: [Step]) -> List<Text> {
+  plan_profile(shop_gauge, wide_v16, profile, steps).map(answer => {
+    "depth {answer.depth}, height {answer.edge_height}: " + match answer.outcome {
+      :two_fingers(left, right) => {
+        at = left.position
+        expect at.x == answer.depth and at.z == 445_000
+        expect right.position == Position { ..at, z: 805_000 }
+        expect right.retract.start_depth == left.retract.start_depth
+        "R {at.r}, back at {left.retract.start_depth}"
+      }
+      else => words_for(answer.outcome)
+    }
+  })
+}
+
+fn last_answer(profile: Profile, steps: [Step]) -> Text { answers(profile, steps)[steps.size - 1] }
+
+// Like `from_a`, but the ram waits for the last step.
+fn waiting_from_a(lines: [Int], sag: Distance = 0) -> List<Step> {
+  last = lines.size - 1
+  from_a(lines[..last]) + [Step { line: lines[last], facing: :a, sag, ram_waits: true }]
+}
+
+test "a channel is gauged on its first flange's outside face" {
+  expect answers(channel(), from_a([0, 1])) == [
+    "depth 23200, height 0: R 15000, back at 3221",
+    "depth 98200, height 0: R 15000, back at 376",
+  ]
+  expect last_answer(channel(), from_a([1])) == "depth 119600, height 0: R 15000, back at 265"
+}
+
+test "a step's sag and its waiting ram apply to that step alone" {
+  expect last_answer(channel(396_400), from_a([0, 1]))
+    == "depth 398200, height 0: the left finger can't finish pulling back by a ram depth of 133 µm"
+  expect answers(channel(396_400), waiting_from_a([0, 1], sag: 3_000)) == [
+    "depth 23200, height 0: R 15000, back at 3221",
+    "depth 398200, height 0: R 12000, back at 102",
+  ]
+}
+
+fn z_section(middle: Int = 30_200) -> Profile { profile_of([18_200, middle, 38_200], [:up, :down]) }
+
+test "a Z's hanging flange is only gauged if the ram waits" {
+  expect last_answer(z_section(), from_a([0, 1]))
+    == "depth 32000, height -18000: the left finger can't finish pulling back by a ram depth of 0 µm"
+  expect last_answer(z_section(), waiting_from_a([0, 1]))
+    == "depth 32000, height -18000: R -3000, back at 0"
+}
+
+test "a Z's flange may touch the die's front, and come no nearer" {
+  steps = from_a([0]) + [Step { line: 1, facing: :b }]
+  expect last_answer(z_section(), steps) == "depth 38200, height 0: R 15000, back at 1521"
+  expect last_answer(z_section(30_199), steps)
+    == "depth 38200, height 0: the part would hit the die"
+}
+
+test "a refused step's bend is still made for the steps after it" {
+  profile = profile_of([38_200, 26_400, 46_400, 23_200], [:down, :up, :up])
+  expect answers(profile, from_a([0, 1, 2]))[1..] == [
+    "depth 28200, height -38000: the part would hit the die",
+    "depth 86200, height 28000: R 43000, back at 464",
+  ]
+}
+
+fn trough(first: Int) -> Profile {
+  profile_of([first, 36_400, 36_400, 36_400, 46_400, 50_000], [:down, :up, :up, :down, :up])
+}
+
+test "a trough only hurries the retract if it can swing past the depth" {
+  steps = from_a([0, 1, 2, 3, 4])
+  expect last_answer(trough(38_200), steps) == "depth 124200, height 0: R 15000, back at 247"
+  expect last_answer(trough(38_199), steps)
+    == "depth 124199, height 0: the left finger can't finish pulling back by a ram depth of 0 µm"
+}
+
+test "the fingers have to pull back as far as a trough can swing" {
+  steps = waiting_from_a([0, 1, 2, 3, 4])
+  expect last_answer(trough(18_200), steps) == "depth 104200, height 0: R 15000, back at 0"
+  expect last_answer(trough(18_199), steps)
+    == "depth 104199, height 0: the left finger has to pull back 20001 µm to clear the edge as it swings"
+}
+
+fn box_section(first: Int) -> Profile {
+  profile_of([first, 26_400, 36_400, 23_200], [:up, :up, :up])
+}
+
+test "neither side may fold back as far as the centre line" {
+  expect last_answer(box_section(36_399), from_a([0, 1, 2]))
+    == "depth 38200, height 0: R 15000, back at 1521"
+  expect last_answer(box_section(36_400), from_a([0, 1, 2]))
+    == "depth 38200, height 0: the part is in the punch's way"
+  expect last_answer(box_section(36_400), from_a([0, 1]) + [Step { line: 2, facing: :b }])
+    == "depth 23200, height 0: the part is in the punch's way"
+}
+
+test "the leg in front has to reach past the die's shoulder too" {
+  expect last_answer(profile_of([50_000, 8_001], [:up]), from_a([0]))
+    == "depth 50000, height 0: R 15000, back at 1038"
+  expect last_answer(profile_of([50_000, 8_000], [:up]), from_a([0]))
+    == "depth 50000, height 0: a leg is too short to rest on the die"
+}
+
+test "a channel's plan fails as a whole for a bad step or a short leg" {
+  expect answers(channel(), from_a([0, 2])) fails :no_such_line(1, 2)
+  expect answers(channel(), from_a([0, 0])) fails :line_named_twice(1, 0)
+  expect answers(channel(3_999), from_a([0])) fails :leg_too_short(1)
+  expect answers(channel(4_000), from_a([0])) == ["depth 23200, height 0: R 15000, back at 3221"]
 }
