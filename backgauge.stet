@@ -4,6 +4,8 @@ pub module
 
 must not panic
 
+import ./validity { are_valid_steps, has_valid_sizes, is_named, is_true_fault }
+
 part setup, profile, folding, flange, finger, placement, single, messages, rules, choices, reasons
 
 // A shop bans one finger by naming that one call, so no other public function may lead to it.
@@ -80,6 +82,8 @@ pub data StepAnswer { depth: Length, edge_height: Coordinate, outcome: Outcome }
 pub fn plan_profile(gauge: Backgauge, die: Die, profile: Profile, steps: [Step]) -> List<StepAnswer>
     fails BadProfile {
   claim terminates
+  claim succeeds == (has_valid_sizes(profile) and are_valid_steps(profile, steps))
+  claim if fails BadProfile(fault) { is_true_fault(profile, steps, fault) }
 
   fold(profile, steps).bends.map(bend => StepAnswer {
     depth: bend.flange_length,
@@ -94,6 +98,8 @@ pub fn plan_profile(gauge: Backgauge, die: Die, profile: Profile, steps: [Step])
 // for that would either escape a shop's ban or, if it called the first, break every build under it.
 pub fn fold(profile: Profile, steps: [Step]) -> Blank fails BadProfile {
   claim terminates
+  claim succeeds == (has_valid_sizes(profile) and are_valid_steps(profile, steps))
+  claim if fails BadProfile(fault) { is_true_fault(profile, steps, fault) }
 
   profile.check_sizes()
   profile.check_steps(steps)

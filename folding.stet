@@ -4,13 +4,19 @@ part of backgauge
 
 // One leg, in cross-section. X counts from the die's centre line toward the side that the leg is
 // on, so the two sides are folded alike.
-type Rectangle { min_x: Int, max_x: Int, min_r: Int, max_r: Int }
+type Rectangle { min_x: Coordinate, max_x: Coordinate, min_r: Coordinate, max_r: Coordinate }
 
 // The way that the sheet runs, going away from the step's line.
 type Heading = outward | upward | inward | downward
 
 // `made` says which lines earlier steps have made.
+spec fn Profile.can_fold(self, made: [Bool], line: Size) -> Bool {
+  has_valid_sizes(self) and made.size == @lines.size and 0 <= line < made.size and not made[line]
+}
+
 fn Profile.bend_for(self, made: [Bool], step: Step) -> Bend {
+  proved require @can_fold(made, step.line)
+
   behind = @fold_side(made, step.line, step.facing)
   in_front = @fold_side(made, step.line, if step.facing is :a { :b } else { :a })
 
@@ -33,19 +39,27 @@ fn Profile.bend_for(self, made: [Bool], step: Step) -> Bend {
   }
 }
 
-fn nearest_hanging(legs: [Rectangle]) -> Int? {
-  legs.filter(leg => leg.min_r < 0).map(leg => 0.clamp(leg.min_x, leg.max_x).abs()).min()
+fn nearest_hanging(legs: [Rectangle]) -> Distance? {
+  legs.filter(leg => leg.min_r < 0).map(leg => max(max(leg.min_x, -leg.max_x), 0)).min()
 }
 
 // The first leg starts on the centre line, and doesn't count as folding back to it.
 fn folds_over_centre(side: [Rectangle]) -> Bool {
+  require side.size > 0
+
   side[1..].any(leg => leg.min_x <= 0 <= leg.max_x and leg.max_r > 0)
 }
 
 // From `line` toward `end`, as far as the next made bend or the end itself.
-fn Profile.flat_length(self, made: [Bool], line: Int, end: End) -> Int {
+fn Profile.flat_length(self, made: [Bool], line: Size, end: End) -> Int {
+  proved require @can_fold(made, line)
+
+  claim 0 < result <= kilometre
+
   var length = 0
   for n in 0..@leg_count(line, end) {
+    invariant length == first_legs(self, line, end, n).sum()
+
     (near_line, leg) = line_and_leg(line, end, n)
     if made[near_line] { break }
     length += @legs[leg]
@@ -55,10 +69,34 @@ fn Profile.flat_length(self, made: [Bool], line: Int, end: End) -> Int {
 }
 
 // The legs from `line` to `end`, in that order, with the sheet turned so that `line` folds upward.
-fn Profile.fold_side(self, made: [Bool], line: Int, end: End) -> List<Rectangle> {
+fn Profile.fold_side(self, made: [Bool], line: Size, end: End) -> List<Rectangle> {
+  proved require @can_fold(made, line)
+
+  claim result.size == @leg_count(line, end)
+  claim result[0].max_x > 0
+  claim every leg in result { leg.is_within(kilometre) }
+
   var side = List<Rectangle>(), heading = Heading.outward
   var last = Rectangle { min_x: 0, max_x: 0, min_r: 0, max_r: @thickness }
   for n in 0..@leg_count(line, end) {
+    invariant side.size == n
+    invariant if n > 0 {
+      side[0].max_x > 0
+    } else {
+      heading is :outward and last == Rectangle { min_x: 0, max_x: 0, min_r: 0, max_r: @thickness }
+    }
+
+    invariant if n > 0 {
+      last.is_within(first_legs(self, line, end, n).sum() + 2 * @gain * n)
+    }
+
+    invariant if n > 0 {
+      last.max_x - last.min_x >= @thickness and last.max_r - last.min_r >= @thickness
+    }
+
+    invariant every placed in side { placed.is_within(kilometre) }
+
+    proof first_legs_are_limited(self, line, end, n + 1)
     (near_line, leg) = line_and_leg(line, end, n)
 
     // Legs share a square at a made bend, and otherwise only meet.
@@ -71,16 +109,18 @@ fn Profile.fold_side(self, made: [Bool], line: Int, end: End) -> List<Rectangle>
   side
 }
 
-fn Profile.leg_count(self, line: Int, end: End) -> Int {
+fn Profile.leg_count(self, line: Size, end: End) -> Int {
   if end is :a { line + 1 } else { @lines.size - line }
 }
 
 // Going from `line` toward `end`, the line that's reached after `n` legs, and the leg beyond it.
-fn line_and_leg(line: Int, end: End, n: Int) -> (Int, Int) {
+fn line_and_leg(line: Size, end: End, n: Size) -> (Int, Int) {
   if end is :a { (line - n, line - n) } else { (line + n, line + n + 1) }
 }
 
-fn Profile.outside_length(self, made: [Bool], leg: Int) -> Int {
+fn Profile.outside_length(self, made: [Bool], leg: Size) -> Int {
+  proved require has_valid_sizes(self) and made.size == @lines.size and leg < @legs.size
+
   before = if leg > 0 and made[leg - 1] { @gain } else { 0 }
   after = if leg < made.size and made[leg] { @gain } else { 0 }
   before + @legs[leg] + after
@@ -98,7 +138,9 @@ table turned(heading: Heading, toward_top_face: Bool) -> Heading {
 }
 
 // The last `length` of the rectangle, along `heading`.
-fn Rectangle.tip(self, heading: Heading, length: Int) -> Rectangle {
+fn Rectangle.tip(self, heading: Heading, length: Distance) -> Rectangle {
+  require length <= if heading is :outward | :inward { @max_x - @min_x } else { @max_r - @min_r }
+
   match heading {
     :outward => Rectangle { ..self, min_x: @max_x - length }
     :upward => Rectangle { ..self, min_r: @max_r - length }
@@ -108,11 +150,41 @@ fn Rectangle.tip(self, heading: Heading, length: Int) -> Rectangle {
 }
 
 // Starts where the rectangle does, and runs for `length` along `heading`.
-fn Rectangle.extended(self, heading: Heading, length: Int) -> Rectangle {
+fn Rectangle.extended(self, heading: Heading, length: Length) -> Rectangle {
+  require length <= match heading {
+    :outward => kilometre - @min_x
+    :upward => kilometre - @min_r
+    :inward => kilometre + @max_x
+    :downward => kilometre + @max_r
+  }
+
   match heading {
     :outward => Rectangle { ..self, max_x: @min_x + length }
     :upward => Rectangle { ..self, max_r: @min_r + length }
     :inward => Rectangle { ..self, min_x: @max_x - length }
     :downward => Rectangle { ..self, min_r: @max_r - length }
   }
+}
+
+spec fn Rectangle.is_within(self, limit: Int) -> Bool {
+  -limit <= @min_x < @max_x <= limit and -limit <= @min_r < @max_r <= limit
+}
+
+spec fn first_legs(profile: Profile, line: Size, end: End, n: Size) -> [Int] {
+  require 0 <= line < profile.legs.size
+    and 0 <= n <= if end is :a { line + 1 } else { profile.legs.size - line - 1 }
+
+  if end is :a {
+    profile.legs[line + 1 - n..line + 1]
+  } else {
+    profile.legs[line + 1..line + 1 + n]
+  }
+}
+
+proof fn first_legs_are_limited(profile: Profile, line: Size, end: End, n: Size) {
+  require has_valid_sizes(profile), 0 <= line < profile.lines.size
+  require 0 < n <= if end is :a { line + 1 } else { profile.legs.size - line - 1 }
+
+  claim 0 < first_legs(profile, line, end, n).sum()
+  claim first_legs(profile, line, end, n).sum() + 2 * profile.gain * n <= kilometre
 }

@@ -39,6 +39,9 @@ pub type BadProfile =
   | line_named_twice(step: Int, line: Int)
 
 fn Profile.check_sizes(self) fails BadProfile {
+  claim succeeds == has_valid_sizes(self)
+  claim if fails BadProfile(fault) { is_true_fault(self, [], fault) }
+
   if @legs.size < 2 { fail :too_few_legs }
   if @lines.size != @legs.size - 1 { fail :wrong_line_count }
   if @legs.find_where(leg => leg < 2 * @thickness) is some(leg) { fail :leg_too_short(leg) }
@@ -46,6 +49,8 @@ fn Profile.check_sizes(self) fails BadProfile {
   // Counting down from the limit can't overflow, however long the legs are.
   var room = kilometre
   for i, leg in @legs {
+    invariant 0 <= room == kilometre - @legs[..i].sum() - 2 * @gain * max(i - 1, 0)
+
     gains = if i == 0 { 0 } else { 2 * @gain }
     if leg > room - gains { fail :too_long }
     room -= leg + gains
@@ -53,8 +58,13 @@ fn Profile.check_sizes(self) fails BadProfile {
 }
 
 fn Profile.check_steps(self, steps: [Step]) fails BadProfile {
+  claim succeeds == are_valid_steps(self, steps)
+  claim if fails BadProfile(fault) { is_true_fault(self, steps, fault) }
+
   var named = List.filled(@lines.size, false)
   for i, step in steps {
+    invariant every line, is_taken in named { is_taken == is_named(steps[..i], line) }
+
     if not (0 <= step.line < @lines.size) { fail :no_such_line(i, step.line) }
     if named[step.line] { fail :line_named_twice(i, step.line) }
     named[step.line] = true

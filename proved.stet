@@ -2,8 +2,8 @@
 // in rules.stet, so a mistake there can't hide here too.
 
 import ./backgauge {
-  Backgauge, Bend, Blank, Coordinate, Die, Distance, Finger, Length, Outcome, Outline, Position,
-  Span, Stop,
+  Backgauge, Bend, Blank, Coordinate, Die, Direction, Distance, End, Finger, Length, Outcome,
+  Outline, Position, Profile, Span, Step, Stop,
 }
 import ./tipping { Pose, edge_is_in_front, edge_is_under, is_air_bend, ram_is_no_deeper }
 
@@ -178,4 +178,22 @@ pub fn any_blank_can_be_built(thickness: Length, take bends: List<Bend>) -> Blan
   claim never panics
 
   Blank { thickness, bends }
+}
+
+pub fn any_profile_can_be_built(
+  thickness: Length,
+  edge: Span,
+  gain: Distance,
+  take legs: List<Int>,
+  take lines: List<Direction>,
+) -> Profile {
+  claim never panics
+
+  Profile { thickness, edge, gain, legs, lines }
+}
+
+pub fn any_step_can_be_built(line: Int, facing: End, sag: Distance, ram_waits: Bool) -> Step {
+  claim never panics
+
+  Step { line, facing, sag, ram_waits }
 }
