@@ -1,6 +1,6 @@
 # backgauge
 
-A Stet package that places a press brake's two backgauge fingers for each bend of a part. It gives each finger's position and height and the ram depth at which it has to pull back, or says why the bend can't be gauged.
+A Stet package that places a press brake's two backgauge fingers for each bend of a part. It gives each finger's position and height and the ram depth at which it has to pull back, or says why the bend can't be gauged. You can give it each flange, or give it the part's profile and have it follow the earlier bends itself.
 
 ## Using it
 Add it to your project with `stet add DIR shop/backgauge`, where DIR is this folder.
@@ -54,7 +54,7 @@ demo/main.stet prints a fuller setup sheet. Build it with `stet build demo/main.
 
 Every number is in whole micrometres. A size or a position can be up to a kilometre, and a `Span`'s `min` can't be above its `max`. Breaking those limits panics where the value is built, so test outside data first, as with `Length.of(n)`.
 
-Only `finger_gap`, `edge_height`, `sag` and the die's `width` can be left out, and each is then 0. The rest have no defaults, since a safe retract can't be worked out without them.
+`finger_gap`, `edge_height`, `sag` and the die's `width` can be left out, and each is then 0. So can `ram_waits`, which makes both fingers' `ram_travel_during_retract` 0 for one bend or step, and a bend's `outline`, which `fold` fills in. The rest have no defaults, since a safe retract can't be worked out without them.
 
 | Number | Measured |
 |-|-|
@@ -67,6 +67,44 @@ Only `finger_gap`, `edge_height`, `sag` and the die's `width` can be left out, a
 | Ram depth | Down from where the punch pinches the sheet. Start a retract between 0 and its `start_depth` |
 
 A finger may not overhang the edge, so a 30 mm tab can't be gauged on a 40 mm finger, even in the single-finger call. `:no_room_for_two` covers both an edge that's too short for two fingers and one that's too far beyond their Z travel.
+
+## Planning from a profile
+`plan` only follows the edge that you give it. `plan_profile` folds the flat blank itself, so it works out each flange and checks the rest of the part too. This Z goes on the `gauge` and the `die` above, with `Profile` and `Step` added to the import:
+
+```stet profile
+  profile = Profile {
+    thickness: 2_000,
+    edge: Span { min: 425_000, max: 825_000 },
+    gain: 1_800,
+    legs: [18_200, 30_199, 38_200],
+    lines: [:up, :down],
+  }
+
+  steps = [Step { line: 0, facing: :a }, Step { line: 1, facing: :b }]
+  for answer in backgauge.plan_profile(gauge, die, profile, steps) {
+    Console.print("depth {answer.depth}, edge height {answer.edge_height}")
+    if answer.outcome is :refused(reason) { Console.print("can't be gauged: {reason}") }
+  }
+```
+
+```text profile
+depth 18200, edge height 0
+depth 38200, edge height 0
+can't be gauged: the part would hit the die
+```
+
+`legs` are the flat lengths from end A to end B. Between each two is a line, numbered from 0, which folds square. The `gain` is how far a made bend's outside face lies beyond its line, which is half the bend deduction. A step names a line and the end that faces the fingers, and may have a `sag` and `ram_waits`. A line that no step names stays flat.
+
+The call fails with a `BadProfile`, which names the leg or the step at fault, if a leg is shorter than twice the thickness, or a step's line doesn't exist or was named before. It also fails with fewer than two legs, without one line between each two, or if the legs plus two gains for each line exceed a kilometre.
+
+At each step, every earlier step's bend is made, even if it was refused. The sheet lies with the step's line on the die's centre, turned over if need be to fold upward. Corners are sharp, and a straight stretch's outside length is its flat length plus the gain for each made bend at its ends. The `depth` is the greatest X on the fingers' side, and the `edge_height` is the lowest R of that side at that depth. Fingers are placed as for that flange, with four more rules:
+
+| Rule | If it's broken |
+|-|-|
+| On both sides, the flat length to the next made bend, or the end, exceeds half the opening | `:leg_too_short_to_rest` |
+| No sheet below the die's top is within its body, in front or behind. It may touch, and the clearance doesn't apply. The body is at least as wide as the opening, and has no bottom | `:part_hits_die` |
+| Neither side folds back as far as the centre line above the die | `:part_in_punch_way` |
+| A point on the fingers' side can swing back by as far as it hangs below the die's top. If any can pass the depth, retracts finish at the pinch. Pulled-back and parked fingers are at least as far back as any can swing | The same reasons as for a hanging edge |
 
 ## The die's body
 A face reaches below the die's top if the edge hangs or sags below it, or the R travel is short. It then has to stand at least the `clearance` behind the die's body, or the bend is refused. A face whose bottom is level with the die's top, or higher, may stand over the body.
@@ -83,7 +121,12 @@ The retract is timed from the undrooped height, so a lowered face has to pull ba
 
     backgauge.plan_allowing_single_finger(gauge, die, blank, [1])
 
-One finger can't hold the part square, so a shop can ban that call in its package.stet. A program that makes it then doesn't build. Even with no ban, someone else's package can only make it if the shop grants that.
+A profile's steps are chosen through the same call, by their index in `steps`. `fold` gives it a blank with a bend for each step, under all of the rules above. That bend's `flange_length` and `edge_height` are the step's depth and edge height.
+
+    blank = backgauge.fold(profile, steps)
+    outcomes = backgauge.plan_allowing_single_finger(gauge, die, blank, [1])
+
+One finger can't hold the part square, so a shop can ban that call in its package.stet. A program that makes it, for a bend or a step, then doesn't build. Even with no ban, someone else's package can only make it if the shop grants that.
 
 ```limits
 limits

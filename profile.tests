@@ -191,3 +191,23 @@ test "a channel's plan fails as a whole for a bad step or a short leg" {
   expect answers(channel(3_999), from_a([0])) fails :leg_too_short(1)
   expect answers(channel(4_000), from_a([0])) == ["depth 23200, height 0: R 15000, back at 3221"]
 }
+
+// The last step of a narrow trough, with the right finger's X travel ending at `right_x`.
+fn narrow_trough_outcome(right_x: Distance, chosen: [Int]) -> Outcome {
+  left = Finger { ..shop_finger, retract_stroke: 30_000 }
+  right = Finger { ..shop_finger, x: Span { min: 5_000, max: right_x } }
+  profile = Profile { ..trough(13_200), edge: Span { min: 595_000, max: 655_000 } }
+  blank = fold(profile, waiting_from_a([0, 1, 2, 3, 4]))
+  plan_allowing_single_finger(Backgauge { ..shop_gauge, left, right }, wide_v16, blank, chosen)[4]
+}
+
+test "a chosen step gets one finger, if the other can park beyond the trough's swing" {
+  :one_finger(side, stop, parked) = narrow_trough_outcome(124_200, [4]) else panic("not placed")
+  expect side == :left and stop.retract.start_depth == 0 and stop.retract.finish_depth == 0
+  expect stop.position == Position { x: 99_200, r: 15_000, z: 625_000 }
+  expect parked == Position { x: 124_200, r: 150_000, z: 1_250_000 }
+  expect narrow_trough_outcome(124_199, [4])
+    == :refused(:both_fingers_blocked(:other_finger_in_the_way, :retract_too_short(25_000)))
+  expect narrow_trough_outcome(124_200, [3])
+    == :refused(:finger_blocked(:right, :retract_too_short(25_000)))
+}

@@ -1,5 +1,5 @@
 #!/bin/sh
-# Adds the package to a shop's project, and tries README.md's example and its ban there.
+# Adds the package to a shop's project, and tries README.md's examples and its ban there.
 set -e
 
 package=$PWD
@@ -7,7 +7,7 @@ shop=$(mktemp -d)
 vendor=$(mktemp -d)
 trap 'rm -rf "$shop" "$vendor"' EXIT
 
-# Prints the block of README.md that's marked with the given word.
+# Prints the block of README.md that's marked with the given words.
 readme_block() { sed -n "/^\`\`\`$1\$/,/^\`\`\`\$/p" "$package/README.md" | sed '1d;$d'; }
 
 # The build has to fail, with a message that matches the given pattern.
@@ -43,6 +43,32 @@ echo "So does a ban on every opt-out, which doesn't name the call."
 expect_refusal 'refuses .*plan_allowing_single_finger'
 
 echo "Without the ban, that program gauges the tab on one finger."
+cp without-ban package.stet
+stet build
+tmp/main | grep -x 'only the left finger'
+
+echo "The profile's example builds under the ban too, and prints what README.md says."
+cp with-ban package.stet
+{
+  readme_block stet | sed 's/Bend, Blank, Die, Finger, Span/Die, Finger, Profile, Span, Step/; /^  die = /q'
+  readme_block 'stet profile'
+  echo '}'
+} > src/main.stet
+stet build
+tmp/main > printed
+readme_block 'text profile' | diff - printed
+
+echo "The same ban stops a program that chooses a step."
+{
+  sed '/^  for answer in/,$d; s/min: 425_000, max: 825_000/min: 595_000, max: 655_000/' src/main.stet
+  echo '  outcomes = backgauge.plan_allowing_single_finger(gauge, die, backgauge.fold(profile, steps), [0])'
+  echo '  if outcomes[0] is :one_finger(side, _, _) { Console.print("only the {side} finger") }'
+  echo '}'
+} > edited
+mv edited src/main.stet
+expect_refusal 'plan_allowing_single_finger, which nobody may use'
+
+echo "Without the ban, that program gauges the step on one finger."
 cp without-ban package.stet
 stet build
 tmp/main | grep -x 'only the left finger'
