@@ -4,9 +4,21 @@ pub module
 
 must not panic
 
+import ./shape { Half, Start }
 import ./validity { are_valid_steps, has_valid_sizes, is_named, is_true_fault }
 
-part setup, profile, folding, flange, finger, placement, single, messages, rules, choices, reasons
+part setup
+part profile
+part folding
+part flange
+part finger
+part placement
+part single
+part messages
+part rules
+part choices
+part reasons
+part proofs/folding
 
 // A shop bans one finger by naming that one call, so no other public function may lead to it.
 claim never uses place_one except [plan_allowing_single_finger]
@@ -100,12 +112,21 @@ pub fn fold(profile: Profile, steps: [Step]) -> Blank fails BadProfile {
   claim terminates
   claim succeeds == (has_valid_sizes(profile) and are_valid_steps(profile, steps))
   claim if fails BadProfile(fault) { is_true_fault(profile, steps, fault) }
+  claim if succeeds {
+    result.thickness == profile.thickness
+      and result.bends.size == steps.size
+      and every i, step in steps {
+        shape.is_bend_for(profile, shape.made_by(profile, steps[..i]), step, result.bends[i])
+      }
+  }
 
   profile.check_sizes()
   profile.check_steps(steps)
 
   var made = List.filled(profile.lines.size, false), bends = List<Bend>()
-  for step in steps {
+  for i, step in steps {
+    invariant made == shape.made_by(profile, steps[..i])
+
     bends.push(profile.bend_for(made, step))
     made[step.line] = true
   }

@@ -17,11 +17,23 @@ spec fn Profile.can_fold(self, made: [Bool], line: Size) -> Bool {
 fn Profile.bend_for(self, made: [Bool], step: Step) -> Bend {
   proved require @can_fold(made, step.line)
 
+  claim shape.is_bend_for(self, made, step, result)
+
   behind = @fold_side(made, step.line, step.facing)
   in_front = @fold_side(made, step.line, if step.facing is :a { :b } else { :a })
 
   gauged = behind.max_by(leg => (leg.max_x, -leg.min_r)) else never
   furthest_swing = behind.map(leg => leg.max_x + max(-leg.min_r, 0)).max() else never
+
+  spec back = Half { profile: self, made, line: step.line, end: step.facing }
+  spec front = Half { ..back, end: if step.facing is :a { :b } else { :a } }
+  proof gauged_point_is_found(behind, back, gauged)
+  proof furthest_swing_is_found(behind, back, furthest_swing)
+  proof hanging_points(behind, back)
+  proof hanging_points(in_front, front)
+  proof punch_is_reached(behind, back)
+  proof punch_is_reached(in_front, front)
+
   outline = Outline {
     swing: furthest_swing - gauged.max_x,
     shortest_leg: min(@flat_length(made, step.line, :a), @flat_length(made, step.line, :b)),
@@ -40,6 +52,13 @@ fn Profile.bend_for(self, made: [Bool], step: Step) -> Bend {
 }
 
 fn nearest_hanging(legs: [Rectangle]) -> Distance? {
+  claim match result {
+    some(x) => (any leg in legs { leg.min_r < 0 and leg.distance() == x }) and every leg in legs {
+      if leg.min_r < 0 { leg.distance() >= x }
+    }
+    none => every leg in legs { leg.min_r >= 0 }
+  }
+
   legs.filter(leg => leg.min_r < 0).map(leg => max(max(leg.min_x, -leg.max_x), 0)).min()
 }
 
@@ -54,11 +73,15 @@ fn folds_over_centre(side: [Rectangle]) -> Bool {
 fn Profile.flat_length(self, made: [Bool], line: Size, end: End) -> Int {
   proved require @can_fold(made, line)
 
+  spec half = Half { profile: self, made, line, end }
+
   claim 0 < result <= kilometre
+  claim result == shape.flat_run(half, 0)
 
   var length = 0
   for n in 0..@leg_count(line, end) {
     invariant length == first_legs(self, line, end, n).sum()
+    invariant length + shape.flat_run(half, n) == shape.flat_run(half, 0)
 
     (near_line, leg) = line_and_leg(line, end, n)
     if made[near_line] { break }
@@ -72,16 +95,17 @@ fn Profile.flat_length(self, made: [Bool], line: Size, end: End) -> Int {
 fn Profile.fold_side(self, made: [Bool], line: Size, end: End) -> List<Rectangle> {
   proved require @can_fold(made, line)
 
-  claim result.size == @leg_count(line, end)
+  spec half = Half { profile: self, made, line, end }
+
+  claim are_legs(result, half)
   claim result[0].max_x > 0
-  claim every leg in result { leg.is_within(kilometre) }
 
   var side = List<Rectangle>(), heading = Heading.outward
   var last = Rectangle { min_x: 0, max_x: 0, min_r: 0, max_r: @thickness }
   for n in 0..@leg_count(line, end) {
     invariant side.size == n
     invariant if n > 0 {
-      side[0].max_x > 0
+      last.is_leg(half, n - 1) and Int(heading) == shape.start_of(half, n - 1).turns
     } else {
       heading is :outward and last == Rectangle { min_x: 0, max_x: 0, min_r: 0, max_r: @thickness }
     }
@@ -94,7 +118,7 @@ fn Profile.fold_side(self, made: [Bool], line: Size, end: End) -> List<Rectangle
       last.max_x - last.min_x >= @thickness and last.max_r - last.min_r >= @thickness
     }
 
-    invariant every placed in side { placed.is_within(kilometre) }
+    invariant every i, placed in side { placed.is_leg(half, i) and placed.is_within(kilometre) }
 
     proof first_legs_are_limited(self, line, end, n + 1)
     (near_line, leg) = line_and_leg(line, end, n)
@@ -164,27 +188,4 @@ fn Rectangle.extended(self, heading: Heading, length: Length) -> Rectangle {
     :inward => Rectangle { ..self, min_x: @max_x - length }
     :downward => Rectangle { ..self, min_r: @max_r - length }
   }
-}
-
-spec fn Rectangle.is_within(self, limit: Int) -> Bool {
-  -limit <= @min_x < @max_x <= limit and -limit <= @min_r < @max_r <= limit
-}
-
-spec fn first_legs(profile: Profile, line: Size, end: End, n: Size) -> [Int] {
-  require 0 <= line < profile.legs.size
-    and 0 <= n <= if end is :a { line + 1 } else { profile.legs.size - line - 1 }
-
-  if end is :a {
-    profile.legs[line + 1 - n..line + 1]
-  } else {
-    profile.legs[line + 1..line + 1 + n]
-  }
-}
-
-proof fn first_legs_are_limited(profile: Profile, line: Size, end: End, n: Size) {
-  require has_valid_sizes(profile), 0 <= line < profile.lines.size
-  require 0 < n <= if end is :a { line + 1 } else { profile.legs.size - line - 1 }
-
-  claim 0 < first_legs(profile, line, end, n).sum()
-  claim first_legs(profile, line, end, n).sum() + 2 * profile.gain * n <= kilometre
 }

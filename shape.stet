@@ -1,0 +1,159 @@
+// Which points the sheet covers as it lies for a step, and what a step's bend has to say about
+// them. Only the claims use these, and they call nothing that folding.stet does.
+
+import ./backgauge { Bend, End, Profile, Step }
+import ./validity { is_named }
+
+// The sheet from a step's line to one end. Its legs are counted from the line, and its X is from
+// the die's centre line toward that end.
+pub spec data Half { profile: Profile, made: [Bool], line: Int, end: End }
+
+// Which lines these steps make.
+pub spec fn made_by(profile: Profile, steps: [Step]) -> [Bool] {
+  range_list(0, profile.lines.size).map(line => is_named(steps, line))
+}
+
+pub spec fn leg_count(half: Half) -> Int {
+  if half.end is :a { half.line + 1 } else { half.profile.legs.size - half.line - 1 }
+}
+
+// The line that leg `n` starts at.
+spec fn line_before(half: Half, n: Int) -> Int {
+  if half.end is :a { half.line - n } else { half.line + n }
+}
+
+spec fn is_bent_before(half: Half, n: Int) -> Bool { half.made.get(line_before(half, n)) == true }
+
+spec fn flat_length(half: Half, n: Int) -> Int {
+  half.profile.legs.get(if half.end is :a { half.line - n } else { half.line + 1 + n }) else 0
+}
+
+pub spec fn outside_length(half: Half, n: Int) -> Int {
+  flat_length(half, n)
+    + (if is_bent_before(half, n) { half.profile.gain } else { 0 })
+    + (if is_bent_before(half, n + 1) { half.profile.gain } else { 0 })
+}
+
+// From the start of leg `n` to the next made bend, or the end.
+pub spec fn flat_run(half: Half, n: Int) -> Int {
+  decreases leg_count(half) - n
+
+  if n >= leg_count(half) or is_bent_before(half, n) {
+    0
+  } else {
+    flat_length(half, n) + flat_run(half, n + 1)
+  }
+}
+
+// Where a leg's underside starts, and how many quarter turns it has made toward the top face.
+pub spec data Start { x: Int, r: Int, turns: Int }
+
+pub spec fn start_of(half: Half, n: Int) -> Start {
+  claim 0 <= result.turns < 4
+
+  if n <= 0 { return Start { x: 0, r: 0, turns: 0 } }
+  last = start_of(half, n - 1)
+  (length, thickness) = (outside_length(half, n - 1), half.profile.thickness)
+  if not is_bent_before(half, n) {
+    moved(last, length, 0, 0)
+  } else if half.profile.lines.get(line_before(half, n)) == half.profile.lines.get(half.line) {
+    // The sheet curls toward its top face, so its underside is the outside of the corner.
+    moved(last, length, 0, 1)
+  } else {
+    moved(last, length - thickness, thickness, 3)
+  }
+}
+
+// Goes `along` a leg and `across` toward its top face, and then turns.
+spec fn moved(from: Start, along: Int, across: Int, turns: Int) -> Start {
+  (x, r) = rotated(along, across, from.turns)
+  Start { x: from.x + x, r: from.r + r, turns: (from.turns + turns) % 4 }
+}
+
+spec fn rotated(x: Int, r: Int, turns: Int) -> (Int, Int) {
+  match turns {
+    1 => (-r, x)
+    2 => (-x, -r)
+    3 => (r, -x)
+    else => (x, r)
+  }
+}
+
+pub spec fn is_in_leg(half: Half, n: Int, x: Int, r: Int) -> Bool {
+  start = start_of(half, n)
+  (along, across) = rotated(x - start.x, r - start.r, 4 - start.turns)
+  0 <= along <= outside_length(half, n) and 0 <= across <= half.profile.thickness
+}
+
+pub spec fn is_sheet(half: Half, x: Int, r: Int) -> Bool {
+  any n in 0..leg_count(half) { is_in_leg(half, n, x, r) }
+}
+
+pub spec fn is_bend_for(profile: Profile, made: [Bool], step: Step, bend: Bend) -> Bool {
+  behind = Half { profile, made, line: step.line, end: step.facing }
+  in_front = Half { ..behind, end: if step.facing is :a { :b } else { :a } }
+  bend.edge == profile.edge
+    and bend.sag == step.sag
+    and bend.ram_waits == step.ram_waits
+    and is_gauged_point(behind, bend.flange_length, bend.edge_height)
+    and bend.outline is some(outline)
+    and is_furthest_swing(behind, bend.flange_length + outline.swing)
+    and outline.shortest_leg == min(flat_run(behind, 0), flat_run(in_front, 0))
+    and outline.folds_over_centre == (reaches_punch(behind) or reaches_punch(in_front))
+    and match outline.nearest_hanging {
+      some(x) => (hangs_at(behind, x) or hangs_at(in_front, x))
+        and hangs_no_nearer(behind, x)
+        and hangs_no_nearer(in_front, x)
+      none => never_hangs(behind) and never_hangs(in_front)
+    }
+}
+
+// The greatest X, and the lowest R at that depth.
+pub spec fn is_gauged_point(half: Half, depth: Int, height: Int) -> Bool {
+  opaque
+
+  is_sheet(half, depth, height) and every x: Int, r: Int {
+    if is_sheet(half, x, r) { x < depth or (x == depth and r >= height) }
+  }
+}
+
+// A point can swing back by as far as it hangs below the die's top.
+pub spec fn is_furthest_swing(half: Half, furthest: Int) -> Bool {
+  opaque
+
+  (any x: Int, r: Int { is_sheet(half, x, r) and x + max(-r, 0) == furthest })
+    and every x: Int, r: Int {
+      if is_sheet(half, x, r) { x + max(-r, 0) <= furthest }
+    }
+}
+
+// A leg other than the one that starts there is on the centre line, above the die.
+pub spec fn reaches_punch(half: Half) -> Bool {
+  opaque
+
+  any n in 1..leg_count(half) {
+    any r: Int { r > 0 and is_in_leg(half, n, 0, r) }
+  }
+}
+
+pub spec fn hangs_at(half: Half, distance: Int) -> Bool {
+  opaque
+
+  any x: Int, r: Int { is_sheet(half, x, r) and r < 0 and x.abs() == distance }
+}
+
+pub spec fn hangs_no_nearer(half: Half, distance: Int) -> Bool {
+  opaque
+
+  every x: Int, r: Int {
+    if is_sheet(half, x, r) and r < 0 { x.abs() >= distance }
+  }
+}
+
+pub spec fn never_hangs(half: Half) -> Bool {
+  opaque
+
+  every x: Int, r: Int {
+    if is_sheet(half, x, r) { r >= 0 }
+  }
+}
