@@ -96,6 +96,15 @@ pub fn plan_profile(gauge: Backgauge, die: Die, profile: Profile, steps: [Step])
   claim terminates
   claim succeeds == (has_valid_sizes(profile) and are_valid_steps(profile, steps))
   claim if fails BadProfile(fault) { is_true_fault(profile, steps, fault) }
+  claim if succeeds {
+    result.size == steps.size and every i, bend in fold(profile, steps).bends {
+      result[i].depth == bend.flange_length
+        and result[i].edge_height == bend.edge_height
+        and is_right_for_two(gauge, die, profile.thickness, bend, result[i].outcome)
+        and is_best_choice(gauge, die, profile.thickness, bend, result[i].outcome)
+        and has_true_reason_for_two(gauge, die, profile.thickness, bend, result[i].outcome)
+    }
+  }
 
   fold(profile, steps).bends.map(bend => StepAnswer {
     depth: bend.flange_length,

@@ -3,9 +3,13 @@
 
 import ./backgauge {
   Backgauge, Bend, Blank, Coordinate, Die, Direction, Distance, End, Finger, Length, Outcome,
-  Outline, Position, Profile, Span, Step, Stop,
+  Outline, Position, Profile, Span, Step, StepAnswer, Stop,
 }
+import ./shape { Half }
+import ./validity
 import ./tipping { Pose, edge_is_in_front, edge_is_under, is_air_bend, ram_is_no_deeper }
+
+part proofs/harm
 
 // Whether a finger is out from under the punch, and out of the sheet's way as it's pushed in.
 spec fn is_out_of_the_way(die: Die, bend: Bend, at: Position) -> Bool {
@@ -103,6 +107,117 @@ pub fn plan_with_single_fingers_does_no_harm(
   }
 
   backgauge.plan_allowing_single_finger(gauge, die, blank, chosen)
+}
+
+// Past its first leg, the sheet stays on its own side of the punch, and none of it is in the die.
+spec fn lies_clear(die: Die, half: Half) -> Bool {
+  every n in 0..shape.leg_count(half) {
+    every x: Int, r: Int {
+      if shape.is_in_leg(half, n, x, r) {
+        (x > 0 or n == 0) and (r >= 0 or 2 * x >= max(die.width, die.opening))
+      }
+    }
+  }
+}
+
+// No point of the sheet can swing past a finger that waits here.
+spec fn is_beyond_sheet(half: Half, at: Position) -> Bool {
+  every x: Int, r: Int {
+    if shape.is_sheet(half, x, r) { x <= at.x and x - r <= at.x }
+  }
+}
+
+// The sheet is pushed in against the finger, and only swings past there once the finger has gone.
+spec fn escapes_sheet(half: Half, stop: Stop) -> Bool {
+  (every x: Int, r: Int {
+    if shape.is_sheet(half, x, r) { x <= stop.position.x }
+  })
+    and (stop.retract.finish_depth == 0 or is_beyond_sheet(half, stop.position))
+    and is_beyond_sheet(half, stop.retract.to)
+}
+
+spec fn is_harmless_step(
+  die: Die,
+  profile: Profile,
+  made: [Bool],
+  step: Step,
+  outcome: Outcome,
+) -> Bool {
+  opaque
+
+  behind = Half { profile, made, line: step.line, end: step.facing }
+  in_front = Half { ..behind, end: if step.facing is :a { :b } else { :a } }
+  fits = lies_clear(die, behind) and lies_clear(die, in_front)
+  match outcome {
+    :two_fingers(left, right) =>
+      fits and escapes_sheet(behind, left) and escapes_sheet(behind, right)
+    :one_finger(_, stop, parked) =>
+      fits and escapes_sheet(behind, stop) and is_beyond_sheet(behind, parked)
+    :refused(_) => true
+  }
+}
+
+pub fn plan_profile_does_no_harm(
+  gauge: Backgauge,
+  die: Die,
+  profile: Profile,
+  steps: [Step],
+) -> List<StepAnswer> {
+  claim never panics
+  claim if succeeds {
+    every i, step in steps {
+      is_harmless_step(die, profile, shape.made_by(profile, steps[..i]), step, result[i].outcome)
+    }
+  }
+
+  answers = backgauge.plan_profile(gauge, die, profile, steps)
+  spec bends = backgauge.fold(profile, steps).bends
+  prove every i, step in steps {
+    is_harmless_step(die, profile, shape.made_by(profile, steps[..i]), step, answers[i].outcome)
+  } by {
+    outline_is_enough(
+      die,
+      profile,
+      shape.made_by(profile, steps[..i]),
+      step,
+      bends[i],
+      answers[i].outcome,
+    )
+  }
+
+  answers
+}
+
+pub fn chosen_steps_do_no_harm(
+  gauge: Backgauge,
+  die: Die,
+  profile: Profile,
+  steps: [Step],
+  chosen: [Int],
+) -> List<Outcome> {
+  claim never panics
+  claim if succeeds {
+    every i, step in steps {
+      is_harmless_step(die, profile, shape.made_by(profile, steps[..i]), step, result[i])
+    }
+  }
+
+  blank = backgauge.fold(profile, steps)
+  outcomes = backgauge.plan_allowing_single_finger(gauge, die, blank, chosen)
+  prove every i, step in steps {
+    is_harmless_step(die, profile, shape.made_by(profile, steps[..i]), step, outcomes[i])
+  } by {
+    outline_is_enough(
+      die,
+      profile,
+      shape.made_by(profile, steps[..i]),
+      step,
+      blank.bends[i],
+      outcomes[i],
+    )
+  }
+
+  outcomes
 }
 
 // Every other claim takes its inputs as given, and would stay true if a type shut out a real

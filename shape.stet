@@ -90,6 +90,8 @@ pub spec fn is_sheet(half: Half, x: Int, r: Int) -> Bool {
 }
 
 pub spec fn is_bend_for(profile: Profile, made: [Bool], step: Step, bend: Bend) -> Bool {
+  opaque
+
   behind = Half { profile, made, line: step.line, end: step.facing }
   in_front = Half { ..behind, end: if step.facing is :a { :b } else { :a } }
   bend.edge == profile.edge
