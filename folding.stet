@@ -32,7 +32,7 @@ fn Profile.bend_for(self, made: [Bool], step: Step) -> Bend {
   proof hanging_points(behind, back)
   proof hanging_points(in_front, front)
   proof punch_is_reached(behind, back)
-  proof punch_is_reached(in_front, front)
+  proof punch_is_reached(in_front, front)  // Either side can reach the punch.
 
   outline = Outline {
     swing: furthest_swing - gauged.max_x,

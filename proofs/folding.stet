@@ -89,8 +89,6 @@ proof fn gauged_point_is_found(side: [Rectangle], half: Half, gauged: Rectangle)
   }
 
   claim shape.is_gauged_point(half, gauged.max_x, gauged.min_r)
-
-  legs_cover_sheet(side, half)
 }
 
 proof fn furthest_swing_is_found(side: [Rectangle], half: Half, furthest: Int) {

@@ -38,6 +38,8 @@ proof fn outline_is_enough(
   if outcome is not :refused(_) {
     behind = Half { profile, made, line: step.line, end: step.facing }
     half_lies_clear(die, behind)
+
+    // The side in front is clear for the same reasons.
     half_lies_clear(die, Half { ..behind, end: if step.facing is :a { :b } else { :a } })
   }
 }
@@ -111,10 +113,5 @@ proof fn start_is_limited(half: Half, n: Int) {
   claim shape.start_of(half, n).x.abs() <= n * 4_000_000_000
   claim shape.start_of(half, n).r.abs() <= n * 4_000_000_000
 
-  prove half.profile.legs.size <= half.profile.legs.sum() <= 1_000_000_000
-
-  if n > 0 {
-    start_is_limited(half, n - 1)
-    prove 0 <= shape.outside_length(half, n - 1) <= 3_000_000_000
-  }
+  if n > 0 { start_is_limited(half, n - 1) }
 }
