@@ -211,3 +211,11 @@ test "a chosen step gets one finger, if the other can park beyond the trough's s
   expect narrow_trough_outcome(124_200, [3])
     == :refused(:finger_blocked(:right, :retract_too_short(25_000)))
 }
+
+test "a profile that's a kilometre long is still exact" {
+  profile = profile_of([kilometre - 67_200, 30_000, 30_000], [:up, :down])
+  expect answers(profile, from_a([0, 1])) == [
+    "depth 999932800, height 0: the left finger can't reach the edge within its X travel",
+    "depth 31800, height -999932600: the part would hit the die",
+  ]
+}
