@@ -106,6 +106,8 @@ At each step, every earlier step's bend is made, even if it was refused. The she
 | Neither side folds back as far as the centre line above the die | `:part_in_punch_way` |
 | A point on the fingers' side can swing back by as far as it hangs below the die's top. If any can pass the depth, retracts finish at the pinch. Pulled-back and parked fingers are at least as far back as any can swing | The same reasons as for a hanging edge |
 
+Each step folds the whole part again, so the time grows with the legs times the steps. A thousand of each take about 15 ms.
+
 ## The die's body
 A face reaches below the die's top if the edge hangs or sags below it, or the R travel is short. It then has to stand at least the `clearance` behind the die's body, or the bend is refused. A face whose bottom is level with the die's top, or higher, may stand over the body.
 
@@ -134,7 +136,7 @@ limits
 ```
 
 ## What's proved
-For every machine, die and blank, through both calls:
+For every machine, die and blank, through both `plan` and the single-finger call:
 - Each bend gets one outcome, in order, and neither call panics or runs forever. The single-finger call fails just when a chosen index isn't in the blank, and names such an index.
 - The edge rests on two fingers at the flange's depth. A bend only gets one finger if it was chosen and two can't gauge it. No other public function leads to the code that places one finger.
 - No finger is inside the die's opening plus its clearance, or outside its travel, whether it's gauging, pulled back or parked.
@@ -143,11 +145,18 @@ For every machine, die and blank, through both calls:
 - The two fingers are at least `finger_gap` apart along Z, and a parked one is at least its retract stroke behind the edge.
 - Each retract starts at or after the pinch. Until it has finished, the edge stays below the top of that finger and doesn't push into it.
 - The edge never swings back past a finger that's pulled back or parked. If it hangs below the die's top, both fingers are at least that far behind it before the ram passes the pinch point.
-- A bend is only refused if no placement meets the conditions in rules.stet. Those also ask that a finger's whole width is on the edge.
+- A bend is only refused if no placement meets the conditions in rules.stet. Those also ask that a finger's whole width is on the edge, and that a bend's `outline`, if it has one, fits the die.
 - Of the placements that meet them, two fingers stand as far apart as they can. A single finger stands as near the middle of the edge as either could, at the lower Z of two equally central places. The left wins a tie, and the other is parked at the back and top of its travel, at its own end of Z.
 - Each finger stands as high as it can, and its `start_depth` is the latest that's safe, up to half the die's opening.
 - Those rules leave no choice, so a bend has only one placement that meets them all.
-- A refusal's reason is true of the bend and of the finger that it names, and so is any number in it. A bend that was chosen is refused with an obstacle for each finger, unless its flange is too short. reasons.stet says what each reason means.
+- A refusal's reason is true of the bend and of the finger that it names, and so is any number in it. A bend that was chosen is refused with an obstacle for each finger, unless its flange is too short or the part doesn't fit the die. reasons.stet says what each reason means.
+
+For every profile and its steps, through `plan_profile`, or `fold` and the single-finger call:
+- `plan_profile` and `fold` never panic or run forever. They fail just when the profile or a step has one of the faults above, and the one that they name is real. Otherwise each step gets one answer, in order.
+- A step's depth and edge height are those of the folded sheet, and so is all that its `outline` says. shape.stet says which points that sheet covers.
+- A step's outcome keeps every rule in the first list, as a bend with that depth, edge height and outline. So it's only refused if it can't be gauged, and for a true reason.
+- In a step that's gauged, no point of the sheet is in the die, and neither side comes back to the centre line or crosses it.
+- No point on the fingers' side starts behind a finger, or can swing past one that's pulled back or parked. If any can swing past a gauging finger, its retract finishes at the pinch. That goes by each point swinging back no further than it hangs.
 
 The proofs about the moving edge are for an ideal air bend in a symmetric V-die, which tipping.stet describes. The sheet curves with any radius under the punch, and the flange stays rigid as it tips about the die's shoulder, from flat to upright. It starts from its undrooped height, and its underside doesn't stretch. From that it's proved that the edge rises by at most `4 × ram depth × overhang / opening`, where the overhang is the flange's length beyond the shoulder, and that it swings back no further than it hangs. **That a real sheet moves this way is assumed.** Nothing has been tried on a press.
 
@@ -157,16 +166,18 @@ The claims about refusals, their reasons and the best placement go by those two 
 
 ## What's only tested
 - That the two limits also hold with real sines and cosines. The proofs use fractions, as fine as you like, so the rise and the swing are each compared with separate trigonometry, for sharp and curved air bends.
-- The words for each reason. Every sentence is checked on a bend that causes it.
-- That a build is stopped by the ban, by a ban on every opt-out, or by a package that makes the call with no grant.
+- That shape.stet folds a sheet as this page says. The steps of 1,500 random profiles are compared with a separate model, which folds the whole part square by square.
+- The words for each reason and each failure. Every reason's sentence is checked on a bend that causes it.
+- That a build is stopped by the ban, for a bend or a step, by a ban on every opt-out, or by a package that makes the call with no grant.
 
 ## What's checked at run time
-The limits on sizes, positions and a `Span`'s order are checked where your program builds each value. It's proved that every number within those limits is accepted, and so is every `Span` that's in order. So is every `Finger`, `Backgauge`, `Die`, `Bend` and `Blank` that's made of those, in any combination. The proofs can't tell whether your values match the real machine and part.
+The limits on sizes, positions and a `Span`'s order are checked where your program builds each value. It's proved that every number within those limits is accepted, and so is every `Span` that's in order. So is every `Finger`, `Backgauge`, `Die`, `Bend`, `Outline`, `Blank`, `Profile` and `Step` that's made of those, in any combination. The proofs can't tell whether your values match the real machine and part.
 
 ## What isn't checked
-- **How a drooped edge moves.** The face covers it, but no swing is allowed for as it straightens or tips, and nor is any whip.
+- **How a drooped edge moves.** The face covers it, but no swing is allowed for as it straightens or tips, and nor is any whip. A step's sag only lowers the faces, and the sheet is checked against the die undrooped.
 - **Stretch.** A real sheet's underside stretches as it's bent, and pushes even a flat edge into the finger. We estimate 0.04 mm for a 25 mm flange in 2 mm sheet, and 0.5 mm for a 60 mm flange in 10 mm plate. On thick plate, start the retract at the pinch.
-- **The rest of the part.** Only the gauged edge is followed, and earlier bends don't change later ones, so give each flange as it is when that bend is made. It's assumed that nothing sticks out behind the edge, and that nothing between the die and the fingers hangs below both the edge and the die's top. Anything else can hit the punch, the machine or a finger, as a trough in the flange may when it swings back.
+- **The rest of the part, if you give the flanges yourself.** Only the gauged edge is followed, and earlier bends don't change later ones, so give each flange as it is when that bend is made. It's assumed that nothing sticks out behind the edge, and that nothing between the die and the fingers hangs below both the edge and the die's top. Anything else can hit the punch, the machine or a finger, as a trough in the flange may when it swings back.
+- **Some of a profile's collisions.** Angles other than square, the punch's shape, and legs that hit each other or the machine's frame aren't covered. The die and the centre line are checked as the sheet lies before the ram moves, so a leg that's close to the centre line can still reach the punch as it tips up.
 - **Moves between bends.** One finger's next position may be beyond where the other stands now, and a straight line to it may cut through the die's body. So your program has to order the moves.
 
 NOTES.md has the rest of the rules.
