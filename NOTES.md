@@ -1,7 +1,7 @@
 # Notes
 
 ## Open questions
-1. Should a leg that only reaches the punch during the stroke be refused? The ticket's case 5 gauges a leg that lies 1 µm short of the centre line, and crosses it as soon as the flange tips. So the die and the punch's path are only checked as the sheet lies before the ram moves, and README.md says so.
+None.
 
 ## Rules that must always hold
 1. The flange's edge rests on two fingers at the same depth, unless I chose that bend in the single-finger call.
@@ -10,8 +10,10 @@
 4. No axis is sent outside its travel, and every position is a whole number of micrometres.
 5. The fingers never run into each other, and one that isn't used stays behind the sheet.
 6. Every bend gets an answer, and it's only refused if there's no way to gauge it within these rules and those below, going by README.md's limits on the edge's rise and swing. The reason that it's given is true.
-7. In a profile's step that's gauged, no part of the sheet lies in the die or across the punch's path, and none can swing into a finger.
+7. In a profile's step that's gauged, no part of the sheet lies in the die or across the punch's path before the ram moves, and none can swing into a finger.
 8. Every rule for a bend holds for a step too, and a shop's ban on the single-finger call stops a program that chooses a step.
+9. A finger that gauges stands at exactly the corrected depth, which is the flange's length or the step's depth plus its correction. The sheet is pushed up to it, and every other rule holds for the sheet where it then lies.
+10. A correction changes no other bend's or step's answer, and nor does it change its own step's depth and edge height.
 
 ## Other rules
 - A finger exactly at the end of the die's clearance is allowed, behind the opening or behind the body. But even with no clearance, the flange has to reach past the die's shoulder, or it would drop in.
@@ -24,5 +26,6 @@
 - A retract starts no deeper than half the die's opening, even if the flange is too short ever to reach the finger. The bend may be finished before the ram gets that deep.
 - A bend that's chosen in the single-finger call still gets two fingers if they fit. Otherwise it gets the finger that can stand nearer the middle of the edge, or the left one in a tie. That finger stands as near the middle as it can, and takes the lower Z of two equally central places.
 - An unused finger is parked at the back and top of its travel, at its own end of Z. If that isn't at least a retract stroke behind the edge, or isn't clear of the die's body, the other finger can't gauge the bend alone.
+- A refusal speaks of the corrected flange. So the least length that it gives for a short flange is the die's, and the flange's length plus its correction has to reach that. A correction that leaves no flange at all is refused in the same way.
 - A step is refused for the way that the part lies on the die before anything is asked of the fingers. It then has one reason, even if it was chosen.
 - A profile also fails if it doesn't have one line between each two legs. Legs and steps are numbered from 0, as lines are. If a profile has several faults, one is named, and a line that's named twice is blamed on the later step.
