@@ -416,6 +416,7 @@ test "fingers may touch unless they're given a gap" {
 
 // README.md's machine and die.
 const shop_finger = Finger { ..standard, z: Span { min: 0, max: 1_250_000 }, face_height: 15_000 }
+const shop_gauge = Backgauge { left: shop_finger, right: shop_finger, finger_gap: 10_000 }
 const wide_v16 = Die { ..v16, width: 60_000 }
 
 // The ram waits while this one pulls back.
@@ -610,4 +611,89 @@ test "the sheet may touch the die's body, which is at least as wide as the openi
   inside = outlined(Outline { ..flat_outline, nearest_hanging: nearest - 1 })
   expect plan(twins, die, blank_of([touching, inside]))
     is [:two_fingers(_, _), :refused(:part_hits_die)]
+}
+
+fn corrected(length: Length, correction: Coordinate) -> Bend {
+  Bend { ..shop_flange(length), correction }
+}
+
+// Where both fingers gauge a `shop_flange`, and how they pull back.
+fn pair_text(outcome: Outcome) -> Text {
+  :two_fingers(left, right) = outcome else return words_for(outcome)
+  expect left.position.z == 445_000 and right.position.z == 805_000
+  expect stop_text(left) == stop_text(right)
+  stop_text(left)
+}
+
+fn stop_text(stop: Stop) -> Text {
+  at = stop.position
+  "X {at.x} R {at.r}, back to {stop.retract.to.x} at {stop.retract.start_depth}"
+}
+
+fn shop_text(bend: Bend) -> Text { pair_text(pair_outcome(shop_finger, wide_v16, bend)) }
+
+test "both fingers gauge at the corrected depth, and pull back from there" {
+  expect shop_text(corrected(200_000, 150)) == "X 200150 R 15000, back to 220150 at 70"
+  expect shop_text(corrected(200_000, -100)) == "X 199900 R 15000, back to 219900 at 70"
+  expect shop_text(each(corrected(200_000, 0), shop_flange(200_000)))
+    == "X 200000 R 15000, back to 220000 at 70"
+}
+
+test "each bend has its own correction" {
+  blank = blank_of([corrected(120_000, 1), shop_flange(120_000), corrected(120_000, -1)])
+  expect plan(shop_gauge, wide_v16, blank).map(pair_text) == [
+    "X 120001 R 15000, back to 140001 at 264",
+    "X 120000 R 15000, back to 140000 at 264",
+    "X 119999 R 15000, back to 139999 at 264",
+  ]
+}
+
+const narrow_edge = Span { min: 595_000, max: 655_000 }
+
+test "a single finger takes the correction too" {
+  blank = blank_of([Bend { flange_length: 150_000, edge: narrow_edge, correction: -80 }])
+  expect plan_allowing_single_finger(shop_gauge, wide_v16, blank, [0])
+      is [:one_finger(:left, stop, parked)]
+    and stop_text(stop) == "X 149920 R 15000, back to 169920 at 166"
+    and stop.position.z == 625_000
+    and parked == Position { x: 600_000, r: 150_000, z: 1_250_000 }
+  expect plan_allowing_single_finger(shop_gauge, wide_v16, blank, [])
+    == [:refused(:no_room_for_two)]
+  expect plan(shop_gauge, wide_v16, blank) == [:refused(:no_room_for_two)]
+}
+
+test "a hanging edge can be corrected" {
+  expect shop_text(Bend { ..corrected(60_000, -300), edge_height: -18_000, ram_waits: true })
+    == "X 59700 R -3000, back to 79700 at 0"
+}
+
+test "a corrected flange rises as fast as its new length makes it" {
+  expect shop_text(corrected(25_000, 200)) == "X 25200 R 15000, back to 45200 at 2823"
+  expect shop_text(corrected(25_000, -200)) == "X 24800 R 15000, back to 44800 at 2895"
+  expect shop_text(corrected(267_999, 1))
+    == "the left finger can't finish pulling back by a ram depth of 199 µm"
+}
+
+test "a correction can't take a finger into the die's clearance, but can take it out" {
+  expect shop_text(corrected(10_000, -1))
+    == "the flange has to be at least 10000 µm long to clear this die"
+  expect shop_text(corrected(9_999, 1)) == "X 10000 R 15000, back to 30000 at 8000"
+  expect shop_text(Bend { ..corrected(32_000, -1), sag: 1 })
+    == "the left finger would hit the die's body"
+}
+
+test "a correction can't take a finger beyond its travel, or the sheet up to a parked one" {
+  expect shop_text(corrected(580_000, 1))
+    == "the left finger has too little X travel left to pull back"
+  gauge = Backgauge { ..twins, right: Finger { ..standard, x: Span { min: 0, max: 68_000 } } }
+  expect outcome_if_chosen(gauge, tab(60_000)) is :one_finger(:left, _, _)
+  expect outcome_if_chosen(gauge, Bend { ..tab(60_000), correction: 1 })
+    == :refused(:both_fingers_blocked(:other_finger_in_the_way, :no_room_to_retract))
+}
+
+test "a correction that leaves no flange, or one of over a kilometre, is refused" {
+  expect shop_text(corrected(each(1, kilometre), -kilometre))
+    == "the flange has to be at least 10000 µm long to clear this die"
+  expect shop_text(corrected(each(1, kilometre), kilometre))
+    == "the left finger can't reach the edge within its X travel"
 }

@@ -57,7 +57,7 @@ fn Finger.reach(self, die: Die, thickness: Length, bend: Bend) -> Reach fails Ob
 
   claim if fails Obstacle(obstacle) { is_true_of_finger(self, die, thickness, bend, obstacle) }
 
-  x = bend.flange_length
+  x = bend.gauged_depth()
   if not (@x.min <= x <= @x.max) { fail :depth_out_of_reach }
   retract_x = x + @retract_stroke
   if retract_x > @x.max { fail :no_room_to_retract }

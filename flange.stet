@@ -10,6 +10,9 @@ pub fn Die.shortest_flange(self) -> Int {
   max(@opening.ceil_div(2) + @clearance, @opening / 2 + 1)
 }
 
+// The X of the edge, once the sheet has been pushed up to the fingers.
+fn Bend.gauged_depth(self) -> Int { @flange_length + @correction }
+
 // Why the part can't lie on this die for the bend, wherever the fingers are.
 fn Bend.misfit(self, die: Die) -> Refusal? {
   if @outline is some(outline) {
@@ -22,7 +25,7 @@ fn Bend.misfit(self, die: Die) -> Refusal? {
   }
 
   shortest = die.shortest_flange()
-  if @flange_length < shortest { :flange_too_short(shortest) } else { none }
+  if @gauged_depth() < shortest { :flange_too_short(shortest) } else { none }
 }
 
 // The deepest that the ram can go with the flange's edge still below `height`.
@@ -31,7 +34,7 @@ fn Bend.misfit(self, die: Die) -> Refusal? {
 // between the shoulders, and even then the sine of its angle is at most 4 * depth / opening. A
 // sharp fold tips half as fast, so that more familiar model would pull the fingers back too late.
 fn last_safe_depth(die: Die, thickness: Length, bend: Bend, height: Coordinate) -> Int {
-  require bend.flange_length >= die.shortest_flange()
+  require bend.gauged_depth() >= die.shortest_flange()
   require height > bend.edge_height + thickness
 
   claim result >= 0
@@ -45,7 +48,7 @@ fn last_safe_depth(die: Die, thickness: Length, bend: Bend, height: Coordinate) 
   if bend.back_swing() > 0 { return 0 }
 
   headroom = height - (bend.edge_height + thickness)
-  twice_overhang = 2 * bend.flange_length - die.opening
+  twice_overhang = 2 * bend.gauged_depth() - die.opening
   (headroom * die.opening - 1) / (2 * twice_overhang)
 }
 

@@ -80,8 +80,6 @@ test "a profile or a step that's at fault fails the whole call" {
   expect fold(channel(), []).bends == []
 }
 
-const shop_gauge = Backgauge { left: shop_finger, right: shop_finger, finger_gap: 10_000 }
-
 // Each step's answer on README.md's machine and die, in the ticket's words.
 fn answers(profile: Profile, steps: [Step]) -> List<Text> {
   plan_profile(shop_gauge, wide_v16, profile, steps).map(answer => {

@@ -7,13 +7,13 @@ import ./backgauge {
 }
 import ./shape { Half }
 import ./validity
-import ./tipping { Pose, edge_is_in_front, edge_is_under, is_air_bend, ram_is_no_deeper }
+import ./tipping { Pose, edge_is_in_front, edge_is_under, edge_x, is_air_bend, ram_is_no_deeper }
 
 part proofs/harm
 
 // Whether a finger is out from under the punch, and out of the sheet's way as it's pushed in.
 spec fn is_out_of_the_way(die: Die, bend: Bend, at: Position) -> Bool {
-  2 * at.x > die.opening and at.x >= bend.flange_length
+  2 * at.x > die.opening and at.x >= edge_x(bend)
 }
 
 // The edge never swings back as far as a finger that waits here.
@@ -48,7 +48,8 @@ spec fn catches_edge(finger: Finger, thickness: Int, bend: Bend, top: Int) -> Bo
 }
 
 spec fn gauges_harmlessly(finger: Finger, die: Die, blank: Blank, bend: Bend, stop: Stop) -> Bool {
-  is_out_of_the_way(die, bend, stop.position)
+  stop.position.x == bend.flange_length + bend.correction
+    and is_out_of_the_way(die, bend, stop.position)
     and catches_edge(finger, blank.thickness, bend, stop.position.r)
     // The sheet isn't let go before the punch holds it.
     and stop.retract.start_depth >= 0
@@ -271,11 +272,12 @@ pub fn any_bend_can_be_built(
   edge_height: Coordinate,
   sag: Distance,
   ram_waits: Bool,
+  correction: Coordinate,
   outline: Outline?,
 ) -> Bend {
   claim never panics
 
-  Bend { flange_length, edge, edge_height, sag, ram_waits, outline }
+  Bend { flange_length, edge, edge_height, sag, ram_waits, correction, outline }
 }
 
 pub fn any_outline_can_be_built(

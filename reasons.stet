@@ -50,7 +50,7 @@ spec fn has_true_reason_for_one(
 }
 
 spec fn is_too_short(die: Die, bend: Bend, shortest: Int) -> Bool {
-  bend.flange_length < shortest and is_shortest_flange(die, shortest)
+  corrected_depth(bend) < shortest and is_shortest_flange(die, shortest)
 }
 
 spec fn is_shortest_flange(die: Die, length: Int) -> Bool {
@@ -87,9 +87,10 @@ spec fn is_true_of_finger(
   obstacle: Obstacle,
 ) -> Bool {
   match obstacle {
-    :depth_out_of_reach => bend.flange_length < finger.x.min or bend.flange_length > finger.x.max
-    :no_room_to_retract => finger.x.min <= bend.flange_length <= finger.x.max
-      and finger.x.max - bend.flange_length < finger.retract_stroke
+    :depth_out_of_reach =>
+      corrected_depth(bend) < finger.x.min or corrected_depth(bend) > finger.x.max
+    :no_room_to_retract => finger.x.min <= corrected_depth(bend) <= finger.x.max
+      and finger.x.max - corrected_depth(bend) < finger.retract_stroke
     :face_too_low => finger.face_height <= thickness
     :face_too_low_for_sag => thickness < finger.face_height <= thickness + bend.sag
     :height_out_of_reach => finger.face_height > thickness + bend.sag
@@ -98,7 +99,7 @@ spec fn is_true_of_finger(
       and (any r in finger.r.min..=finger.r.max { covers_edge(finger, thickness, bend, r) })
       and every r in finger.r.min..=finger.r.max {
         not (covers_edge(finger, thickness, bend, r)
-          and clears_body(finger, die, bend.flange_length, r))
+          and clears_body(finger, die, corrected_depth(bend), r))
       }
     :wider_than_edge => every z: Int { not is_on_edge(finger, bend, z) }
     :edge_out_of_reach => (any z: Int { is_on_edge(finger, bend, z) })
@@ -122,7 +123,7 @@ spec fn is_latest_deadline(
   depth >= 0
     and (any r in finger.r.min..=finger.r.max {
       covers_edge(finger, thickness, bend, r)
-        and clears_body(finger, die, bend.flange_length, r)
+        and clears_body(finger, die, corrected_depth(bend), r)
         and edge_is_below(die, thickness, bend, depth, r)
     })
     and every r in finger.r.min..=finger.r.max {

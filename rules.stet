@@ -44,11 +44,13 @@ spec fn blocks_punch(bend: Bend) -> Bool {
   bend.outline is some(outline) and outline.folds_over_centre
 }
 
+spec fn corrected_depth(bend: Bend) -> Int { bend.flange_length + bend.correction }
+
 // The flange lies over the die's shoulder, and its edge meets the finger's face across the sheet's
 // whole thickness and the finger's whole width, however far it droops within its sag.
 spec fn edge_rests_on(finger: Finger, die: Die, thickness: Int, bend: Bend, at: Position) -> Bool {
-  2 * bend.flange_length > die.opening
-    and at.x == bend.flange_length
+  2 * corrected_depth(bend) > die.opening
+    and at.x == corrected_depth(bend)
     and at.r - finger.face_height <= bend.edge_height - bend.sag
     and bend.edge_height + thickness <= at.r
     and 2 * bend.edge.min <= 2 * at.z - finger.width
@@ -67,7 +69,8 @@ spec fn clears_body(finger: Finger, die: Die, x: Int, r: Int) -> Bool {
 // An edge that hangs below the die's top can swing back by as much as it hangs, and the rest of
 // the part may swing further.
 spec fn clears_swing(bend: Bend, at: Position) -> Bool {
-  at.x >= bend.flange_length - bend.edge_height and at.x >= bend.flange_length + part_swing(bend)
+  at.x >= corrected_depth(bend) - bend.edge_height
+    and at.x >= corrected_depth(bend) + part_swing(bend)
 }
 
 spec fn part_swing(bend: Bend) -> Int {
@@ -103,7 +106,7 @@ spec fn ram_travel_for(finger: Finger, bend: Bend) -> Int {
 // can swing behind it, the ram mustn't have moved at all.
 spec fn edge_is_below(die: Die, thickness: Int, bend: Bend, depth: Int, height: Int) -> Bool {
   ((bend.edge_height >= 0 and part_swing(bend) == 0) or depth == 0)
-    and 2 * depth * (2 * bend.flange_length - die.opening)
+    and 2 * depth * (2 * corrected_depth(bend) - die.opening)
       < (height - bend.edge_height - thickness) * die.opening
 }
 
@@ -166,7 +169,7 @@ spec fn is_safe_single(
 
 // The finger is at least as far behind the edge as if it had already pulled back.
 spec fn is_safely_parked(finger: Finger, die: Die, bend: Bend, at: Position) -> Bool {
-  at.x >= bend.flange_length + finger.retract_stroke
+  at.x >= corrected_depth(bend) + finger.retract_stroke
     and clears_swing(bend, at)
     and clears_die(finger, die, at)
     and is_within_travel(finger, at)

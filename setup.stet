@@ -57,6 +57,9 @@ pub data Bend {
   sag: Distance = 0,
   // Whether the ram waits for the fingers to pull back, whatever it does for other bends.
   ram_waits: Bool = false,
+  // How much further back than `flange_length` the fingers gauge. The sheet is pushed up to them,
+  // so a positive correction makes the flange longer.
+  correction: Coordinate = 0,
   // If this is left out, only the edge is followed.
   outline: Outline? = none,
 }

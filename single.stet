@@ -41,7 +41,7 @@ fn place_one(gauge: Backgauge, side: Side, die: Die, thickness: Length, bend: Be
   reach = working.reach(die, thickness, bend) catch obstacle { return :blocked(obstacle) }
 
   // The idle finger never pulls back, so it has to begin as far behind the edge as if it had.
-  if idle.x.max < bend.flange_length + max(idle.retract_stroke, bend.back_swing()) {
+  if idle.x.max < bend.gauged_depth() + max(idle.retract_stroke, bend.back_swing()) {
     return :blocked(:other_finger_in_the_way)
   }
 

@@ -11,6 +11,9 @@ import ./backgauge { Bend, Die }
 // like.
 pub spec data Pose { unit: Int, sin: Int, cos: Int, radius: Int, run: Int, overhang: Int }
 
+// Where the edge starts, with the sheet pushed up to the corrected fingers.
+pub spec fn edge_x(bend: Bend) -> Int { bend.flange_length + bend.correction }
+
 pub spec fn is_air_bend(die: Die, bend: Bend, pose: Pose) -> Bool {
   is_angle(pose)
     and pose.radius >= 0
@@ -18,7 +21,7 @@ pub spec fn is_air_bend(die: Die, bend: Bend, pose: Pose) -> Bool {
     // The curve and the run together span half the opening.
     and 2 * (pose.radius * pose.sin + pose.run * pose.cos) == die.opening * pose.unit * pose.unit
     // Any amount of the flange may have been drawn into the die, but none is pushed out.
-    and 2 * pose.overhang <= (2 * bend.flange_length - die.opening) * pose.unit
+    and 2 * pose.overhang <= (2 * edge_x(bend) - die.opening) * pose.unit
 }
 
 // The flange is between flat and upright.
@@ -48,7 +51,8 @@ pub spec fn edge_is_in_front(die: Die, bend: Bend, pose: Pose, x: Int) -> Bool {
 // A 3-4-5 triangle, worked by hand. If no pose met the definitions above, claims about every pose
 // would say nothing.
 pub proof fn worked_example(die: Die, bend: Bend, pose: Pose) {
-  require die.opening == 16_000, bend.flange_length == 48_000, bend.edge_height == -30_000
+  require die.opening == 16_000, bend.edge_height == -30_000
+  require bend.flange_length == 48_100, bend.correction == -100
   require pose.unit == 5, pose.sin == 3, pose.cos == 4
   require pose.radius == 5 * 8_000, pose.run == 5 * 4_000, pose.overhang == 5 * 38_000
 
@@ -62,9 +66,9 @@ pub proof fn worked_example(die: Die, bend: Bend, pose: Pose) {
 pub proof fn swing_is_limited(die: Die, bend: Bend, pose: Pose, x: Int) {
   about edge_is_in_front
 
-  require is_air_bend(die, bend, pose), 2 * bend.flange_length > die.opening
-  require x >= bend.flange_length
-  require x >= bend.flange_length - bend.edge_height or pose.sin == 0
+  require is_air_bend(die, bend, pose), 2 * edge_x(bend) > die.opening
+  require x >= edge_x(bend)
+  require x >= edge_x(bend) - bend.edge_height or pose.sin == 0
 
   claim edge_is_in_front(die, bend, pose, x)
 }
@@ -92,10 +96,10 @@ pub proof fn rise_is_limited(die: Die, thickness: Int, bend: Bend, pose: Pose, d
     ram_is_no_deeper(pose, depth),
     edge_is_under(thickness, bend, pose, r)
 
-  require is_air_bend(die, bend, pose), 2 * bend.flange_length > die.opening
+  require is_air_bend(die, bend, pose), 2 * edge_x(bend) > die.opening
   require ram_is_no_deeper(pose, depth)
   require bend.edge_height + thickness >= 0 or depth == 0
-  require 2 * depth * (2 * bend.flange_length - die.opening)
+  require 2 * depth * (2 * edge_x(bend) - die.opening)
     < (r - bend.edge_height - thickness) * die.opening
 
   claim edge_is_under(thickness, bend, pose, r)
@@ -103,7 +107,7 @@ pub proof fn rise_is_limited(die: Die, thickness: Int, bend: Bend, pose: Pose, d
   // The edge rises by at most its overhang times the sine, and this limits the sine.
   tilt_is_limited(die, bend, pose, depth)
   (u, s, c) = (pose.unit, pose.sin, pose.cos)
-  twice_overhang = 2 * bend.flange_length - die.opening
+  twice_overhang = 2 * edge_x(bend) - die.opening
   top = bend.edge_height + thickness
   prove twice_overhang * s * die.opening < 2 * (r - top) * u * die.opening
   prove twice_overhang * s * u < 2 * (r - top) * u * u
