@@ -87,7 +87,7 @@ pub restricted fn plan_allowing_single_finger(
   })
 }
 
-// A step's depth and edge height are given even if it's refused.
+// A step's depth and edge height are given even if it's refused, and leave out its correction.
 pub data StepAnswer { depth: Length, edge_height: Coordinate, outcome: Outcome }
 
 // Like `plan`, but works out each step's flange from the profile, and follows the rest of the part.

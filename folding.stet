@@ -4,7 +4,11 @@ part of backgauge
 
 // One leg, in cross-section. X counts from the die's centre line toward the side that the leg is
 // on, so the two sides are folded alike.
-type Rectangle { min_x: Coordinate, max_x: Coordinate, min_r: Coordinate, max_r: Coordinate }
+type Rectangle { min_x: SheetX, max_x: SheetX, min_r: Coordinate, max_r: Coordinate }
+type SheetX = Int where -2 * kilometre <= it <= 2 * kilometre
+
+// The legs from a step's line to the next made bend or the end, which all lie flat on the die.
+type Stretch { leg_count: Size, length: Length }
 
 // The way that the sheet runs, going away from the step's line.
 type Heading = outward | upward | inward | downward
@@ -19,39 +23,45 @@ fn Profile.bend_for(self, made: [Bool], step: Step) -> Bend {
 
   claim shape.is_bend_for(self, made, step, result)
 
-  behind = @fold_side(made, step.line, step.facing)
-  in_front = @fold_side(made, step.line, if step.facing is :a { :b } else { :a })
+  // The sheet is pushed up to the fingers, so the correction moves all of it toward the back.
+  front_end: End = if step.facing is :a { :b } else { :a }
+  behind = @fold_side(made, step.line, step.facing, step.correction)
+  in_front = @fold_side(made, step.line, front_end, -step.correction)
+  flat_behind = @flat_stretch(made, step.line, step.facing)
+  flat_in_front = @flat_stretch(made, step.line, front_end)
 
   gauged = behind.max_by(leg => (leg.max_x, -leg.min_r)) else never
   furthest_swing = behind.map(leg => leg.max_x + max(-leg.min_r, 0)).max() else never
 
-  spec back = Half { profile: self, made, line: step.line, end: step.facing }
-  spec front = Half { ..back, end: if step.facing is :a { :b } else { :a } }
+  spec back = shape.half_behind(self, made, step)
+  spec front = shape.half_in_front(self, made, step)
   proof gauged_point_is_found(behind, back, gauged)
   proof furthest_swing_is_found(behind, back, furthest_swing)
   proof hanging_points(behind, back)
   proof hanging_points(in_front, front)
-  proof punch_is_reached(behind, back)
-  proof punch_is_reached(in_front, front)  // Either side can reach the punch.
+  proof punch_is_reached(behind, back, flat_behind.leg_count)
+  proof punch_is_reached(in_front, front, flat_in_front.leg_count)
 
   outline = Outline {
     swing: furthest_swing - gauged.max_x,
-    shortest_leg: min(@flat_length(made, step.line, :a), @flat_length(made, step.line, :b)),
+    shortest_leg: min(flat_behind.length + step.correction, flat_in_front.length - step.correction),
     nearest_hanging: nearest_hanging(behind + in_front),
-    folds_over_centre: folds_over_centre(behind) or folds_over_centre(in_front),
+    folds_over_centre: folds_over_centre(behind[flat_behind.leg_count..])
+      or folds_over_centre(in_front[flat_in_front.leg_count..]),
   }
 
   Bend {
-    flange_length: gauged.max_x,
+    flange_length: gauged.max_x - step.correction,
     edge: @edge,
     edge_height: gauged.min_r,
     sag: step.sag,
     ram_waits: step.ram_waits,
+    correction: step.correction,
     outline,
   }
 }
 
-fn nearest_hanging(legs: [Rectangle]) -> Distance? {
+fn nearest_hanging(legs: [Rectangle]) -> PartDistance? {
   claim match result {
     some(x) => (any leg in legs { leg.min_r < 0 and leg.distance() == x }) and every leg in legs {
       if leg.min_r < 0 { leg.distance() >= x }
@@ -62,21 +72,20 @@ fn nearest_hanging(legs: [Rectangle]) -> Distance? {
   legs.filter(leg => leg.min_r < 0).map(leg => max(max(leg.min_x, -leg.max_x), 0)).min()
 }
 
-// The first leg starts on the centre line, and doesn't count as folding back to it.
-fn folds_over_centre(side: [Rectangle]) -> Bool {
-  require side.size > 0
-
-  side[1..].any(leg => leg.min_x <= 0 <= leg.max_x and leg.max_r > 0)
+// This is given the legs beyond the flat stretch, which lies across the centre line and doesn't
+// count as folding back to it.
+fn folds_over_centre(bent_legs: [Rectangle]) -> Bool {
+  bent_legs.any(leg => leg.min_x <= 0 <= leg.max_x and leg.max_r > 0)
 }
 
 // From `line` toward `end`, as far as the next made bend or the end itself.
-fn Profile.flat_length(self, made: [Bool], line: Size, end: End) -> Int {
+fn Profile.flat_stretch(self, made: [Bool], line: Size, end: End) -> Stretch {
   proved require @can_fold(made, line)
 
-  spec half = Half { profile: self, made, line, end }
+  spec half = Half { profile: self, made, line, end, shift: 0 }
 
-  claim 0 < result <= kilometre
-  claim result == shape.flat_run(half, 0)
+  claim result.length == shape.flat_run(half, 0)
+  claim are_flat_legs(half, result.leg_count)
 
   var length = 0
   for n in 0..@leg_count(line, end) {
@@ -84,41 +93,51 @@ fn Profile.flat_length(self, made: [Bool], line: Size, end: End) -> Int {
     invariant length + shape.flat_run(half, n) == shape.flat_run(half, 0)
 
     (near_line, leg) = line_and_leg(line, end, n)
-    if made[near_line] { break }
+    if made[near_line] { return Stretch { leg_count: n, length } }
     length += @legs[leg]
   }
 
-  length
+  Stretch { leg_count: @leg_count(line, end), length }
 }
 
 // The legs from `line` to `end`, in that order, with the sheet turned so that `line` folds upward.
-fn Profile.fold_side(self, made: [Bool], line: Size, end: End) -> List<Rectangle> {
+// That line lies `shift` beyond the die's centre line, toward `end`.
+fn Profile.fold_side(
+  self,
+  made: [Bool],
+  line: Size,
+  end: End,
+  shift: Coordinate,
+) -> List<Rectangle> {
   proved require @can_fold(made, line)
 
-  spec half = Half { profile: self, made, line, end }
+  spec half = Half { profile: self, made, line, end, shift }
 
   claim are_legs(result, half)
-  claim result[0].max_x > 0
+  claim result[0].max_x > shift
 
   var side = List<Rectangle>(), heading = Heading.outward
-  var last = Rectangle { min_x: 0, max_x: 0, min_r: 0, max_r: @thickness }
+  var last = Rectangle { min_x: shift, max_x: shift, min_r: 0, max_r: @thickness }
   for n in 0..@leg_count(line, end) {
     invariant side.size == n
     invariant if n > 0 {
       last.is_leg(half, n - 1) and Int(heading) == shape.start_of(half, n - 1).turns
     } else {
-      heading is :outward and last == Rectangle { min_x: 0, max_x: 0, min_r: 0, max_r: @thickness }
+      heading is :outward
+        and last == Rectangle { min_x: shift, max_x: shift, min_r: 0, max_r: @thickness }
     }
 
     invariant if n > 0 {
-      last.is_within(first_legs(self, line, end, n).sum() + 2 * @gain * n)
+      last.is_within(shift, first_legs(self, line, end, n).sum() + 2 * @gain * n)
     }
 
     invariant if n > 0 {
       last.max_x - last.min_x >= @thickness and last.max_r - last.min_r >= @thickness
     }
 
-    invariant every i, placed in side { placed.is_leg(half, i) and placed.is_within(kilometre) }
+    invariant every i, placed in side {
+      placed.is_leg(half, i) and placed.is_within(shift, kilometre)
+    }
 
     proof first_legs_are_limited(self, line, end, n + 1)
     (near_line, leg) = line_and_leg(line, end, n)
@@ -176,9 +195,9 @@ fn Rectangle.tip(self, heading: Heading, length: Distance) -> Rectangle {
 // Starts where the rectangle does, and runs for `length` along `heading`.
 fn Rectangle.extended(self, heading: Heading, length: Length) -> Rectangle {
   require length <= match heading {
-    :outward => kilometre - @min_x
+    :outward => 2 * kilometre - @min_x
     :upward => kilometre - @min_r
-    :inward => kilometre + @max_x
+    :inward => 2 * kilometre + @max_x
     :downward => kilometre + @max_r
   }
 

@@ -27,6 +27,7 @@ pub data Step {
   // These mean the same as a Bend's.
   sag: Distance = 0,
   ram_waits: Bool = false,
+  correction: Coordinate = 0,
 }
 
 // Why none of a profile's steps can be planned. Legs and steps are named by their index.

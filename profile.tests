@@ -217,3 +217,89 @@ test "a profile that's a kilometre long is still exact" {
     "depth 31800, height -999932600: the part would hit the die",
   ]
 }
+
+// Like `answers`, but with where the fingers stand and pull back to.
+fn gauged_answers(profile: Profile, steps: [Step]) -> List<Text> {
+  plan_profile(shop_gauge, wide_v16, profile, steps)
+    .map(answer => "depth {answer.depth}, height {answer.edge_height}: {pair_text(answer.outcome)}")
+}
+
+const corrected_channel_steps: List<Step> = [
+  Step { line: 0, facing: :a },
+  Step { line: 1, facing: :a, correction: -60 },
+]
+
+test "a step is gauged at its corrected depth, and still gives the depth that it folds to" {
+  expect gauged_answers(channel(), corrected_channel_steps) == [
+    "depth 23200, height 0: X 23200 R 15000, back to 43200 at 3221",
+    "depth 98200, height 0: X 98140 R 15000, back to 118140 at 376",
+  ]
+}
+
+test "a step that's chosen for one finger takes its correction too" {
+  blank = fold(Profile { ..channel(), edge: narrow_edge }, corrected_channel_steps)
+  expect blank.bends.map(bend => bend.flange_length) == [23_200, 98_200]
+  expect plan_allowing_single_finger(shop_gauge, wide_v16, blank, [0, 1])
+      is [:one_finger(:left, first, _), :one_finger(:left, second, _)]
+    and first.position == Position { x: 23_200, r: 15_000, z: 625_000 }
+    and second.position == Position { x: 98_140, r: 15_000, z: 625_000 }
+}
+
+test "later steps fold the profile as it's given, whatever an earlier one's correction" {
+  steps = [Step { line: 1, facing: :a, correction: 100 }, Step { line: 0, facing: :b }]
+  expect gauged_answers(channel(), steps) == [
+    "depth 119600, height 0: X 119700 R 15000, back to 139700 at 265",
+    "depth 98200, height 0: X 98200 R 15000, back to 118200 at 376",
+  ]
+}
+
+// What happens to a corrected step, after these lines are made. Choosing it makes no difference.
+fn verdict(
+  profile: Profile,
+  earlier: [Int],
+  line: Int,
+  facing: End,
+  correction: Coordinate,
+) -> Text {
+  steps = from_a(earlier) + [Step { line, facing, ram_waits: true, correction }]
+  last = earlier.size
+  outcome = plan_profile(shop_gauge, wide_v16, profile, steps)[last].outcome
+  expect plan_allowing_single_finger(shop_gauge, wide_v16, fold(profile, steps), [last])[last]
+    == outcome
+  if outcome is :two_fingers(left, _) { "X {left.position.x}" } else { words_for(outcome) }
+}
+
+test "a correction moves a hanging flange into the die, or out of it" {
+  expect verdict(z_section(), [0], 1, :b, 1) == "the part would hit the die"
+  expect verdict(z_section(), [0], 1, :b, -1) == "X 38199"
+  expect verdict(z_section(30_199), [0], 1, :b, -1) == "X 38199"
+  expect verdict(z_section(), [0], 1, :a, -1) == "the part would hit the die"
+  expect verdict(z_section(30_199), [0], 1, :a, 1) == "X 32000"
+}
+
+test "a correction moves a returning leg into the punch's way, or out of it" {
+  expect verdict(box_section(36_399), [0, 1], 2, :a, -1) == "the part is in the punch's way"
+  expect verdict(box_section(36_400), [0, 1], 2, :a, 1) == "X 38201"
+  expect verdict(box_section(36_399), [0, 1], 2, :b, 1) == "the part is in the punch's way"
+  expect verdict(box_section(36_400), [0, 1], 2, :b, -1) == "X 23199"
+}
+
+test "a correction moves a leg off the die's shoulder, or onto it" {
+  too_short = "a leg is too short to rest on the die"
+  expect verdict(profile_of([50_000, 8_001], [:up]), [], 0, :a, 1) == too_short
+  expect verdict(profile_of([50_000, 8_000], [:up]), [], 0, :a, -1) == "X 49999"
+  expect verdict(channel(8_001), [0], 1, :a, -1) == too_short
+  expect verdict(channel(8_000), [0], 1, :a, 200) == "X 10000"
+}
+
+test "a flat leg that a correction moves under the punch isn't in its way" {
+  expect verdict(channel(4_000), [], 1, :a, -5_000) == "X 22200"
+  expect verdict(channel(4_000), [], 1, :b, 5_000) == "X 28200"
+}
+
+test "the greatest correction on the longest part is refused, and its depth is still exact" {
+  profile = profile_of([30_000, kilometre - 67_200, 30_000], [:up, :down])
+  correction = each(-kilometre, kilometre)
+  expect gauged_answers(profile, from_a([0]) + [Step { line: 1, facing: :a, correction }])[1]
+    == "depth 999934600, height -29800: a leg is too short to rest on the die"
+}

@@ -3,7 +3,7 @@
 
 import ./backgauge {
   Backgauge, Bend, Blank, Coordinate, Die, Direction, Distance, End, Finger, Length, Outcome,
-  Outline, Position, Profile, Span, Step, StepAnswer, Stop,
+  Outline, PartDistance, Position, Profile, Span, Step, StepAnswer, Stop,
 }
 import ./shape { Half }
 import ./validity
@@ -110,12 +110,13 @@ pub fn plan_with_single_fingers_does_no_harm(
   backgauge.plan_allowing_single_finger(gauge, die, blank, chosen)
 }
 
-// Past its first leg, the sheet stays on its own side of the punch, and none of it is in the die.
+// Past the legs that lie flat, the sheet stays on its own side of the punch, and none of it is in
+// the die.
 spec fn lies_clear(die: Die, half: Half) -> Bool {
   every n in 0..shape.leg_count(half) {
     every x: Int, r: Int {
       if shape.is_in_leg(half, n, x, r) {
-        (x > 0 or n == 0) and (r >= 0 or 2 * x >= max(die.width, die.opening))
+        (x > 0 or shape.is_flat(half, n)) and (r >= 0 or 2 * x >= max(die.width, die.opening))
       }
     }
   }
@@ -146,8 +147,8 @@ spec fn is_harmless_step(
 ) -> Bool {
   opaque
 
-  behind = Half { profile, made, line: step.line, end: step.facing }
-  in_front = Half { ..behind, end: if step.facing is :a { :b } else { :a } }
+  behind = shape.half_behind(profile, made, step)
+  in_front = shape.half_in_front(profile, made, step)
   fits = lies_clear(die, behind) and lies_clear(die, in_front)
   match outcome {
     :two_fingers(left, right) =>
@@ -282,8 +283,8 @@ pub fn any_bend_can_be_built(
 
 pub fn any_outline_can_be_built(
   swing: Distance,
-  shortest_leg: Length,
-  nearest_hanging: Distance?,
+  shortest_leg: Coordinate,
+  nearest_hanging: PartDistance?,
   folds_over_centre: Bool,
 ) -> Outline {
   claim never panics
@@ -309,8 +310,14 @@ pub fn any_profile_can_be_built(
   Profile { thickness, edge, gain, legs, lines }
 }
 
-pub fn any_step_can_be_built(line: Int, facing: End, sag: Distance, ram_waits: Bool) -> Step {
+pub fn any_step_can_be_built(
+  line: Int,
+  facing: End,
+  sag: Distance,
+  ram_waits: Bool,
+  correction: Coordinate,
+) -> Step {
   claim never panics
 
-  Step { line, facing, sag, ram_waits }
+  Step { line, facing, sag, ram_waits, correction }
 }

@@ -15,6 +15,9 @@ pub type Coordinate = Int where -kilometre <= it <= kilometre
 pub type Distance = Int where 0 <= it <= kilometre
 pub type Length = Int where 0 < it <= kilometre
 
+// A correction can move the end of the longest part another kilometre from the die.
+pub type PartDistance = Int where 0 <= it <= 2 * kilometre
+
 // A stretch of one axis, including both ends.
 pub data Span { min: Coordinate, max: Coordinate } where min <= max
 
@@ -64,14 +67,16 @@ pub data Bend {
   outline: Outline? = none,
 }
 
-// What matters about the rest of the part, as it lies for one bend. `fold` works it out.
+// What matters about the rest of the part, as it lies for one bend with that bend's correction.
+// `fold` works it out, so to change a step's correction, fold again.
 pub data Outline {
   // How far behind the edge any point on the fingers' side can swing.
   swing: Distance,
-  // The flat length from the bend line to the next made bend or the end, on the shorter side.
-  shortest_leg: Length,
+  // The flat length from the centre line to the next made bend or the end, on the shorter side.
+  // It's negative if the correction has moved that bend or end across the centre line.
+  shortest_leg: Coordinate,
   // How near the centre line any sheet comes while it's below the die's top, in front or behind.
-  nearest_hanging: Distance?,
+  nearest_hanging: PartDistance?,
   // Whether either side folds back as far as the centre line, above the die.
   folds_over_centre: Bool,
 }

@@ -5,8 +5,18 @@ import ./backgauge { Bend, End, Profile, Step }
 import ./validity { is_named }
 
 // The sheet from a step's line to one end. Its legs are counted from the line, and its X is from
-// the die's centre line toward that end.
-pub spec data Half { profile: Profile, made: [Bool], line: Int, end: End }
+// the die's centre line toward that end. The step's line is at an X of `shift`.
+pub spec data Half { profile: Profile, made: [Bool], line: Int, end: End, shift: Int }
+
+// A correction takes the step's line toward the fingers, and so away from the front.
+pub spec fn half_behind(profile: Profile, made: [Bool], step: Step) -> Half {
+  Half { profile, made, line: step.line, end: step.facing, shift: step.correction }
+}
+
+pub spec fn half_in_front(profile: Profile, made: [Bool], step: Step) -> Half {
+  end: End = if step.facing is :a { :b } else { :a }
+  Half { profile, made, line: step.line, end, shift: -step.correction }
+}
 
 // Which lines these steps make.
 pub spec fn made_by(profile: Profile, steps: [Step]) -> [Bool] {
@@ -23,6 +33,11 @@ spec fn line_before(half: Half, n: Int) -> Int {
 }
 
 spec fn is_bent_before(half: Half, n: Int) -> Bool { half.made.get(line_before(half, n)) == true }
+
+// No made bend comes between the step's line and leg `n`, so it lies on the die.
+pub spec fn is_flat(half: Half, n: Int) -> Bool {
+  every k in 0..=n { not is_bent_before(half, k) }
+}
 
 spec fn flat_length(half: Half, n: Int) -> Int {
   half.profile.legs.get(if half.end is :a { half.line - n } else { half.line + 1 + n }) else 0
@@ -51,7 +66,7 @@ pub spec data Start { x: Int, r: Int, turns: Int }
 pub spec fn start_of(half: Half, n: Int) -> Start {
   claim 0 <= result.turns < 4
 
-  if n <= 0 { return Start { x: 0, r: 0, turns: 0 } }
+  if n <= 0 { return Start { x: half.shift, r: 0, turns: 0 } }
   last = start_of(half, n - 1)
   (length, thickness) = (outside_length(half, n - 1), half.profile.thickness)
   if not is_bent_before(half, n) {
@@ -92,15 +107,18 @@ pub spec fn is_sheet(half: Half, x: Int, r: Int) -> Bool {
 pub spec fn is_bend_for(profile: Profile, made: [Bool], step: Step, bend: Bend) -> Bool {
   opaque
 
-  behind = Half { profile, made, line: step.line, end: step.facing }
-  in_front = Half { ..behind, end: if step.facing is :a { :b } else { :a } }
+  behind = half_behind(profile, made, step)
+  in_front = half_in_front(profile, made, step)
+  depth = bend.flange_length + step.correction
   bend.edge == profile.edge
     and bend.sag == step.sag
     and bend.ram_waits == step.ram_waits
-    and is_gauged_point(behind, bend.flange_length, bend.edge_height)
+    and bend.correction == step.correction
+    and is_gauged_point(behind, depth, bend.edge_height)
     and bend.outline is some(outline)
-    and is_furthest_swing(behind, bend.flange_length + outline.swing)
-    and outline.shortest_leg == min(flat_run(behind, 0), flat_run(in_front, 0))
+    and is_furthest_swing(behind, depth + outline.swing)
+    and outline.shortest_leg
+      == min(behind.shift + flat_run(behind, 0), in_front.shift + flat_run(in_front, 0))
     and outline.folds_over_centre == (reaches_punch(behind) or reaches_punch(in_front))
     and match outline.nearest_hanging {
       some(x) => (hangs_at(behind, x) or hangs_at(in_front, x))
@@ -129,12 +147,12 @@ pub spec fn is_furthest_swing(half: Half, furthest: Int) -> Bool {
     }
 }
 
-// A leg other than the one that starts there is on the centre line, above the die.
+// A leg other than those that lie flat there is on the centre line, above the die.
 pub spec fn reaches_punch(half: Half) -> Bool {
   opaque
 
-  any n in 1..leg_count(half) {
-    any r: Int { r > 0 and is_in_leg(half, n, 0, r) }
+  any n in 0..leg_count(half) {
+    not is_flat(half, n) and any r: Int { r > 0 and is_in_leg(half, n, 0, r) }
   }
 }
 

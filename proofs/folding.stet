@@ -2,8 +2,8 @@
 
 part of backgauge
 
-spec fn Rectangle.is_within(self, limit: Int) -> Bool {
-  -limit <= @min_x < @max_x <= limit and -limit <= @min_r < @max_r <= limit
+spec fn Rectangle.is_within(self, shift: Int, limit: Int) -> Bool {
+  shift - limit <= @min_x < @max_x <= shift + limit and -limit <= @min_r < @max_r <= limit
 }
 
 spec fn first_legs(profile: Profile, line: Size, end: End, n: Size) -> [Int] {
@@ -43,7 +43,7 @@ spec fn Rectangle.is_leg(self, half: Half, n: Int) -> Bool {
 
 spec fn are_legs(side: [Rectangle], half: Half) -> Bool {
   side.size == shape.leg_count(half)
-    and every n, leg in side { leg.is_leg(half, n) and leg.is_within(kilometre) }
+    and every n, leg in side { leg.is_leg(half, n) and leg.is_within(half.shift, kilometre) }
 }
 
 spec fn Rectangle.has(self, x: Int, r: Int) -> Bool {
@@ -69,11 +69,17 @@ proof fn legs_cover_sheet(side: [Rectangle], half: Half) {
   }
 }
 
-proof fn punch_is_reached(side: [Rectangle], half: Half) {
-  require are_legs(side, half), side.size > 0
+// Just the first `count` legs lie flat.
+spec fn are_flat_legs(half: Half, count: Int) -> Bool {
+  0 < count <= shape.leg_count(half)
+    and every n in 0..shape.leg_count(half) { shape.is_flat(half, n) == (n < count) }
+}
+
+proof fn punch_is_reached(side: [Rectangle], half: Half, flat_count: Int) {
+  require are_legs(side, half), are_flat_legs(half, flat_count)
 
   claim shape.reaches_punch(half)
-    == any leg in side[1..] { leg.min_x <= 0 <= leg.max_x and leg.max_r > 0 }
+    == any leg in side[flat_count..] { leg.min_x <= 0 <= leg.max_x and leg.max_r > 0 }
 
   prove every n, leg in side {
     shape.is_in_leg(half, n, 0, leg.max_r) == (leg.min_x <= 0 <= leg.max_x)

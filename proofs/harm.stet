@@ -4,7 +4,7 @@ part of proved
 
 spec fn keeps_to_outline(die: Die, bend: Bend, outcome: Outcome) -> Bool {
   outline = bend.outline else return true
-  furthest = bend.flange_length + outline.swing
+  furthest = edge_x(bend) + outline.swing
   fits = not outline.folds_over_centre
     and if outline.nearest_hanging is some(x) { 2 * x >= max(die.width, die.opening) }
   match outcome {
@@ -17,7 +17,7 @@ spec fn keeps_to_outline(die: Die, bend: Bend, outcome: Outcome) -> Bool {
 }
 
 spec fn leaves_for(bend: Bend, furthest: Int, stop: Stop) -> Bool {
-  stop.position.x == bend.flange_length
+  stop.position.x == edge_x(bend)
     and (stop.retract.finish_depth == 0 or stop.position.x >= furthest)
     and stop.retract.to.x >= furthest
 }
@@ -36,11 +36,10 @@ proof fn outline_is_enough(
   claim is_harmless_step(die, profile, made, step, outcome)
 
   if outcome is not :refused(_) {
-    behind = Half { profile, made, line: step.line, end: step.facing }
-    half_lies_clear(die, behind)
+    half_lies_clear(die, shape.half_behind(profile, made, step))
 
     // The side in front is clear for the same reasons.
-    half_lies_clear(die, Half { ..behind, end: if step.facing is :a { :b } else { :a } })
+    half_lies_clear(die, shape.half_in_front(profile, made, step))
   }
 }
 
