@@ -52,6 +52,11 @@ fn cells_for(profile: Profile, earlier: [Step], step: Step) -> List<Cell> {
   })
 }
 
+// The sheet, once it's been pushed up to fingers that stand `correction` further back.
+fn pushed(cells: [Cell], correction: Int) -> List<Cell> {
+  cells.map(cell => Cell { ..cell, x: cell.x + 2 * correction })
+}
+
 // Every reason that's true of the part as it lies on the die.
 fn misfits(
   die: Die,
@@ -63,10 +68,14 @@ fn misfits(
   made = earlier.map(other => other.line)
   first = (made.filter(line => line < step.line).max() else -1) + 1
   last = made.filter(line => line > step.line).min() else profile.lines.size
-  rests = [profile.legs[first..step.line + 1], profile.legs[step.line + 1..last + 1]]
+  toward_a = if step.facing is :a { step.correction } else { -step.correction }
+  rests = [
+    profile.legs[first..step.line + 1].sum() + toward_a,
+    profile.legs[step.line + 1..last + 1].sum() - toward_a,
+  ]
 
   var reasons = List<Refusal>()
-  if rests.any(legs => 2 * legs.sum() <= die.opening) { reasons.push(:leg_too_short_to_rest) }
+  if rests.any(length => 2 * length <= die.opening) { reasons.push(:leg_too_short_to_rest) }
   if cells.any(cell => cell.r < 0 and cell.x.abs() - 1 < max(die.width, die.opening)) {
     reasons.push(:part_hits_die)
   }
@@ -119,10 +128,15 @@ fn tiny_gauge(retract_stroke: Length, ram_travel_during_retract: Distance) -> Ba
 }
 
 test "each step agrees with a model that folds the sheet square by square" {
-  var rng = random.new(14), seen = Set<Text>()
+  most_correction = each(0, 2, 12)
+  var rng = random.new(14), corrections = random.new(17), seen = Set<Text>()
   for _ in 0..1_500 {
     profile = random_profile(edit rng)
-    steps = random_steps(edit rng, profile.lines.size)
+    steps = random_steps(edit rng, profile.lines.size).map(step => Step {
+      ..step,
+      correction: corrections.below(2 * most_correction + 1) - most_correction,
+    })
+
     die = Die { opening: 1 + rng.below(10), clearance: rng.below(3), width: rng.below(20) }
     stroke = 1 + rng.below(12)
     planned = plan_profile(tiny_gauge(stroke, 1), die, profile, steps)
@@ -139,14 +153,18 @@ test "each step agrees with a model that folds the sheet square by square" {
       expect planned[i].depth == depth and planned[i].edge_height == height
 
       outcome = planned[i].outcome
-      reasons = misfits(die, profile, steps[..i], step, cells)
-      bend = Bend { flange_length: depth, edge: profile.edge, edge_height: height, sag: step.sag }
-      gauge = tiny_gauge(stroke, if step.ram_waits { 0 } else { 1 })
-      as_flange = plan(gauge, die, Blank { thickness: profile.thickness, bends: [bend] })[0]
+      reasons = misfits(die, profile, steps[..i], step, pushed(cells, step.correction))
       if not reasons.is_empty() {
         expect outcome is :refused(reason) and reasons.has(reason)
         seen.add(words_for(outcome))
-      } else if swing == 0
+        continue
+      }
+
+      flange_length = depth + step.correction
+      bend = Bend { flange_length, edge: profile.edge, edge_height: height, sag: step.sag }
+      gauge = tiny_gauge(stroke, if step.ram_waits { 0 } else { 1 })
+      as_flange = plan(gauge, die, Blank { thickness: profile.thickness, bends: [bend] })[0]
+      if swing == 0
           or as_flange
             is :refused(:flange_too_short(_) | :finger_blocked(_, :die_body_in_the_way)) {
         expect outcome == as_flange
