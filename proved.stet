@@ -107,7 +107,24 @@ pub fn plan_with_single_fingers_does_no_harm(
       and every i, outcome in result { is_harmless(gauge, die, blank, blank.bends[i], outcome) }
   }
 
-  backgauge.plan_allowing_single_finger(gauge, die, blank, chosen)
+  outcomes = backgauge.plan_allowing_single_finger(gauge, die, blank, chosen)
+  prove every i, outcome in outcomes {
+    is_harmless(gauge, die, blank, blank.bends[i], outcome)
+  } by {
+    bend = blank.bends[i]
+    if outcome is :two_fingers(left, right) {
+      retract_is_in_time(die, blank.thickness, bend, left)
+      retract_is_in_time(die, blank.thickness, bend, right)
+      swing_is_cleared(die, bend, left.retract.to)
+      swing_is_cleared(die, bend, right.retract.to)
+    } else if outcome is :one_finger(_, stop, parked) {
+      retract_is_in_time(die, blank.thickness, bend, stop)
+      swing_is_cleared(die, bend, stop.retract.to)
+      swing_is_cleared(die, bend, parked)
+    }
+  }
+
+  outcomes
 }
 
 // Past the legs that lie flat, the sheet stays on its own side of the punch, and none of it is in

@@ -1,11 +1,28 @@
-// Why a step that keeps to its bend's outline does the sheet no harm, for proved.stet.
+// Why fingers that keep to the limits on the edge's rise and swing, and a step that keeps to its
+// bend's outline, do no harm. These are for proved.stet.
 
 part of proved
+
+proof fn retract_is_in_time(die: Die, thickness: Int, bend: Bend, stop: Stop) {
+  require stop.position.x == edge_x(bend), 2 * edge_x(bend) > die.opening, thickness > 0
+  require bend.edge_height >= 0 or stop.retract.finish_depth == 0
+  require 2 * stop.retract.finish_depth * (2 * edge_x(bend) - die.opening)
+    < (stop.position.r - bend.edge_height - thickness) * die.opening
+
+  claim leaves_in_time(die, thickness, bend, stop)
+}
+
+proof fn swing_is_cleared(die: Die, bend: Bend, at: Position) {
+  require 2 * edge_x(bend) > die.opening, at.x >= edge_x(bend) + max(-bend.edge_height, 0)
+
+  claim is_never_hit(die, bend, at)
+}
 
 spec fn keeps_to_outline(die: Die, bend: Bend, outcome: Outcome) -> Bool {
   outline = bend.outline else return true
   furthest = edge_x(bend) + outline.swing
-  fits = not outline.folds_over_centre
+  fits = outline.shortest_leg > 0
+    and not outline.folds_over_centre
     and if outline.nearest_hanging is some(x) { 2 * x >= max(die.width, die.opening) }
   match outcome {
     :two_fingers(left, right) =>
@@ -31,6 +48,7 @@ proof fn outline_is_enough(
   outcome: Outcome,
 ) {
   require validity.has_valid_sizes(profile), 0 <= step.line < profile.lines.size
+  require made.size == profile.lines.size, not made[step.line]
   require shape.is_bend_for(profile, made, step, bend), keeps_to_outline(die, bend, outcome)
 
   claim is_harmless_step(die, profile, made, step, outcome)
@@ -43,8 +61,16 @@ proof fn outline_is_enough(
   }
 }
 
+// The step's line is there to be made, and its correction is within the limits.
+spec fn is_real_half(half: Half) -> Bool {
+  validity.has_valid_sizes(half.profile)
+    and 0 <= half.line < half.profile.lines.size
+    and shape.is_flat(half, 0)
+    and half.shift.abs() <= 1_000_000_000
+}
+
 proof fn half_lies_clear(die: Die, half: Half) {
-  require validity.has_valid_sizes(half.profile), 0 <= half.line < half.profile.lines.size
+  require is_real_half(half), half.shift + shape.flat_run(half, 0) > 0
   require not shape.reaches_punch(half)
   require every x: Int, r: Int {
     if shape.is_sheet(half, x, r) and r < 0 { 2 * x.abs() >= max(die.width, die.opening) }
@@ -54,7 +80,9 @@ proof fn half_lies_clear(die: Die, half: Half) {
 
   prove every n in 0..shape.leg_count(half) {
     every x: Int, r: Int {
-      if shape.is_in_leg(half, n, x, r) { x > 0 or (n == 0 and x == 0) }
+      if shape.is_in_leg(half, n, x, r) {
+        if shape.is_flat(half, n) { r >= 0 } else { x > 0 }
+      }
     }
   } by {
     stays_on_its_side(half, n)
@@ -63,7 +91,7 @@ proof fn half_lies_clear(die: Die, half: Half) {
 
 // Each leg touches the next, so the sheet can't get past the centre line without being on it.
 proof fn stays_on_its_side(half: Half, n: Int) {
-  require validity.has_valid_sizes(half.profile), 0 <= half.line < half.profile.lines.size
+  require is_real_half(half), half.shift + shape.flat_run(half, 0) > 0
   require 0 <= n < shape.leg_count(half)
   require not shape.reaches_punch(half)
   require every r: Int {
@@ -71,28 +99,45 @@ proof fn stays_on_its_side(half: Half, n: Int) {
   }
 
   claim every x: Int, r: Int {
-    if shape.is_in_leg(half, n, x, r) { x > 0 or (n == 0 and x == 0) }
+    if shape.is_in_leg(half, n, x, r) {
+      if shape.is_flat(half, n) { r >= 0 } else { x > 0 }
+    }
   }
 
-  if n > 0 {
+  start_is_limited(half, n)
+  start = shape.start_of(half, n)
+  if shape.is_flat(half, n) {
+    flat_leg_is_on_die(half, n)
+  } else if shape.is_flat(half, n - 1) {
+    // The first made bend's outside face is where the flat legs end.
+    flat_leg_is_on_die(half, n - 1)
+    leg_crosses_centre(half, n, half.shift + shape.flat_run(half, 0) + half.profile.gain, start.r)
+  } else {
     stays_on_its_side(half, n - 1)
-    start_is_limited(half, n)
     legs_touch(half, n)
-    leg_crosses_centre(half, n)
+    leg_crosses_centre(half, n, start.x, start.r)
   }
+}
+
+proof fn flat_leg_is_on_die(half: Half, n: Int) {
+  require is_real_half(half), 0 <= n < shape.leg_count(half), shape.is_flat(half, n)
+
+  claim shape.start_of(half, n).r == 0 and shape.start_of(half, n).turns == 0
+  claim shape.start_of(half, n).x + shape.flat_run(half, n) == half.shift + shape.flat_run(half, 0)
+
+  if n > 0 { flat_leg_is_on_die(half, n - 1) }
 }
 
 proof fn legs_touch(half: Half, n: Int) {
-  require validity.has_valid_sizes(half.profile), 0 <= half.line < half.profile.lines.size
-  require 0 < n < shape.leg_count(half)
+  require is_real_half(half), 0 < n < shape.leg_count(half)
 
   claim shape.is_in_leg(half, n - 1, shape.start_of(half, n).x, shape.start_of(half, n).r)
-  claim if n == 1 { shape.start_of(half, n).x > 0 }
 }
 
-proof fn leg_crosses_centre(half: Half, n: Int) {
-  require validity.has_valid_sizes(half.profile), 0 <= half.line < half.profile.lines.size
-  require 0 < n < shape.leg_count(half), shape.start_of(half, n).x > 0
+// A leg that has a point on each side of the centre line is on it, above or below the die's top.
+proof fn leg_crosses_centre(half: Half, n: Int, near_x: Int, near_r: Int) {
+  require is_real_half(half), 0 < n < shape.leg_count(half)
+  require shape.is_in_leg(half, n, near_x, near_r), near_x > 0
 
   claim every x: Int, r: Int {
     if shape.is_in_leg(half, n, x, r) and x <= 0 {
@@ -105,11 +150,10 @@ proof fn leg_crosses_centre(half: Half, n: Int) {
 
 // An `every` only covers 64 bits, and this loose limit keeps each leg's start within those.
 proof fn start_is_limited(half: Half, n: Int) {
-  require validity.has_valid_sizes(half.profile), 0 <= half.line < half.profile.lines.size
-  require 0 <= n < shape.leg_count(half)
+  require is_real_half(half), 0 <= n < shape.leg_count(half)
 
   claim n <= 1_000_000_000
-  claim shape.start_of(half, n).x.abs() <= n * 4_000_000_000
+  claim (shape.start_of(half, n).x - half.shift).abs() <= n * 4_000_000_000
   claim shape.start_of(half, n).r.abs() <= n * 4_000_000_000
 
   if n > 0 { start_is_limited(half, n - 1) }
