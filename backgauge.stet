@@ -73,6 +73,18 @@ pub restricted fn plan_allowing_single_finger(
     every i, bend in blank.bends { is_best_choice(gauge, die, blank.thickness, bend, result[i]) }
   }
 
+  // Each bend is placed by itself, with no knowledge of the others.
+  claim if succeeds {
+    every i, bend in blank.bends {
+      result[i]
+        == if chosen.has(i) {
+          place_one_or_two(gauge, die, blank.thickness, bend)
+        } else {
+          place_two(gauge, die, blank.thickness, bend)
+        }
+    }
+  }
+
   for index in chosen {
     if index < 0 or index >= blank.bends.size { fail NoSuchBend { index } }
   }

@@ -148,9 +148,10 @@ spec fn is_beyond_sheet(half: Half, at: Position) -> Bool {
 
 // The sheet is pushed in against the finger, and only swings past there once the finger has gone.
 spec fn escapes_sheet(half: Half, stop: Stop) -> Bool {
-  (every x: Int, r: Int {
-    if shape.is_sheet(half, x, r) { x <= stop.position.x }
-  })
+  (any r: Int { shape.is_sheet(half, stop.position.x, r) })
+    and (every x: Int, r: Int {
+      if shape.is_sheet(half, x, r) { x <= stop.position.x }
+    })
     and (stop.retract.finish_depth == 0 or is_beyond_sheet(half, stop.position))
     and is_beyond_sheet(half, stop.retract.to)
 }
@@ -239,11 +240,78 @@ pub fn chosen_steps_do_no_harm(
   outcomes
 }
 
+// Every finger that gauges is at this X.
+spec fn gauges_at(outcome: Outcome, x: Int) -> Bool {
+  match outcome {
+    :two_fingers(left, right) => left.position.x == x and right.position.x == x
+    :one_finger(_, stop, _) => stop.position.x == x
+    :refused(_) => true
+  }
+}
+
+pub proof fn steps_are_gauged_at_corrected_depth(
+  gauge: Backgauge,
+  die: Die,
+  profile: Profile,
+  steps: [Step],
+  chosen: [Int],
+) {
+  require validity.has_valid_sizes(profile), validity.are_valid_steps(profile, steps)
+  require every index in chosen { 0 <= index < steps.size }
+
+  answers = backgauge.plan_profile(gauge, die, profile, steps)
+  outcomes =
+    backgauge.plan_allowing_single_finger(gauge, die, backgauge.fold(profile, steps), chosen)
+
+  claim every i, step in steps {
+    gauges_at(answers[i].outcome, answers[i].depth + step.correction)
+      and gauges_at(outcomes[i], answers[i].depth + step.correction)
+  }
+}
+
+// A bend's answer doesn't depend on the other bends at all, so their corrections can't change it.
+pub proof fn other_bends_change_nothing(
+  gauge: Backgauge,
+  die: Die,
+  one: Blank,
+  other: Blank,
+  chosen: [Int],
+  i: Size,
+) {
+  require one.thickness == other.thickness, i < one.bends.size == other.bends.size
+  require one.bends[i] == other.bends[i]
+  require every index in chosen { 0 <= index < one.bends.size }
+
+  claim backgauge.plan(gauge, die, one)[i] == backgauge.plan(gauge, die, other)[i]
+  claim backgauge.plan_allowing_single_finger(gauge, die, one, chosen)[i]
+    == backgauge.plan_allowing_single_finger(gauge, die, other, chosen)[i]
+}
+
+// The two lists make the same lines in the same order, and step `i` is the same in both.
+pub proof fn other_steps_change_nothing(
+  gauge: Backgauge,
+  die: Die,
+  profile: Profile,
+  one: [Step],
+  other: [Step],
+  i: Size,
+) {
+  require validity.has_valid_sizes(profile)
+  require validity.are_valid_steps(profile, one), validity.are_valid_steps(profile, other)
+  require i < one.size == other.size, one[i] == other[i]
+  require every k, step in one { step.line == other[k].line }
+
+  claim backgauge.fold(profile, one).bends[i] == backgauge.fold(profile, other).bends[i]
+  claim backgauge.plan_profile(gauge, die, profile, one)[i]
+    == backgauge.plan_profile(gauge, die, profile, other)[i]
+}
+
 // Every other claim takes its inputs as given, and would stay true if a type shut out a real
 // machine or part.
 pub proof fn sizes_go_up_to_a_kilometre(n: Int) {
   claim (Length.of(n) is not none) == (1 <= n <= 1_000_000_000)
   claim (Distance.of(n) is not none) == (0 <= n <= 1_000_000_000)
+  claim (PartDistance.of(n) is not none) == (0 <= n <= 2_000_000_000)
   claim (Coordinate.of(n) is not none) == (-1_000_000_000 <= n <= 1_000_000_000)
 }
 
