@@ -54,11 +54,12 @@ demo/main.stet prints a fuller setup sheet. Build it with `stet build demo/main.
 
 Every number is in whole micrometres. A size or a position can be up to a kilometre, and a `Span`'s `min` can't be above its `max`. Breaking those limits panics where the value is built, so test outside data first, as with `Length.of(n)`.
 
-`finger_gap`, `edge_height`, `sag` and the die's `width` can be left out, and each is then 0. So can `ram_waits`, which makes both fingers' `ram_travel_during_retract` 0 for one bend or step, and a bend's `outline`, which `fold` fills in. The rest have no defaults, since a safe retract can't be worked out without them.
+`finger_gap`, `edge_height`, `sag`, `correction` and the die's `width` can be left out, and each is then 0. So can `ram_waits`, which makes both fingers' `ram_travel_during_retract` 0 for one bend or step, and a bend's `outline`, which `fold` fills in. The rest have no defaults, since a safe retract can't be worked out without them.
 
 | Number | Measured |
 |-|-|
 | X, `flange_length` | From the die's centre line back to the finger's face, or to the flange's edge |
+| `correction` | From the flange's length, or the step's depth, back to where the fingers gauge. It has a position's limits |
 | R | From the die's top up to the top of the finger's face |
 | `edge_height` | From the die's top up to the edge's underside. Give it if an earlier bend has moved the edge |
 | `sag` | From the edge's underside down to the lowest that it may droop |
@@ -93,20 +94,43 @@ depth 38200, edge height 0
 can't be gauged: the part would hit the die
 ```
 
-`legs` are the flat lengths from end A to end B. Between each two is a line, numbered from 0, which folds square. The `gain` is how far a made bend's outside face lies beyond its line, which is half the bend deduction. A step names a line and the end that faces the fingers, and may have a `sag` and `ram_waits`. A line that no step names stays flat.
+`legs` are the flat lengths from end A to end B. Between each two is a line, numbered from 0, which folds square. The `gain` is how far a made bend's outside face lies beyond its line, which is half the bend deduction. A step names a line and the end that faces the fingers, and may have a `sag`, `ram_waits` and a `correction`. A line that no step names stays flat.
 
 The call fails with a `BadProfile`, which names the leg or the step at fault, if a leg is shorter than twice the thickness, or a step's line doesn't exist or was named before. It also fails with fewer than two legs, without one line between each two, or if the legs plus two gains for each line exceed a kilometre.
 
-At each step, every earlier step's bend is made, even if it was refused. The sheet lies with the step's line on the die's centre, turned over if need be to fold upward. Corners are sharp, and a straight stretch's outside length is its flat length plus the gain for each made bend at its ends. The `depth` is the greatest X on the fingers' side, and the `edge_height` is the lowest R of that side at that depth. Fingers are placed as for that flange, with four more rules:
+At each step, every earlier step's bend is made, even if it was refused. The sheet lies with the step's line on the die's centre, turned over if need be to fold upward. Corners are sharp, and a straight stretch's outside length is its flat length plus the gain for each made bend at its ends. The `depth` is the greatest X on the fingers' side, and the `edge_height` is the lowest R of that side at that depth. Any correction then moves the whole sheet along X. Fingers are placed as for that flange, with four more rules:
 
 | Rule | If it's broken |
 |-|-|
-| On both sides, the flat length to the next made bend, or the end, exceeds half the opening | `:leg_too_short_to_rest` |
+| On both sides, the flat length from the centre line to the next made bend, or the end, exceeds half the opening | `:leg_too_short_to_rest` |
 | No sheet below the die's top is within its body, in front or behind. It may touch, and the clearance doesn't apply. The body is at least as wide as the opening, and has no bottom | `:part_hits_die` |
 | Neither side folds back as far as the centre line above the die | `:part_in_punch_way` |
 | A point on the fingers' side can swing back by as far as it hangs below the die's top. If any can pass the depth, retracts finish at the pinch. Pulled-back and parked fingers are at least as far back as any can swing | The same reasons as for a hanging edge |
 
 Each step folds the whole part again, so the time grows with the legs times the steps. A thousand of each take about 15 ms.
+
+## Correcting a depth
+If a test piece's flange comes out long or short, leave the drawing's lengths alone and give that bend or step a `correction`. The fingers gauge at the flange's length, or the step's depth, plus the correction. **A positive correction makes the gauged flange longer, and a negative one makes it shorter.** On the `gauge` and the `die` above:
+
+```stet correction
+  // The test piece's flange came out 0.15 mm short.
+  edge = Span { min: 425_000, max: 825_000 }
+  bend = Bend { flange_length: 200_000, edge, correction: 150 }
+  outcomes = backgauge.plan(gauge, die, Blank { thickness: 2_000, bends: [bend] })
+  if outcomes[0] is :two_fingers(left, _) {
+    Console.print("X {left.position.x}, pull back to X {left.retract.to.x}")
+  }
+```
+
+```text correction
+X 200150, pull back to X 220150
+```
+
+Both fingers take the same correction, as does a single one, and each pulls back by its usual stroke from there. A step takes one in the same way, as in `Step { line: 1, facing: :a, correction: -60 }`. Its answer's `depth` and `edge_height` leave the correction out, so you can check them against the drawing, and later steps still fold the profile as it's given.
+
+The sheet is pushed up to the fingers, so every rule on this page goes by the corrected flange, and by where the rest of the part then lies. A correction can get a bend refused that was close to a limit. For example, a positive one draws a flange that hangs in front of the die toward its body.
+
+**Give a step its correction before you call `fold`,** and fold again to change it. A bend's `outline` describes the part with its correction, so it doesn't follow one that's put on the folded bend afterward.
 
 ## The die's body
 A face reaches below the die's top if the edge hangs or sags below it, or the R travel is short. It then has to stand at least the `clearance` behind the die's body, or the bend is refused. A face whose bottom is level with the die's top, or higher, may stand over the body.
@@ -123,7 +147,7 @@ The retract is timed from the undrooped height, so a lowered face has to pull ba
 
     backgauge.plan_allowing_single_finger(gauge, die, blank, [1])
 
-A profile's steps are chosen through the same call, by their index in `steps`. `fold` gives it a blank with a bend for each step, under all of the rules above. That bend's `flange_length` and `edge_height` are the step's depth and edge height.
+A profile's steps are chosen through the same call, by their index in `steps`. `fold` gives it a blank with a bend for each step, under all of the rules above. That bend's `flange_length`, `edge_height` and `correction` are the step's depth, edge height and correction.
 
     blank = backgauge.fold(profile, steps)
     outcomes = backgauge.plan_allowing_single_finger(gauge, die, blank, [1])
@@ -138,7 +162,8 @@ limits
 ## What's proved
 For every machine, die and blank, through both `plan` and the single-finger call:
 - Each bend gets one outcome, in order, and neither call panics or runs forever. The single-finger call fails just when a chosen index isn't in the blank, and names such an index.
-- The edge rests on two fingers at the flange's depth. A bend only gets one finger if it was chosen and two can't gauge it. No other public function leads to the code that places one finger.
+- A bend's outcome stays the same whatever is changed in the other bends, including their corrections.
+- The edge rests on two fingers, and a finger that gauges stands at exactly the flange's length plus its correction. The rules below go by that corrected flange. A bend only gets one finger if it was chosen and two can't gauge it. No other public function leads to the code that places one finger.
 - No finger is inside the die's opening plus its clearance, or outside its travel, whether it's gauging, pulled back or parked.
 - No part of a face is below the die's top and within the die's body plus its clearance, whether it's gauging, on its way back, pulled back or parked.
 - A gauging face covers the sheet's whole thickness, wherever the edge lies within its sag.
@@ -153,9 +178,10 @@ For every machine, die and blank, through both `plan` and the single-finger call
 
 For every profile and its steps, through `plan_profile`, or `fold` and the single-finger call:
 - `plan_profile` and `fold` never panic or run forever. They fail just when the profile or a step has one of the faults above, and the one that they name is real. Otherwise each step gets one answer, in order.
-- A step's depth and edge height are those of the folded sheet, and so is all that its `outline` says. shape.stet says which points that sheet covers.
-- A step's outcome keeps every rule in the first list, as a bend with that depth, edge height and outline. So it's only refused if it can't be gauged, and for a true reason.
-- In a step that's gauged, no point of the sheet is in the die, and neither side comes back to the centre line or crosses it.
+- A step's depth and edge height are those of the folded sheet, without its correction. All that its `outline` says is true of that sheet once the correction has moved it. shape.stet says which points the sheet covers.
+- A finger that gauges stands at exactly the step's depth plus its correction, and touches the moved sheet. One step's correction changes no other step's answer.
+- A step's outcome keeps every rule in the first list, as a bend with that depth, edge height, correction and outline. So it's only refused if it can't be gauged, and for a true reason.
+- In a step that's gauged, no point of the moved sheet is in the die, and neither side folds back to the centre line or across it.
 - No point on the fingers' side starts behind a finger, or can swing past one that's pulled back or parked. If any can swing past a gauging finger, its retract finishes at the pinch. That goes by each point swinging back no further than it hangs.
 
 The proofs about the moving edge are for an ideal air bend in a symmetric V-die, which tipping.stet describes. The sheet curves with any radius under the punch, and the flange stays rigid as it tips about the die's shoulder, from flat to upright. It starts from its undrooped height, and its underside doesn't stretch. From that it's proved that the edge rises by at most `4 × ram depth × overhang / opening`, where the overhang is the flange's length beyond the shoulder, and that it swings back no further than it hangs. **That a real sheet moves this way is assumed.** Nothing has been tried on a press.
@@ -166,7 +192,7 @@ The claims about refusals, their reasons and the best placement go by those two 
 
 ## What's only tested
 - That the two limits also hold with real sines and cosines. The proofs use fractions, as fine as you like, so the rise and the swing are each compared with separate trigonometry, for sharp and curved air bends.
-- That shape.stet folds a sheet as this page says. The steps of 1,500 random profiles are compared with a separate model, which folds the whole part square by square.
+- That shape.stet folds a sheet as this page says. The steps of 1,500 random profiles are compared with a separate model, which folds the whole part square by square. Each is tried with no corrections, small ones and large ones.
 - The words for each reason and each failure. Every reason's sentence is checked on a bend that causes it.
 - That a build is stopped by the ban, for a bend or a step, by a ban on every opt-out, or by a package that makes the call with no grant.
 
@@ -178,6 +204,7 @@ The limits on sizes, positions and a `Span`'s order are checked where your progr
 - **Stretch.** A real sheet's underside stretches as it's bent, and pushes even a flat edge into the finger. We estimate 0.04 mm for a 25 mm flange in 2 mm sheet, and 0.5 mm for a 60 mm flange in 10 mm plate. On thick plate, start the retract at the pinch.
 - **The rest of the part, if you give the flanges yourself.** Only the gauged edge is followed, and earlier bends don't change later ones, so give each flange as it is when that bend is made. It's assumed that nothing sticks out behind the edge, and that nothing between the die and the fingers hangs below both the edge and the die's top. Anything else can hit the punch, the machine or a finger, as a trough in the flange may when it swings back.
 - **Some of a profile's collisions.** Angles other than square, the punch's shape, and legs that hit each other or the machine's frame aren't covered. The die and the centre line are checked as the sheet lies before the ram moves, so a leg that's close to the centre line can still reach the punch as it tips up.
+- **Whether a correction is right.** It's taken to bring the part back to its drawing. If it doesn't, later steps are planned for a part that differs from the real one.
 - **Moves between bends.** One finger's next position may be beyond where the other stands now, and a straight line to it may cut through the die's body. So your program has to order the moves.
 
 NOTES.md has the rest of the rules.

@@ -47,6 +47,16 @@ cp without-ban package.stet
 stet build
 tmp/main | grep -x 'only the left finger'
 
+echo "The correction's example prints what README.md says."
+{
+  readme_block stet | sed '/^  die = /q'
+  readme_block 'stet correction'
+  echo '}'
+} > src/main.stet
+stet build
+tmp/main > printed
+readme_block 'text correction' | diff - printed
+
 echo "The profile's example builds under the ban too, and prints what README.md says."
 cp with-ban package.stet
 {
