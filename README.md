@@ -160,33 +160,42 @@ limits
 ```
 
 ## What's proved
+The proofs go by the numbers that you give, so they only keep fingers and sheet out of the die's body if you give its `width`. They hold with any correction: "the edge" and "the sheet" below are where they lie once they're pushed up to the fingers.
+
 For every machine, die and blank, through both `plan` and the single-finger call:
 - Each bend gets one outcome, in order, and neither call panics or runs forever. The single-finger call fails just when a chosen index isn't in the blank, and names such an index.
 - A bend's outcome stays the same whatever is changed in the other bends, including their corrections.
-- The edge rests on two fingers, and a finger that gauges stands at exactly the flange's length plus its correction. The rules below go by that corrected flange. A bend only gets one finger if it was chosen and two can't gauge it. No other public function leads to the code that places one finger.
+- A bend that's gauged rests on two fingers, unless it was chosen and two can't gauge it. Only the single-finger call can place one finger.
+- A finger that gauges stands at exactly the flange's length plus its correction, with its whole width on the edge. Its face covers the sheet's whole thickness, wherever the edge lies within its sag.
 - No finger is inside the die's opening plus its clearance, or outside its travel, whether it's gauging, pulled back or parked.
 - No part of a face is below the die's top and within the die's body plus its clearance, whether it's gauging, on its way back, pulled back or parked.
-- A gauging face covers the sheet's whole thickness, wherever the edge lies within its sag.
 - The two fingers are at least `finger_gap` apart along Z, and a parked one is at least its retract stroke behind the edge.
 - Each retract starts at or after the pinch. Until it has finished, the edge stays below the top of that finger and doesn't push into it.
-- The edge never swings back past a finger that's pulled back or parked. If it hangs below the die's top, both fingers are at least that far behind it before the ram passes the pinch point.
-- A bend is only refused if no placement meets the conditions in rules.stet. Those also ask that a finger's whole width is on the edge, and that a bend's `outline`, if it has one, fits the die.
-- Of the placements that meet them, two fingers stand as far apart as they can. A single finger stands as near the middle of the edge as either could, at the lower Z of two equally central places. The left wins a tie, and the other is parked at the back and top of its travel, at its own end of Z.
-- Each finger stands as high as it can, and its `start_depth` is the latest that's safe, up to half the die's opening.
-- Those rules leave no choice, so a bend has only one placement that meets them all.
-- A refusal's reason is true of the bend and of the finger that it names, and so is any number in it. A bend that was chosen is refused with an obstacle for each finger, unless its flange is too short or the part doesn't fit the die. reasons.stet says what each reason means.
+- The edge never swings back past a finger that's pulled back or parked. If it hangs below the die's top, both fingers are behind it by at least as much as it hangs before the ram passes the pinch point.
+- A bend is only refused if no placement meets the conditions in rules.stet. Besides the rules above, those ask that the flange reaches past the die's shoulder, that a finger pulls back by its whole stroke, and that a bend's `outline`, if it has one, fits the die.
+- A refusal's reason is true of the bend and of the finger that it names, and so is any number in it. The least length for a short flange is what its length plus its correction has to reach. A chosen bend's refusal gives an obstacle for each finger, unless its flange is too short or the part doesn't fit the die. reasons.stet says what each reason means.
 
-For every profile and its steps, through `plan_profile`, or `fold` and the single-finger call:
-- `plan_profile` and `fold` never panic or run forever. They fail just when the profile or a step has one of the faults above, and the one that they name is real. Otherwise each step gets one answer, in order.
-- A step's depth and edge height are those of the folded sheet, without its correction. All that its `outline` says is true of that sheet once the correction has moved it. shape.stet says which points the sheet covers.
-- A finger that gauges stands at exactly the step's depth plus its correction, and touches the moved sheet. One step's correction changes no other step's answer.
-- A step's outcome keeps every rule in the first list, as a bend with that depth, edge height, correction and outline. So it's only refused if it can't be gauged, and for a true reason.
-- In a step that's gauged, no point of the moved sheet is in the die, and neither side folds back to the centre line or across it.
-- No point on the fingers' side starts behind a finger, or can swing past one that's pulled back or parked. If any can swing past a gauging finger, its retract finishes at the pinch. That goes by each point swinging back no further than it hangs.
+Where several placements are safe, it's proved that these rules pick just one:
+- Two fingers stand as far apart as they can.
+- A single finger stands as near the middle of the edge as either finger could. A tie goes to the left finger, and to the lower Z. The other finger is parked at the back and top of its travel, at its own end of Z.
+- Each gauging finger stands as high as it can, and its `start_depth` is the latest that's safe, up to half the die's opening.
 
-The proofs about the moving edge are for an ideal air bend in a symmetric V-die, which tipping.stet describes. The sheet curves with any radius under the punch, and the flange stays rigid as it tips about the die's shoulder, from flat to upright. It starts from its undrooped height, and its underside doesn't stretch. From that it's proved that the edge rises by at most `4 × ram depth × overhang / opening`, where the overhang is the flange's length beyond the shoulder, and that it swings back no further than it hangs. **That a real sheet moves this way is assumed.** Nothing has been tried on a press.
+The next list is for every profile and its steps, through `plan_profile`, or through `fold` and the single-finger call. **It only holds for a blank that's passed on just as `fold` returned it.** Nothing notices if you change one of its bends.
+- `plan_profile` and `fold` never panic or run forever. They fail just when the profile or a step has one of the faults in "Planning from a profile", and the one that they name is real. Otherwise each step gets one answer, in order.
+- A step's depth and edge height are those of the folded sheet, without its correction, and its `outline` is true of that sheet with the correction. The proofs take the sheet's shape from shape.stet, which is only tested against this page.
+- A step is gauged or refused as a bend with that depth, edge height, correction and outline would be, under all of the rules above. Its "edge" is one thickness of sheet at the edge height, so a leg that's turned up there may already stand above the finger's top.
+- A finger that gauges stands at exactly the step's depth plus its correction, and the sheet reaches that far back and no further. One step's correction changes no other step's answer.
+- In a step that's gauged, before the ram moves, both sides are long enough to rest on the die, no sheet is in the die, and neither side folds back as far as the centre line. **That the part stays clear of the die and the punch during the stroke isn't proved or checked.**
+- No point on the fingers' side can swing past a finger that's pulled back or parked. If any can swing past a gauging finger, its retract finishes at the pinch. It's assumed here that each point swings back no further than it hangs, as is proved for the edge.
 
-The claims about refusals, their reasons and the best placement go by those two limits, which are cautious. So a bend may be refused that a press could have gauged, and a reason may ask for a longer or quicker retract than it really needs.
+### How the sheet is taken to move
+The proofs about the moving edge are for an ideal air bend in a symmetric V-die, which tipping.stet describes. The sheet curves with any radius under the punch, and the flange stays rigid as it tips about the die's shoulder, from flat to upright. It starts from its undrooped height, and its underside doesn't stretch. **That a real sheet moves this way is assumed.** Nothing has been tried on a press.
+
+Two limits are proved from that:
+- An edge that doesn't hang below the die's top rises by at most `4 × ram depth × overhang / opening`, where the overhang is the flange's length beyond the shoulder.
+- An edge swings back no further than it hangs.
+
+Refusals, their reasons and the best placement all go by those two limits, which are cautious. So a bend may be refused that a press could have gauged, and a reason may ask for a longer or quicker retract than it really needs.
 - The limit on the rise is about twice the rate of a sharp fold. The machine above can't gauge a flat 268 mm flange in 2 mm sheet, and a slow finger is refused even if the flange is too short ever to reach its top.
 - A 200 mm flange that hangs 25 mm swings less than 2 mm, but needs a 25 mm stroke.
 
@@ -203,7 +212,7 @@ The limits on sizes, positions and a `Span`'s order are checked where your progr
 - **How a drooped edge moves.** The face covers it, but no swing is allowed for as it straightens or tips, and nor is any whip. A step's sag only lowers the faces, and the sheet is checked against the die undrooped.
 - **Stretch.** A real sheet's underside stretches as it's bent, and pushes even a flat edge into the finger. We estimate 0.04 mm for a 25 mm flange in 2 mm sheet, and 0.5 mm for a 60 mm flange in 10 mm plate. On thick plate, start the retract at the pinch.
 - **The rest of the part, if you give the flanges yourself.** Only the gauged edge is followed, and earlier bends don't change later ones, so give each flange as it is when that bend is made. It's assumed that nothing sticks out behind the edge, and that nothing between the die and the fingers hangs below both the edge and the die's top. Anything else can hit the punch, the machine or a finger, as a trough in the flange may when it swings back.
-- **Some of a profile's collisions.** Angles other than square, the punch's shape, and legs that hit each other or the machine's frame aren't covered. The die and the centre line are checked as the sheet lies before the ram moves, so a leg that's close to the centre line can still reach the punch as it tips up.
+- **Some of a profile's collisions.** Angles other than square, the punch's shape, and legs that hit each other or the machine's frame aren't covered. The die and the centre line are checked as the sheet lies before the ram moves, so a leg can still reach the punch as it tips up. A tall one can do that from well back, as a 150 mm side does on a channel that's 100 mm wide.
 - **Whether a correction is right.** It's taken to bring the part back to its drawing. If it doesn't, later steps are planned for a part that differs from the real one.
 - **Moves between bends.** One finger's next position may be beyond where the other stands now, and a straight line to it may cut through the die's body. So your program has to order the moves.
 
