@@ -1,5 +1,30 @@
 # Reviews
 
+## 2027-01-07, a second look, from the caller's side (c6fe66d)
+**No bug found.** This looked where the review below didn't, and that one's eight gaps are still open.
+
+### What was tried
+Everything went through shops' projects, which aren't committed.
+- "Today's inputs keep their answers": 150,000 random jobs with no corrections got the same answers, and the same words, as from the package before corrections (ef83ca7). Each went through `plan`, `plan_profile` and the single-finger call, with sizes from micrometres up to a kilometre.
+- 5,000 jobs with corrections, half of them up to a kilometre across, got the same answers as native code, JavaScript and Wasm.
+- README.md's example was released under the ban, and again with `must not panic` and `must terminate`. `stet prove deps` proved the package's claims in a shop. A shop's own tests, with generated inputs and a profile of 1,000 steps, passed.
+- The ban stopped a second program, a `--dev` build, `stet run`, and libraries for Python, C and JavaScript. It stopped a vendor's package that had been granted the call, even with its own older copy of shop/backgauge. Gaps 3 and 4 are where it stops short.
+- A folded blank that was saved as JSON came back equal, and its corrected step was still refused for hitting the die. A span out of order, no thickness, and a correction that was a fraction or too large each failed to load, with no panic.
+- The stroke was worked through to a square bend, for the sheet that's drawn into the die. That gave gaps 1 and 2.
+
+### Gaps for the owner to decide
+None breaks a rule that the package gives, so none is counted as a bug. They're worst first. Each has README.md's machine, die, sheet, gain and edge, unless it says otherwise. Numbers are micrometres. The angles are worked out for an ideal bend with an inside radius of one thickness.
+
+1. **A leg can be gauged that's too short to finish its bend.** It only has to reach the die's shoulder while it's flat, but a square bend draws about 0.65 of the opening into the die on each side. A 42,000 flange in 10,000 plate, on a die with an opening of 80,000 and a width of 120,000, is gauged at X 42,000. It slips off the shoulder after tipping about 19° of the 45° that it needs. On README.md's die, the 10,000 that a refusal gives as the least length slips off at about 41°, and the front leg of a profile of 50,000 and 8,001 does so at 1°. The tickets ask for those last two to be gauged. Should README.md warn that this least length isn't the shortest flange that can be bent?
+2. **A hanging leg that starts clear of the die can be pulled into it.** Take legs of 18,200, 11,200 and 38,200, with lines up and down, on a die 20,000 wide. Make line 0 from A, and then line 1 from B. That step is gauged at X 38,200, with the hanging leg 1,000 clear of the die's front. By the time that the bend is square, the leg would be about 1,200 inside the die. README.md says that the stroke isn't checked, but its only example is the punch.
+3. **README.md's ban doesn't build in a shop that has another `limits` block, and the offered cure narrows it.** Put the ban in a project, and add a web page with `stet new site web`. The build fails, and says to give the ban a narrower path, such as `limits src/main.stet`. With that done, a page that makes the single-finger call builds, and shows "only the left finger" for README.md's tab. Putting the `nobody` line in the page's block too stops it. Should README.md say to put that line in every block?
+4. **The ban goes by the package's name.** A vendor's package that bundles this one as acme/backgauge isn't covered by README.md's line. It still needs the shop's grant, but with that, it gauged the tab on one finger under the ban. `nobody may use other opt-outs` stops it.
+5. **Two fingers at one end of a long edge count as squaring it.** For a 50,000 flange with its edge from Z 1,180,000 to 3,180,000, they stand at Z 1,200,000 and 1,250,000. That's 50 mm apart at the end of a 2 m edge, with no warning. A slip in the edge's Z would give this. Should a bend be refused if its edge's middle isn't between the fingers?
+6. **The fingers can be sent through each other between bends.** With 50,000 flanges on edges from Z 100,000 to 300,000 and then from 900,000 to 1,100,000, the left finger's next Z is 920,000, and the right is standing at 280,000.
+7. **A drooped edge is given no room to swing.** A 100,000 flange of 800 sheet with a sag of 8,000 keeps its fingers against the edge until a ram depth of 69. The same edge, given as an `edge_height` of −8,000, is refused unless the ram waits.
+
+A shop also can't put an `Outcome` in a JSON record as it stands, since `Refusal` has words but no way to read them back. The inputs can be saved that way.
+
 ## 2027-01-07, after the depth correction (74dd4b1)
 **No bug found.**
 
