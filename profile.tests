@@ -303,3 +303,47 @@ test "the greatest correction on the longest part is refused, and its depth is s
   expect gauged_answers(profile, from_a([0]) + [Step { line: 1, facing: :a, correction }])[1]
     == "depth 999934600, height -29800: a leg is too short to rest on the die"
 }
+
+const slips = "a leg would slip into the die before the bend is square"
+
+test "a leg of thick plate has to stay on the shoulder, though a plain flange keeps its rule" {
+  die = Die { opening: 80_000, clearance: 2_000, width: 120_000 }
+  (first, expected) =
+    each((42_000, slips), (47_799, slips), (47_800, "X 47800 R 15000, back to 67800 at 12620"))
+
+  plate = Profile { ..profile_of([first, 200_000], [:up]), thickness: 10_000, gain: 9_000 }
+  answer = plan_profile(shop_gauge, die, plate, from_a([0]))[0]
+  expect answer.depth == first and pair_text(answer.outcome) == expected
+  expect pair_text(pair_outcome(shop_finger, die, shop_flange(42_000), thickness: 10_000))
+    == "X 42000 R 15000, back to 62000 at 40000"
+}
+
+// The outcome of a part's only bend, which has 50 mm behind it. Choosing it makes no difference.
+fn front_leg_text(leg: Int, correction: Coordinate = 0, gain: Distance = 1_800) -> Text {
+  profile = Profile { ..profile_of([50_000, leg], [:up]), gain }
+  steps = [Step { line: 0, facing: :a, correction }]
+  outcome = plan_profile(shop_gauge, wide_v16, profile, steps)[0].outcome
+  expect plan_allowing_single_finger(shop_gauge, wide_v16, fold(profile, steps), [0]) == [outcome]
+  pair_text(outcome)
+}
+
+test "the leg in front has to stay on the shoulder too, from where the corrected sheet lies" {
+  expect front_leg_text(9_560) == "X 50000 R 15000, back to 70000 at 1038"
+  expect front_leg_text(9_560, correction: 1) == slips
+  expect front_leg_text(each(9_559, 8_001)) == slips
+  expect front_leg_text(9_559, correction: -1) == "X 49999 R 15000, back to 69999 at 1038"
+}
+
+test "however large the gain, the flat leg has to reach past the shoulder" {
+  expect front_leg_text(8_001, gain: 4_000) == "X 50000 R 15000, back to 70000 at 1038"
+  expect front_leg_text(8_000, gain: 4_000) == "a leg is too short to rest on the die"
+}
+
+test "a leg that ends at a made bend still only counts one gain" {
+  (middle, second) = each((9_560, "X 50000 R 15000, back to 70000 at 1038"), (9_559, slips))
+  steps = [Step { line: 0, facing: :a }, Step { line: 1, facing: :b }]
+  expect gauged_answers(profile_of([18_200, middle, 50_000], [:up, :up]), steps) == [
+    "depth 18200, height 0: X 18200 R 15000, back to 38200 at 4898",
+    "depth 50000, height 0: {second}",
+  ]
+}
