@@ -139,6 +139,13 @@ spec fn lies_clear(die: Die, half: Half) -> Bool {
   }
 }
 
+// Once the bend is square, the leg lies at 45 degrees, so its outside has to run for the opening
+// over √2 to get from the middle of the die to the shoulder.
+spec fn stays_on_shoulder(die: Die, half: Half) -> Bool {
+  outside = half.shift + shape.flat_run(half, 0) + half.profile.gain
+  outside > 0 and 2 * outside * outside >= die.opening * die.opening
+}
+
 // No point of the sheet can swing past a finger that waits here.
 spec fn is_beyond_sheet(half: Half, at: Position) -> Bool {
   every x: Int, r: Int {
@@ -167,7 +174,10 @@ spec fn is_harmless_step(
 
   behind = shape.half_behind(profile, made, step)
   in_front = shape.half_in_front(profile, made, step)
-  fits = lies_clear(die, behind) and lies_clear(die, in_front)
+  fits = lies_clear(die, behind)
+    and lies_clear(die, in_front)
+    and stays_on_shoulder(die, behind)
+    and stays_on_shoulder(die, in_front)
   match outcome {
     :two_fingers(left, right) =>
       fits and escapes_sheet(behind, left) and escapes_sheet(behind, right)
