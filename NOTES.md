@@ -14,6 +14,7 @@ None.
 8. Every rule for a bend holds for a step too, and a shop's ban on the single-finger call stops a program that chooses a step.
 9. A finger that gauges stands at exactly the corrected depth, which is the flange's length or the step's depth plus its correction. The sheet is pushed up to it, and every other rule holds for the sheet where it then lies.
 10. A correction changes no other bend's or step's answer, and nor does it change its own step's depth and edge height.
+11. In a step that's gauged, both legs are long enough for a square bend on that die.
 
 ## Other rules
 - A finger exactly at the end of the die's clearance is allowed, behind the opening or behind the body. But even with no clearance, the flange has to reach past the die's shoulder, or it would drop in.

@@ -69,6 +69,8 @@ Every number is in whole micrometres. A size or a position can be up to a kilome
 
 A finger may not overhang the edge, so a 30 mm tab can't be gauged on a 40 mm finger, even in the single-finger call. `:no_room_for_two` covers both an edge that's too short for two fingers and one that's too far beyond their Z travel.
 
+**The least length in a short flange's refusal only clears the die. A square bend needs more:** an outside length of at least 71% of the opening, or the leg slips into the die before the bend is finished. On the die above, that's a flat length plus a gain of 11,360, where the refusal says 10,000. A plain bend has no angle, so you have to check this yourself. A profile's steps are checked for it.
+
 ## Planning from a profile
 `plan` only follows the edge that you give it. `plan_profile` folds the flat blank itself, so it works out each flange and checks the rest of the part too. This Z goes on the `gauge` and the `die` above, with `Profile` and `Step` added to the import:
 
@@ -98,11 +100,12 @@ can't be gauged: the part would hit the die
 
 The call fails with a `BadProfile`, which names the leg or the step at fault, if a leg is shorter than twice the thickness, or a step's line doesn't exist or was named before. It also fails with fewer than two legs, without one line between each two, or if the legs plus two gains for each line exceed a kilometre.
 
-At each step, every earlier step's bend is made, even if it was refused. The sheet lies with the step's line on the die's centre, turned over if need be to fold upward. Corners are sharp, and a straight stretch's outside length is its flat length plus the gain for each made bend at its ends. The `depth` is the greatest X on the fingers' side, and the `edge_height` is the lowest R of that side at that depth. Any correction then moves the whole sheet along X. Fingers are placed as for that flange, with four more rules:
+At each step, every earlier step's bend is made, even if it was refused. The sheet lies with the step's line on the die's centre, turned over if need be to fold upward. Corners are sharp, and a straight stretch's outside length is its flat length plus the gain for each made bend at its ends. The `depth` is the greatest X on the fingers' side, and the `edge_height` is the lowest R of that side at that depth. Any correction then moves the whole sheet along X. Fingers are placed as for that flange, with five more rules:
 
 | Rule | If it's broken |
 |-|-|
 | On both sides, the flat length from the centre line to the next made bend, or the end, exceeds half the opening | `:leg_too_short_to_rest` |
+| On both sides, that flat length plus one gain is at least 71% of the opening, so the leg is still on the shoulder when the bend is square | `:leg_slips_into_die` |
 | No sheet below the die's top is within its body, in front or behind. It may touch, and the clearance doesn't apply. The body is at least as wide as the opening, and has no bottom | `:part_hits_die` |
 | Neither side folds back as far as the centre line above the die | `:part_in_punch_way` |
 | A point on the fingers' side can swing back by as far as it hangs below the die's top. If any can pass the depth, retracts finish at the pinch. Pulled-back and parked fingers are at least as far back as any can swing | The same reasons as for a hanging edge |
@@ -186,6 +189,7 @@ The next list is for every profile and its steps, through `plan_profile`, or thr
 - A step is gauged or refused as a bend with that depth, edge height, correction and outline would be, under all of the rules above. Its "edge" is one thickness of sheet at the edge height, so a leg that's turned up there may already stand above the finger's top.
 - A finger that gauges stands at exactly the step's depth plus its correction, and the sheet reaches that far back and no further. One step's correction changes no other step's answer.
 - In a step that's gauged, before the ram moves, both sides are long enough to rest on the die, no sheet is in the die, and neither side folds back as far as the centre line. **That the part stays clear of the die and the punch during the stroke isn't proved or checked.**
+- In a step that's gauged, each side's flat length from the centre line, plus one gain, is at least 71% of the opening. That's enough for a sharp corner's outside to reach both shoulders at 45°.
 - No point on the fingers' side can swing past a finger that's pulled back or parked. If any can swing past a gauging finger, its retract finishes at the pinch. It's assumed here that each point swings back no further than it hangs, as is proved for the edge.
 
 ### How the sheet is taken to move

@@ -571,6 +571,7 @@ test "the ram can wait for one bend, and not for the next" {
 const flat_outline = Outline {
   swing: 0,
   shortest_leg: 48_000,
+  gain: 1_800,
   nearest_hanging: none,
   folds_over_centre: false,
 }
@@ -598,6 +599,10 @@ test "a part that can't lie on the die has one reason, even if the bend was chos
     (Outline { ..flat_outline, shortest_leg: 8_000 }, "a leg is too short to rest on the die"),
     (Outline { ..flat_outline, nearest_hanging: 7_999 }, "the part would hit the die"),
     (Outline { ..flat_outline, folds_over_centre: true }, "the part is in the punch's way"),
+    (
+      Outline { ..flat_outline, shortest_leg: 9_559 },
+      "a leg would slip into the die before the bend is square",
+    ),
   )
 
   expect words_for(outcome_of(twins, outlined(outline))) == words

@@ -10,6 +10,10 @@ pub fn Die.shortest_flange(self) -> Int {
   max(@opening.ceil_div(2) + @clearance, @opening / 2 + 1)
 }
 
+// The least outside length that's still on the shoulder once the bend is square. The leg then lies
+// at 45 degrees, so that's the opening over √2, which is rounded up to 71%.
+fn Die.shortest_square_leg(self) -> Int { (71 * @opening).ceil_div(100) }
+
 // The X of the edge, once the sheet has been pushed up to the fingers.
 fn Bend.gauged_depth(self) -> Int { @flange_length + @correction }
 
@@ -22,6 +26,9 @@ fn Bend.misfit(self, die: Die) -> Refusal? {
     }
 
     if outline.folds_over_centre { return :part_in_punch_way }
+    if outline.shortest_leg + outline.gain < die.shortest_square_leg() {
+      return :leg_slips_into_die
+    }
   }
 
   shortest = die.shortest_flange()

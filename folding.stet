@@ -45,6 +45,7 @@ fn Profile.bend_for(self, made: [Bool], step: Step) -> Bend {
   outline = Outline {
     swing: furthest_swing - gauged.max_x,
     shortest_leg: min(flat_behind.length + step.correction, flat_in_front.length - step.correction),
+    gain: @gain,
     nearest_hanging: nearest_hanging(behind + in_front),
     folds_over_centre: folds_over_centre(behind[flat_behind.leg_count..])
       or folds_over_centre(in_front[flat_in_front.leg_count..]),

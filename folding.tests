@@ -76,6 +76,10 @@ fn misfits(
 
   var reasons = List<Refusal>()
   if rests.any(length => 2 * length <= die.opening) { reasons.push(:leg_too_short_to_rest) }
+  if rests.any(length => 100 * (length + profile.gain) < 71 * die.opening) {
+    reasons.push(:leg_slips_into_die)
+  }
+
   if cells.any(cell => cell.r < 0 and cell.x.abs() - 1 < max(die.width, die.opening)) {
     reasons.push(:part_hits_die)
   }
@@ -184,6 +188,6 @@ test "each step agrees with a model that folds the sheet square by square" {
     }
   }
 
-  // The three reasons came up, and so did a trough that swings past an edge that doesn't hang.
-  expect seen.size == 4
+  // The four reasons came up, and so did a trough that swings past an edge that doesn't hang.
+  expect seen.size == 5
 }

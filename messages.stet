@@ -14,6 +14,7 @@ pub Refusal is Shown {
       :leg_too_short_to_rest => "a leg is too short to rest on the die"
       :part_hits_die => "the part would hit the die"
       :part_in_punch_way => "the part is in the punch's way"
+      :leg_slips_into_die => "a leg would slip into the die before the bend is square"
     }
   }
 }

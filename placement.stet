@@ -14,6 +14,7 @@ pub type Refusal =
   | leg_too_short_to_rest
   | part_hits_die
   | part_in_punch_way
+  | leg_slips_into_die
 
 pub type Outcome =
   | two_fingers(left: Stop, right: Stop)

@@ -65,8 +65,13 @@ test "the sheet is turned over for a line that folds down" {
 }
 
 test "the outline covers the side in front of the die, but the swing doesn't" {
-  expect last_bend(z_section(), from_a([0]) + [Step { line: 1, facing: :b }]).outline
-    == Outline { swing: 0, shortest_leg: 30_200, nearest_hanging: 30_000, folds_over_centre: false }
+  expect last_bend(z_section(), from_a([0]) + [Step { line: 1, facing: :b }]).outline == Outline {
+    swing: 0,
+    shortest_leg: 30_200,
+    gain: 1_800,
+    nearest_hanging: 30_000,
+    folds_over_centre: false,
+  }
 }
 
 test "a leg's flat length runs on across a line that isn't made" {
@@ -178,7 +183,7 @@ test "neither side may fold back as far as the centre line" {
 
 test "the leg in front has to reach past the die's shoulder too" {
   expect last_answer(profile_of([50_000, 8_001], [:up]), from_a([0]))
-    == "depth 50000, height 0: R 15000, back at 1038"
+    == "depth 50000, height 0: {slips}"
   expect last_answer(profile_of([50_000, 8_000], [:up]), from_a([0]))
     == "depth 50000, height 0: a leg is too short to rest on the die"
 }
@@ -287,9 +292,12 @@ test "a correction moves a returning leg into the punch's way, or out of it" {
 test "a correction moves a leg off the die's shoulder, or onto it" {
   too_short = "a leg is too short to rest on the die"
   expect verdict(profile_of([50_000, 8_001], [:up]), [], 0, :a, 1) == too_short
-  expect verdict(profile_of([50_000, 8_000], [:up]), [], 0, :a, -1) == "X 49999"
+  expect verdict(profile_of([50_000, 8_000], [:up]), [], 0, :a, -1) == slips
+  expect verdict(Profile { ..profile_of([50_000, 8_000], [:up]), gain: 4_000 }, [], 0, :a, -1)
+    == "X 49999"
   expect verdict(channel(8_001), [0], 1, :a, -1) == too_short
-  expect verdict(channel(8_000), [0], 1, :a, 200) == "X 10000"
+  expect verdict(channel(8_000), [0], 1, :a, 200) == slips
+  expect verdict(Profile { ..channel(8_000), gain: 4_000 }, [0], 1, :a, 200) == "X 12200"
 }
 
 test "a flat leg that a correction moves under the punch isn't in its way" {

@@ -379,12 +379,13 @@ pub fn any_bend_can_be_built(
 pub fn any_outline_can_be_built(
   swing: Distance,
   shortest_leg: Coordinate,
+  gain: Distance,
   nearest_hanging: PartDistance?,
   folds_over_centre: Bool,
 ) -> Outline {
   claim never panics
 
-  Outline { swing, shortest_leg, nearest_hanging, folds_over_centre }
+  Outline { swing, shortest_leg, gain, nearest_hanging, folds_over_centre }
 }
 
 pub fn any_blank_can_be_built(thickness: Length, take bends: List<Bend>) -> Blank {

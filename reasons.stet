@@ -17,6 +17,7 @@ spec fn has_true_reason_for_two(
       :leg_too_short_to_rest => drops_into_die(die, bend)
       :part_hits_die => hangs_in_die(die, bend)
       :part_in_punch_way => blocks_punch(bend)
+      :leg_slips_into_die => slips_into_die(die, bend)
       :finger_blocked(side, obstacle) =>
         is_true_of_finger(finger_on(gauge, side), die, thickness, bend, obstacle)
       :no_room_for_two => has_safe_stop(gauge.left, die, thickness, bend)
@@ -41,6 +42,7 @@ spec fn has_true_reason_for_one(
       :leg_too_short_to_rest => drops_into_die(die, bend)
       :part_hits_die => hangs_in_die(die, bend)
       :part_in_punch_way => blocks_punch(bend)
+      :leg_slips_into_die => slips_into_die(die, bend)
       :both_fingers_blocked(left, right) => is_true_of_side(
         gauge, die, thickness, bend, :left, left,
       ) and is_true_of_side(gauge, die, thickness, bend, :right, right)

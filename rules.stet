@@ -18,7 +18,8 @@ spec fn is_safe_pair(
 }
 
 spec fn is_safe_stop(finger: Finger, die: Die, thickness: Int, bend: Bend, stop: Stop) -> Bool {
-  not (drops_into_die(die, bend) or hangs_in_die(die, bend) or blocks_punch(bend))
+  not (drops_into_die(die, bend) or slips_into_die(die, bend))
+    and not (hangs_in_die(die, bend) or blocks_punch(bend))
     and edge_rests_on(finger, die, thickness, bend, stop.position)
     and clears_die(finger, die, stop.position)
     and clears_die(finger, die, stop.retract.to)
@@ -31,6 +32,10 @@ spec fn is_safe_stop(finger: Finger, die: Die, thickness: Int, bend: Bend, stop:
 
 spec fn drops_into_die(die: Die, bend: Bend) -> Bool {
   bend.outline is some(outline) and not (2 * outline.shortest_leg > die.opening)
+}
+
+spec fn slips_into_die(die: Die, bend: Bend) -> Bool {
+  bend.outline is some(outline) and 100 * (outline.shortest_leg + outline.gain) < 71 * die.opening
 }
 
 // The sheet may touch the die's body, which is at least as wide as the opening.

@@ -75,6 +75,8 @@ pub data Outline {
   // The flat length from the centre line to the next made bend or the end, on the shorter side.
   // It's negative if the correction has moved that bend or end across the centre line.
   shortest_leg: Coordinate,
+  // The profile's.
+  gain: Distance,
   // How near the centre line any sheet comes while it's below the die's top, in front or behind.
   nearest_hanging: PartDistance?,
   // Whether either side folds back as far as the centre line, above the die.

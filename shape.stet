@@ -119,6 +119,7 @@ pub spec fn is_bend_for(profile: Profile, made: [Bool], step: Step, bend: Bend) 
     and is_furthest_swing(behind, depth + outline.swing)
     and outline.shortest_leg
       == min(behind.shift + flat_run(behind, 0), in_front.shift + flat_run(in_front, 0))
+    and outline.gain == profile.gain
     and outline.folds_over_centre == (reaches_punch(behind) or reaches_punch(in_front))
     and match outline.nearest_hanging {
       some(x) => (hangs_at(behind, x) or hangs_at(in_front, x))

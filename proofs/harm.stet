@@ -22,6 +22,7 @@ spec fn keeps_to_outline(die: Die, bend: Bend, outcome: Outcome) -> Bool {
   outline = bend.outline else return true
   furthest = edge_x(bend) + outline.swing
   fits = outline.shortest_leg > 0
+    and 100 * (outline.shortest_leg + outline.gain) >= 71 * die.opening
     and not outline.folds_over_centre
     and if outline.nearest_hanging is some(x) { 2 * x >= max(die.width, die.opening) }
   match outcome {
@@ -58,7 +59,15 @@ proof fn outline_is_enough(
 
     // The side in front is clear for the same reasons.
     half_lies_clear(die, shape.half_in_front(profile, made, step))
+    long_leg_stays_on_shoulder(die, shape.half_behind(profile, made, step))
+    long_leg_stays_on_shoulder(die, shape.half_in_front(profile, made, step))
   }
+}
+
+proof fn long_leg_stays_on_shoulder(die: Die, half: Half) {
+  require 100 * (half.shift + shape.flat_run(half, 0) + half.profile.gain) >= 71 * die.opening
+
+  claim stays_on_shoulder(die, half)
 }
 
 // The step's line is there to be made, and its correction is within the limits.
