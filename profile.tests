@@ -355,3 +355,36 @@ test "a leg that ends at a made bend still only counts one gain" {
     "depth 50000, height 0: {second}",
   ]
 }
+
+// The outcomes once the last bend of a folded blank is given this correction. Choosing that bend
+// makes no difference.
+fn corrected_after_fold(profile: Profile, steps: [Step], correction: Coordinate) -> List<Text> {
+  last = steps.size - 1
+  var blank = fold(profile, steps)
+  blank.bends[last].correction = correction
+  outcomes = plan(shop_gauge, wide_v16, blank)
+  expect plan_allowing_single_finger(shop_gauge, wide_v16, blank, [last]) == outcomes
+  outcomes.map(pair_text)
+}
+
+test "a correction that's put on a folded Z moves its flange into the die, or out of it" {
+  (on_step, on_bend, second) = each(
+    (0, 150, "the part would hit the die"),
+    (150, 0, "X 38200 R 15000, back to 58200 at 1521"),
+    (150, -150, "X 38050 R 15000, back to 58050 at 1530"),
+  )
+
+  steps = [Step { line: 0, facing: :a }, Step { line: 1, facing: :b, correction: on_step }]
+  expect corrected_after_fold(z_section(), steps, on_bend)
+    == ["X 18200 R 15000, back to 38200 at 4898", second]
+}
+
+test "a correction that's put on a folded bend moves a returning leg into the punch's way" {
+  (correction, third) =
+    each((0, "X 38200 R 15000, back to 58200 at 1521"), (-1, "the part is in the punch's way"))
+  expect corrected_after_fold(box_section(36_399), from_a([0, 1, 2]), correction)[2] == third
+}
+
+test "a correction that's put on a folded bend makes a leg slip" {
+  expect corrected_after_fold(profile_of([50_000, 9_560], [:up]), from_a([0]), 1) == [slips]
+}
