@@ -316,6 +316,39 @@ pub proof fn other_steps_change_nothing(
     == backgauge.plan_profile(gauge, die, profile, other)[i]
 }
 
+// `blank` was folded for `steps`, and its bend `i` was then given the correction that step `i` has
+// in `corrected`. The other steps' corrections may differ too, and anything may have been done to
+// the blank's other bends.
+pub proof fn correction_may_go_on_step_or_bend(
+  gauge: Backgauge,
+  die: Die,
+  profile: Profile,
+  steps: [Step],
+  corrected: [Step],
+  blank: Blank,
+  chosen: [Int],
+  i: Size,
+) {
+  require validity.has_valid_sizes(profile)
+  require validity.are_valid_steps(profile, steps), validity.are_valid_steps(profile, corrected)
+  require i < steps.size == corrected.size, blank.bends.size == steps.size
+  require every k, step in steps {
+    corrected[k] == Step { ..step, correction: corrected[k].correction }
+  }
+
+  require blank.thickness == profile.thickness
+  require blank.bends[i]
+    == Bend { ..backgauge.fold(profile, steps).bends[i], correction: corrected[i].correction }
+  require every index in chosen { 0 <= index < steps.size }
+
+  refolded = backgauge.fold(profile, corrected)
+
+  claim backgauge.plan(gauge, die, blank)[i]
+    == backgauge.plan_profile(gauge, die, profile, corrected)[i].outcome
+  claim backgauge.plan_allowing_single_finger(gauge, die, blank, chosen)[i]
+    == backgauge.plan_allowing_single_finger(gauge, die, refolded, chosen)[i]
+}
+
 // Every other claim takes its inputs as given, and would stay true if a type shut out a real
 // machine or part.
 pub proof fn sizes_go_up_to_a_kilometre(n: Int) {
