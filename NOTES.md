@@ -15,6 +15,7 @@ None.
 9. A finger that gauges stands at exactly the corrected depth, which is the flange's length or the step's depth plus its correction. The sheet is pushed up to it, and every other rule holds for the sheet where it then lies.
 10. A correction changes no other bend's or step's answer, and nor does it change its own step's depth and edge height.
 11. In a step that's gauged, both legs are long enough for a square bend on that die.
+12. A correction gives the same outcome whether it's put on a step or on that step's folded bend.
 
 ## Other rules
 - A finger exactly at the end of the die's clearance is allowed, behind the opening or behind the body. But even with no clearance, the flange has to reach past the die's shoulder, or it would drop in.
@@ -29,4 +30,5 @@ None.
 - An unused finger is parked at the back and top of its travel, at its own end of Z. If that isn't at least a retract stroke behind the edge, or isn't clear of the die's body, the other finger can't gauge the bend alone.
 - A refusal speaks of the corrected flange. So the least length that it gives for a short flange is the die's, and the flange's length plus its correction has to reach that. A correction that leaves no flange at all is refused in the same way.
 - A step is refused for the way that the part lies on the die before anything is asked of the fingers. It then has one reason, even if it was chosen.
+- A saved blank doesn't load if its outlines have no `gain`, `behind` and `in_front`, as older ones don't. Fold its profile again.
 - A profile also fails if it doesn't have one line between each two legs. Legs and steps are numbered from 0, as lines are. If a profile has several faults, one is named, and a line that's named twice is blamed on the later step.

@@ -133,7 +133,7 @@ Both fingers take the same correction, as does a single one, and each pulls back
 
 The sheet is pushed up to the fingers, so every rule on this page goes by the corrected flange, and by where the rest of the part then lies. A correction can get a bend refused that was close to a limit. For example, a positive one draws a flange that hangs in front of the die toward its body.
 
-**Give a step its correction before you call `fold`,** and fold again to change it. A bend's `outline` describes the part with its correction, so it doesn't follow one that's put on the folded bend afterward.
+You can also set or change the `correction` of a bend that `fold` returned. It gets the outcome that its step would get with that correction, on two fingers or on one. To change a length, fold again, since the bend's `outline` won't follow that.
 
 ## The die's body
 A face reaches below the die's top if the edge hangs or sags below it, or the R travel is short. It then has to stand at least the `clearance` behind the die's body, or the bend is refused. A face whose bottom is level with the die's top, or higher, may stand over the body.
@@ -183,11 +183,12 @@ Where several placements are safe, it's proved that these rules pick just one:
 - A single finger stands as near the middle of the edge as either finger could. A tie goes to the left finger, and to the lower Z. The other finger is parked at the back and top of its travel, at its own end of Z.
 - Each gauging finger stands as high as it can, and its `start_depth` is the latest that's safe, up to half the die's opening.
 
-The next list is for every profile and its steps, through `plan_profile`, or through `fold` and the single-finger call. **It only holds for a blank that's passed on just as `fold` returned it.** Nothing notices if you change one of its bends.
+The next list is for every profile and its steps, through `plan_profile`, or through `fold` and the single-finger call. **It only holds for a blank that's passed on as `fold` returned it, apart from its bends' corrections.** Nothing notices if you change anything else.
 - `plan_profile` and `fold` never panic or run forever. They fail just when the profile or a step has one of the faults in "Planning from a profile", and the one that they name is real. Otherwise each step gets one answer, in order.
-- A step's depth and edge height are those of the folded sheet, without its correction, and its `outline` is true of that sheet with the correction. The proofs take the sheet's shape from shape.stet, which is only tested against this page.
+- A step's depth and edge height are those of the folded sheet, without its correction. What its `outline` says of the legs, the die and the punch is true of that sheet once the correction has moved it. The proofs take the sheet's shape from shape.stet, which is only tested against this page.
 - A step is gauged or refused as a bend with that depth, edge height, correction and outline would be, under all of the rules above. Its "edge" is one thickness of sheet at the edge height, so a leg that's turned up there may already stand above the finger's top.
 - A finger that gauges stands at exactly the step's depth plus its correction, and the sheet reaches that far back and no further. One step's correction changes no other step's answer.
+- A folded bend whose correction is set or changed gets exactly the outcome that its step gets with that correction, through either call.
 - In a step that's gauged, before the ram moves, both sides are long enough to rest on the die, no sheet is in the die, and neither side folds back as far as the centre line. **That the part stays clear of the die and the punch during the stroke isn't proved or checked.**
 - In a step that's gauged, each side's flat length from the centre line, plus one gain, is at least 71% of the opening. That's enough for a sharp corner's outside to reach both shoulders at 45°.
 - No point on the fingers' side can swing past a finger that's pulled back or parked. If any can swing past a gauging finger, its retract finishes at the pinch. It's assumed here that each point swings back no further than it hangs, as is proved for the edge.
@@ -206,11 +207,12 @@ Refusals, their reasons and the best placement all go by those two limits, which
 ## What's only tested
 - That the two limits also hold with real sines and cosines. The proofs use fractions, as fine as you like, so the rise and the swing are each compared with separate trigonometry, for sharp and curved air bends.
 - That shape.stet folds a sheet as this page says. The steps of 1,500 random profiles are compared with a separate model, which folds the whole part square by square. Each is tried with no corrections, small ones and large ones.
+- That a folded blank can be saved and loaded, and that one from before outlines had wings fails to load.
 - The words for each reason and each failure. Every reason's sentence is checked on a bend that causes it.
 - That a build is stopped by the ban, for a bend or a step, by a ban on every opt-out, or by a package that makes the call with no grant.
 
 ## What's checked at run time
-The limits on sizes, positions and a `Span`'s order are checked where your program builds each value. It's proved that every number within those limits is accepted, and so is every `Span` that's in order. So is every `Finger`, `Backgauge`, `Die`, `Bend`, `Outline`, `Blank`, `Profile` and `Step` that's made of those, in any combination. The proofs can't tell whether your values match the real machine and part.
+The limits on sizes, positions and a `Span`'s order are checked where your program builds each value. It's proved that every number within those limits is accepted, and so is every `Span` that's in order. So is every `Finger`, `Backgauge`, `Die`, `Bend`, `Outline`, `Wing`, `Blank`, `Profile` and `Step` that's made of those, in any combination. The proofs can't tell whether your values match the real machine and part.
 
 ## What isn't checked
 - **How a drooped edge moves.** The face covers it, but no swing is allowed for as it straightens or tips, and nor is any whip. A step's sag only lowers the faces, and the sheet is checked against the die undrooped.

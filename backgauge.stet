@@ -141,6 +141,13 @@ pub fn fold(profile: Profile, steps: [Step]) -> Blank fails BadProfile {
       }
   }
 
+  // Each step is folded by itself, knowing only which lines are made.
+  claim if succeeds {
+    every i, step in steps {
+      result.bends[i] == profile.bend_for(shape.made_by(profile, steps[..i]), step)
+    }
+  }
+
   profile.check_sizes()
   profile.check_steps(steps)
 

@@ -568,13 +568,8 @@ test "the ram can wait for one bend, and not for the next" {
     )
 }
 
-const flat_outline = Outline {
-  swing: 0,
-  shortest_leg: 48_000,
-  gain: 1_800,
-  nearest_hanging: none,
-  folds_over_centre: false,
-}
+const flat_wing = Wing { flat_length: 48_000, hanging: [], overhead: [] }
+const flat_outline = Outline { swing: 0, gain: 1_800, behind: flat_wing, in_front: flat_wing }
 
 fn outlined(outline: Outline) -> Bend { Bend { ..flange(48_000), outline } }
 
@@ -594,26 +589,36 @@ test "a finger pulls back beyond the edge or the rest of the part, whichever swi
   expect reach(awaited_finger, hanging) fails :retract_too_short(25_000)
 }
 
+// A flat edge, with this in front of the die.
+fn fronted(in_front: Wing) -> Bend { outlined(Outline { ..flat_outline, in_front }) }
+
+fn hanging_from(x: Distance) -> Wing {
+  Wing { ..flat_wing, hanging: [Span { min: x, max: 50_000 }] }
+}
+
 test "a part that can't lie on the die has one reason, even if the bend was chosen" {
-  (outline, words) = each(
-    (Outline { ..flat_outline, shortest_leg: 8_000 }, "a leg is too short to rest on the die"),
-    (Outline { ..flat_outline, nearest_hanging: 7_999 }, "the part would hit the die"),
-    (Outline { ..flat_outline, folds_over_centre: true }, "the part is in the punch's way"),
+  (wing, words) = each(
+    (Wing { ..flat_wing, flat_length: 8_000 }, "a leg is too short to rest on the die"),
+    (hanging_from(7_999), "the part would hit the die"),
     (
-      Outline { ..flat_outline, shortest_leg: 9_559 },
+      Wing { ..flat_wing, overhead: [Span { min: 0, max: 50_000 }] },
+      "the part is in the punch's way",
+    ),
+    (
+      Wing { ..flat_wing, flat_length: 9_559 },
       "a leg would slip into the die before the bend is square",
     ),
   )
 
-  expect words_for(outcome_of(twins, outlined(outline))) == words
-  expect words_for(outcome_if_chosen(twins, outlined(outline))) == words
+  expect words_for(outcome_of(twins, fronted(wing))) == words
+  expect words_for(outcome_if_chosen(twins, fronted(wing))) == words
 }
 
 test "the sheet may touch the die's body, which is at least as wide as the opening" {
   (width, nearest) = each((0, 8_000), (60_000, 30_000), (60_001, 30_001))
   die = Die { ..v16, width }
-  touching = outlined(Outline { ..flat_outline, nearest_hanging: nearest })
-  inside = outlined(Outline { ..flat_outline, nearest_hanging: nearest - 1 })
+  touching = fronted(hanging_from(nearest))
+  inside = fronted(hanging_from(nearest - 1))
   expect plan(twins, die, blank_of([touching, inside]))
     is [:two_fingers(_, _), :refused(:part_hits_die)]
 }

@@ -2,10 +2,9 @@
 
 part of backgauge
 
-// One leg, in cross-section. X counts from the die's centre line toward the side that the leg is
-// on, so the two sides are folded alike.
-type Rectangle { min_x: SheetX, max_x: SheetX, min_r: Coordinate, max_r: Coordinate }
-type SheetX = Int where -2 * kilometre <= it <= 2 * kilometre
+// One leg, in cross-section. X counts from the step's line toward the side that the leg is on, so
+// the two sides are folded alike.
+type Rectangle { min_x: Coordinate, max_x: Coordinate, min_r: Coordinate, max_r: Coordinate }
 
 // The legs from a step's line to the next made bend or the end, which all lie flat on the die.
 type Stretch { leg_count: Size, length: Length }
@@ -18,41 +17,38 @@ spec fn Profile.can_fold(self, made: [Bool], line: Size) -> Bool {
   has_valid_sizes(self) and made.size == @lines.size and 0 <= line < made.size and not made[line]
 }
 
+// A caller can change the bend's correction, so nothing else in the bend may depend on it.
 fn Profile.bend_for(self, made: [Bool], step: Step) -> Bend {
   proved require @can_fold(made, step.line)
 
   claim shape.is_bend_for(self, made, step, result)
 
-  // The sheet is pushed up to the fingers, so the correction moves all of it toward the back.
   front_end: End = if step.facing is :a { :b } else { :a }
-  behind = @fold_side(made, step.line, step.facing, step.correction)
-  in_front = @fold_side(made, step.line, front_end, -step.correction)
+  behind = @fold_side(made, step.line, step.facing)
+  in_front = @fold_side(made, step.line, front_end)
   flat_behind = @flat_stretch(made, step.line, step.facing)
   flat_in_front = @flat_stretch(made, step.line, front_end)
 
   gauged = behind.max_by(leg => (leg.max_x, -leg.min_r)) else never
   furthest_swing = behind.map(leg => leg.max_x + max(-leg.min_r, 0)).max() else never
+  outline = Outline {
+    swing: furthest_swing - gauged.max_x,
+    gain: @gain,
+    behind: wing_of(behind, flat_behind),
+    in_front: wing_of(in_front, flat_in_front),
+  }
 
   spec back = shape.half_behind(self, made, step)
   spec front = shape.half_in_front(self, made, step)
+  proof side_moves(behind, flat_behind, back)
+  proof side_moves(in_front, flat_in_front, front)
   proof gauged_point_is_found(behind, back, gauged)
   proof furthest_swing_is_found(behind, back, furthest_swing)
-  proof hanging_points(behind, back)
-  proof hanging_points(in_front, front)
-  proof punch_is_reached(behind, back, flat_behind.leg_count)
-  proof punch_is_reached(in_front, front, flat_in_front.leg_count)
-
-  outline = Outline {
-    swing: furthest_swing - gauged.max_x,
-    shortest_leg: min(flat_behind.length + step.correction, flat_in_front.length - step.correction),
-    gain: @gain,
-    nearest_hanging: nearest_hanging(behind + in_front),
-    folds_over_centre: folds_over_centre(behind[flat_behind.leg_count..])
-      or folds_over_centre(in_front[flat_in_front.leg_count..]),
-  }
+  proof wing_is_found(behind, flat_behind, back, outline.behind)
+  proof wing_is_found(in_front, flat_in_front, front, outline.in_front)
 
   Bend {
-    flange_length: gauged.max_x - step.correction,
+    flange_length: gauged.max_x,
     edge: @edge,
     edge_height: gauged.min_r,
     sag: step.sag,
@@ -62,21 +58,45 @@ fn Profile.bend_for(self, made: [Bool], step: Step) -> Bend {
   }
 }
 
-fn nearest_hanging(legs: [Rectangle]) -> PartDistance? {
-  claim match result {
-    some(x) => (any leg in legs { leg.min_r < 0 and leg.distance() == x }) and every leg in legs {
-      if leg.min_r < 0 { leg.distance() >= x }
-    }
-    none => every leg in legs { leg.min_r >= 0 }
-  }
+fn wing_of(side: [Rectangle], flat: Stretch) -> Wing {
+  proved require flat.leg_count <= side.size and every leg in side { leg.is_within(kilometre) }
 
-  legs.filter(leg => leg.min_r < 0).map(leg => max(max(leg.min_x, -leg.max_x), 0)).min()
+  claim is_wing_for(side, flat, result)
+
+  // The flat stretch lies across the centre line, and doesn't count as folding back to it.
+  Wing {
+    flat_length: flat.length,
+    hanging: spans_of(side.filter(leg => leg.min_r < 0), flat.length),
+    overhead: spans_of(side[flat.leg_count..].filter(leg => leg.max_r > 0), flat.length),
+  }
 }
 
-// This is given the legs beyond the flat stretch, which lies across the centre line and doesn't
-// count as folding back to it.
-fn folds_over_centre(bent_legs: [Rectangle]) -> Bool {
-  bent_legs.any(leg => leg.min_x <= 0 <= leg.max_x and leg.max_r > 0)
+// Where these legs lie along X. Each is joined to the one before, unless the die could be between
+// them. With a span for every leg, a blank's size would grow with the legs times the steps.
+fn spans_of(legs: [Rectangle], flat_length: Length) -> List<Span> {
+  proved require every leg in legs { leg.is_within(kilometre) }
+
+  claim are_spans_of(legs, flat_length, result)
+
+  var spans = List<Span>()
+  for i, leg in legs {
+    invariant are_spans_of(legs[..i], flat_length, spans)
+
+    span = Span { min: leg.min_x, max: leg.max_x }
+    if edit spans.last() is some(last) and not has_gap_before(flat_length, last, span) {
+      last = Span { min: min(last.min, span.min), max: max(last.max, span.max) }
+    } else {
+      spans.push(span)
+    }
+  }
+
+  spans
+}
+
+// Whether there's a gap between the two spans, which begins before `x`.
+fn has_gap_before(x: Length, one: Span, other: Span) -> Bool {
+  gap_start = min(one.max, other.max)
+  gap_start < max(one.min, other.min) and gap_start < x
 }
 
 // From `line` toward `end`, as far as the next made bend or the end itself.
@@ -102,43 +122,33 @@ fn Profile.flat_stretch(self, made: [Bool], line: Size, end: End) -> Stretch {
 }
 
 // The legs from `line` to `end`, in that order, with the sheet turned so that `line` folds upward.
-// That line lies `shift` beyond the die's centre line, toward `end`.
-fn Profile.fold_side(
-  self,
-  made: [Bool],
-  line: Size,
-  end: End,
-  shift: Coordinate,
-) -> List<Rectangle> {
+fn Profile.fold_side(self, made: [Bool], line: Size, end: End) -> List<Rectangle> {
   proved require @can_fold(made, line)
 
-  spec half = Half { profile: self, made, line, end, shift }
+  spec half = Half { profile: self, made, line, end, shift: 0 }
 
   claim are_legs(result, half)
-  claim result[0].max_x > shift
+  claim result[0].max_x > 0
 
   var side = List<Rectangle>(), heading = Heading.outward
-  var last = Rectangle { min_x: shift, max_x: shift, min_r: 0, max_r: @thickness }
+  var last = Rectangle { min_x: 0, max_x: 0, min_r: 0, max_r: @thickness }
   for n in 0..@leg_count(line, end) {
     invariant side.size == n
     invariant if n > 0 {
       last.is_leg(half, n - 1) and Int(heading) == shape.start_of(half, n - 1).turns
     } else {
-      heading is :outward
-        and last == Rectangle { min_x: shift, max_x: shift, min_r: 0, max_r: @thickness }
+      heading is :outward and last == Rectangle { min_x: 0, max_x: 0, min_r: 0, max_r: @thickness }
     }
 
     invariant if n > 0 {
-      last.is_within(shift, first_legs(self, line, end, n).sum() + 2 * @gain * n)
+      last.is_within(first_legs(self, line, end, n).sum() + 2 * @gain * n)
     }
 
     invariant if n > 0 {
       last.max_x - last.min_x >= @thickness and last.max_r - last.min_r >= @thickness
     }
 
-    invariant every i, placed in side {
-      placed.is_leg(half, i) and placed.is_within(shift, kilometre)
-    }
+    invariant every i, placed in side { placed.is_leg(half, i) and placed.is_within(kilometre) }
 
     proof first_legs_are_limited(self, line, end, n + 1)
     (near_line, leg) = line_and_leg(line, end, n)
@@ -196,9 +206,9 @@ fn Rectangle.tip(self, heading: Heading, length: Distance) -> Rectangle {
 // Starts where the rectangle does, and runs for `length` along `heading`.
 fn Rectangle.extended(self, heading: Heading, length: Length) -> Rectangle {
   require length <= match heading {
-    :outward => 2 * kilometre - @min_x
+    :outward => kilometre - @min_x
     :upward => kilometre - @min_r
-    :inward => 2 * kilometre + @max_x
+    :inward => kilometre + @max_x
     :downward => kilometre + @max_r
   }
 

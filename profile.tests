@@ -1,3 +1,7 @@
+import bytes { Bytes }
+import codec
+import json { Json }
+
 // A 2 mm sheet with the given legs and lines.
 fn profile_of(legs: [Int], lines: [Direction]) -> Profile {
   Profile { thickness: 2_000, edge: Span { min: 425_000, max: 825_000 }, gain: 1_800, legs, lines }
@@ -67,16 +71,19 @@ test "the sheet is turned over for a line that folds down" {
 test "the outline covers the side in front of the die, but the swing doesn't" {
   expect last_bend(z_section(), from_a([0]) + [Step { line: 1, facing: :b }]).outline == Outline {
     swing: 0,
-    shortest_leg: 30_200,
     gain: 1_800,
-    nearest_hanging: 30_000,
-    folds_over_centre: false,
+    behind: Wing { flat_length: 38_200, hanging: [], overhead: [] },
+    in_front: Wing {
+      flat_length: 30_200,
+      hanging: [Span { min: 30_000, max: 32_000 }],
+      overhead: [Span { min: 30_000, max: 32_000 }],
+    },
   }
 }
 
 test "a leg's flat length runs on across a line that isn't made" {
-  expect last_bend(channel(4_000), from_a([0])).outline?.shortest_leg == 23_200
-  expect last_bend(channel(4_000), from_a([1, 0])).outline?.shortest_leg == 4_000
+  expect last_bend(channel(4_000), from_a([0])).outline?.in_front.flat_length == 27_200
+  expect last_bend(channel(4_000), from_a([1, 0])).outline?.in_front.flat_length == 4_000
 }
 
 test "a profile or a step that's at fault fails the whole call" {
@@ -387,4 +394,69 @@ test "a correction that's put on a folded bend moves a returning leg into the pu
 
 test "a correction that's put on a folded bend makes a leg slip" {
   expect corrected_after_fold(profile_of([50_000, 9_560], [:up]), from_a([0]), 1) == [slips]
+}
+
+// This correction takes a Z's hanging flange into the die.
+const corrected_z_steps: List<Step> = [
+  Step { line: 0, facing: :a },
+  Step { line: 1, facing: :b, correction: 150 },
+]
+
+test "a correction that's put on a folded bend reaches a single finger, or stops it" {
+  var blank = fold(Profile { ..z_section(), edge: narrow_edge }, corrected_z_steps)
+  expect plan_allowing_single_finger(shop_gauge, wide_v16, blank, [1])[1]
+    == :refused(:part_hits_die)
+  blank.bends[1].correction = -150
+  expect plan_allowing_single_finger(shop_gauge, wide_v16, blank, [1])[1]
+      is :one_finger(:left, stop, _)
+    and stop.position == Position { x: 38_050, r: 15_000, z: 625_000 }
+}
+
+test "a coiled or corrugated part's outlines don't grow with its legs" {
+  pattern: List<Direction> = each([:up], [:up, :down], [:up, :down, :down, :up])
+  lines = List.filled_by(200, line => pattern[line % pattern.size])
+  for bend in fold(
+    profile_of(List.filled(201, 30_000), lines),
+    from_a(List.filled_by(200, line => line)),
+  ).bends {
+    expect bend.outline is some(outline)
+      and outline.behind.hanging.size + outline.behind.overhead.size <= 2
+  }
+}
+
+test "a leg that crosses over the die and hangs in front only hits it once it's corrected that far" {
+  profile = profile_of([100_000, 150_000, 26_400, 36_400, 200_000], [:up, :up, :up, :up])
+  (correction, words) =
+    each((83_400, "the part is in the punch's way"), (83_401, "the part would hit the die"))
+  expect corrected_after_fold(profile, from_a([0, 1, 2, 3]), correction)[3] == words
+}
+
+data SavedBlank is Json, Bytes { blank: Blank }
+
+test "a folded blank can be saved, loaded and then given another correction" {
+  saved = SavedBlank { blank: fold(z_section(), corrected_z_steps) }
+  expect bytes.try_decode<SavedBlank>(bytes.encode(saved)) == saved
+  var blank = json.decode<SavedBlank>(json.encode(saved)).blank
+  expect plan(shop_gauge, wide_v16, blank)[1] == :refused(:part_hits_die)
+  blank.bends[1].correction = 0
+  expect plan(shop_gauge, wide_v16, blank)[1] is :two_fingers(_, _)
+}
+
+// These were written for that Z by the version whose outlines included the correction.
+test "a blank whose outlines only hold for one correction doesn't load" {
+  as_json = `{"blank":{"thickness":2000,"bends":[{"flange_length":38200,`
+    + `"edge":{"min":425000,"max":825000},"edge_height":0,"sag":0,"ram_waits":false,`
+    + `"correction":150,"outline":{"swing":0,"shortest_leg":30050,"nearest_hanging":29850,`
+    + `"folds_over_centre":false}}]}}`
+  as_bytes = codec.from_base64(
+    "ga5zghrIwNwZ0AeiB1U+hkrKjjXE0N+n7sj0AACCuzTYjBqolgwaKHwGAACEDFk8mQGvI/UAGRhH4AAZGEcYlgCCuzTYjB"
+      + "qolgwaKHwGAACEDFk8mQGvI/UAGWJ1GZp0ABk4lQ=="
+  ) else panic("not base64")
+
+  expect json.decode<SavedBlank>(as_json) fails json.Error {
+    path: "blank.bends[0].outline.gain",
+    ..,
+  }
+
+  expect bytes.try_decode<SavedBlank>(as_bytes) is none
 }

@@ -3,7 +3,7 @@
 
 import ./backgauge {
   Backgauge, Bend, Blank, Coordinate, Die, Direction, Distance, End, Finger, Length, Outcome,
-  Outline, PartDistance, Position, Profile, Span, Step, StepAnswer, Stop,
+  Outline, Position, Profile, Span, Step, StepAnswer, Stop, Wing,
 }
 import ./shape { Half }
 import ./validity
@@ -347,6 +347,8 @@ pub proof fn correction_may_go_on_step_or_bend(
     == backgauge.plan_profile(gauge, die, profile, corrected)[i].outcome
   claim backgauge.plan_allowing_single_finger(gauge, die, blank, chosen)[i]
     == backgauge.plan_allowing_single_finger(gauge, die, refolded, chosen)[i]
+
+  backgauge.fold_passes_correction_on(profile, steps, corrected, i)
 }
 
 // Every other claim takes its inputs as given, and would stay true if a type shut out a real
@@ -354,7 +356,6 @@ pub proof fn correction_may_go_on_step_or_bend(
 pub proof fn sizes_go_up_to_a_kilometre(n: Int) {
   claim (Length.of(n) is not none) == (1 <= n <= 1_000_000_000)
   claim (Distance.of(n) is not none) == (0 <= n <= 1_000_000_000)
-  claim (PartDistance.of(n) is not none) == (0 <= n <= 2_000_000_000)
   claim (Coordinate.of(n) is not none) == (-1_000_000_000 <= n <= 1_000_000_000)
 }
 
@@ -402,7 +403,7 @@ pub fn any_bend_can_be_built(
   sag: Distance,
   ram_waits: Bool,
   correction: Coordinate,
-  outline: Outline?,
+  take outline: Outline?,
 ) -> Bend {
   claim never panics
 
@@ -411,14 +412,23 @@ pub fn any_bend_can_be_built(
 
 pub fn any_outline_can_be_built(
   swing: Distance,
-  shortest_leg: Coordinate,
   gain: Distance,
-  nearest_hanging: PartDistance?,
-  folds_over_centre: Bool,
+  take behind: Wing,
+  take in_front: Wing,
 ) -> Outline {
   claim never panics
 
-  Outline { swing, shortest_leg, gain, nearest_hanging, folds_over_centre }
+  Outline { swing, gain, behind, in_front }
+}
+
+pub fn any_wing_can_be_built(
+  flat_length: Length,
+  take hanging: List<Span>,
+  take overhead: List<Span>,
+) -> Wing {
+  claim never panics
+
+  Wing { flat_length, hanging, overhead }
 }
 
 pub fn any_blank_can_be_built(thickness: Length, take bends: List<Bend>) -> Blank {

@@ -3,7 +3,8 @@
 
 part of backgauge
 
-// A bend that needs two fingers is refused for a reason about one of them, or about the pair.
+// A bend that needs two fingers is refused for a reason about one of them, or about the pair. An
+// outline only tells of the die and the punch while the part rests on the die.
 spec fn has_true_reason_for_two(
   gauge: Backgauge,
   die: Die,
@@ -15,8 +16,8 @@ spec fn has_true_reason_for_two(
     match reason {
       :flange_too_short(shortest) => is_too_short(die, bend, shortest)
       :leg_too_short_to_rest => drops_into_die(die, bend)
-      :part_hits_die => hangs_in_die(die, bend)
-      :part_in_punch_way => blocks_punch(bend)
+      :part_hits_die => hangs_in_die(die, bend) and not drops_into_die(die, bend)
+      :part_in_punch_way => blocks_punch(bend) and not drops_into_die(die, bend)
       :leg_slips_into_die => slips_into_die(die, bend)
       :finger_blocked(side, obstacle) =>
         is_true_of_finger(finger_on(gauge, side), die, thickness, bend, obstacle)
@@ -40,8 +41,8 @@ spec fn has_true_reason_for_one(
     match reason {
       :flange_too_short(shortest) => is_too_short(die, bend, shortest)
       :leg_too_short_to_rest => drops_into_die(die, bend)
-      :part_hits_die => hangs_in_die(die, bend)
-      :part_in_punch_way => blocks_punch(bend)
+      :part_hits_die => hangs_in_die(die, bend) and not drops_into_die(die, bend)
+      :part_in_punch_way => blocks_punch(bend) and not drops_into_die(die, bend)
       :leg_slips_into_die => slips_into_die(die, bend)
       :both_fingers_blocked(left, right) => is_true_of_side(
         gauge, die, thickness, bend, :left, left,

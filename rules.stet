@@ -30,23 +30,32 @@ spec fn is_safe_stop(finger: Finger, die: Die, thickness: Int, bend: Bend, stop:
     and edge_is_below(die, thickness, bend, stop.retract.finish_depth, stop.position.r)
 }
 
+// The flat length from the centre line to the next made bend or the end, on the shorter side.
+spec fn shortest_leg(outline: Outline, correction: Int) -> Int {
+  min(outline.behind.flat_length + correction, outline.in_front.flat_length - correction)
+}
+
 spec fn drops_into_die(die: Die, bend: Bend) -> Bool {
-  bend.outline is some(outline) and not (2 * outline.shortest_leg > die.opening)
+  bend.outline is some(outline) and not (2 * shortest_leg(outline, bend.correction) > die.opening)
 }
 
 spec fn slips_into_die(die: Die, bend: Bend) -> Bool {
-  bend.outline is some(outline) and 100 * (outline.shortest_leg + outline.gain) < 71 * die.opening
+  bend.outline is some(outline)
+    and 100 * (shortest_leg(outline, bend.correction) + outline.gain) < 71 * die.opening
 }
 
 // The sheet may touch the die's body, which is at least as wide as the opening.
 spec fn hangs_in_die(die: Die, bend: Bend) -> Bool {
+  body = max(die.width, die.opening)
   bend.outline is some(outline)
-    and outline.nearest_hanging is some(x)
-    and (2 * x < die.width or 2 * x < die.opening)
+    and (shape.enters(outline.behind.hanging, bend.correction, body)
+      or shape.enters(outline.in_front.hanging, -bend.correction, body))
 }
 
 spec fn blocks_punch(bend: Bend) -> Bool {
-  bend.outline is some(outline) and outline.folds_over_centre
+  bend.outline is some(outline)
+    and (shape.enters(outline.behind.overhead, bend.correction, 1)
+      or shape.enters(outline.in_front.overhead, -bend.correction, 1))
 }
 
 spec fn corrected_depth(bend: Bend) -> Int { bend.flange_length + bend.correction }

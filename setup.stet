@@ -15,9 +15,6 @@ pub type Coordinate = Int where -kilometre <= it <= kilometre
 pub type Distance = Int where 0 <= it <= kilometre
 pub type Length = Int where 0 < it <= kilometre
 
-// A correction can move the end of the longest part another kilometre from the die.
-pub type PartDistance = Int where 0 <= it <= 2 * kilometre
-
 // A stretch of one axis, including both ends.
 pub data Span { min: Coordinate, max: Coordinate } where min <= max
 
@@ -67,20 +64,26 @@ pub data Bend {
   outline: Outline? = none,
 }
 
-// What matters about the rest of the part, as it lies for one bend with that bend's correction.
-// `fold` works it out, so to change a step's correction, fold again.
+// What matters about the rest of the part, as it lies for one bend. `fold` works it out. It's
+// measured from the bend's line and not from the die, so it holds for any correction.
 pub data Outline {
   // How far behind the edge any point on the fingers' side can swing.
   swing: Distance,
-  // The flat length from the centre line to the next made bend or the end, on the shorter side.
-  // It's negative if the correction has moved that bend or end across the centre line.
-  shortest_leg: Coordinate,
   // The profile's.
   gain: Distance,
-  // How near the centre line any sheet comes while it's below the die's top, in front or behind.
-  nearest_hanging: PartDistance?,
-  // Whether either side folds back as far as the centre line, above the die.
-  folds_over_centre: Bool,
+  behind: Wing,
+  in_front: Wing,
+}
+
+// The sheet from a bend's line to one end, with X counted from the line toward that end. A span may
+// run across a gap that's beyond the flat length, since the die is never there.
+pub data Wing {
+  // To the next made bend, or the end.
+  flat_length: Length,
+  // Where the sheet is below the die's top.
+  hanging: List<Span>,
+  // Where it's above the die's top, apart from the flat length.
+  overhead: List<Span>,
 }
 
 // A flat blank, with its bends in the order that they're made.

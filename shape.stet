@@ -1,7 +1,7 @@
 // Which points the sheet covers as it lies for a step, and what a step's bend has to say about
 // them. Only the claims use these, and they call nothing that folding.stet does.
 
-import ./backgauge { Bend, End, Profile, Step }
+import ./backgauge { Bend, End, Length, Profile, Span, Step, Wing }
 import ./validity { is_named }
 
 // The sheet from a step's line to one end. Its legs are counted from the line, and its X is from
@@ -117,16 +117,30 @@ pub spec fn is_bend_for(profile: Profile, made: [Bool], step: Step, bend: Bend) 
     and is_gauged_point(behind, depth, bend.edge_height)
     and bend.outline is some(outline)
     and is_furthest_swing(behind, depth + outline.swing)
-    and outline.shortest_leg
-      == min(behind.shift + flat_run(behind, 0), in_front.shift + flat_run(in_front, 0))
     and outline.gain == profile.gain
-    and outline.folds_over_centre == (reaches_punch(behind) or reaches_punch(in_front))
-    and match outline.nearest_hanging {
-      some(x) => (hangs_at(behind, x) or hangs_at(in_front, x))
-        and hangs_no_nearer(behind, x)
-        and hangs_no_nearer(in_front, x)
-      none => never_hangs(behind) and never_hangs(in_front)
+    and is_wing(behind, outline.behind)
+    and is_wing(in_front, outline.in_front)
+}
+
+// So long as the flat length ends on its own side of the centre line, the spans tell just when the
+// sheet is in the punch's way, or in a die of any width.
+pub spec fn is_wing(half: Half, wing: Wing) -> Bool {
+  opaque
+
+  wing.flat_length == flat_run(half, 0)
+    and if half.shift + wing.flat_length > 0 {
+      reaches_punch(half) == enters(wing.overhead, half.shift, 1) and every width: Length {
+        hangs_in(half, width) == enters(wing.hanging, half.shift, width)
+      }
     }
+}
+
+// Once it's moved by `shift`, a span is less than half of `width` from the centre line. With a
+// width of 1, it's on that line.
+pub spec fn enters(spans: [Span], shift: Int, width: Int) -> Bool {
+  any span in spans {
+    2 * (span.min + shift) < width and 2 * (span.max + shift) > -width
+  }
 }
 
 // The greatest X, and the lowest R at that depth.
@@ -157,24 +171,8 @@ pub spec fn reaches_punch(half: Half) -> Bool {
   }
 }
 
-pub spec fn hangs_at(half: Half, distance: Int) -> Bool {
+pub spec fn hangs_in(half: Half, width: Int) -> Bool {
   opaque
 
-  any x: Int, r: Int { is_sheet(half, x, r) and r < 0 and x.abs() == distance }
-}
-
-pub spec fn hangs_no_nearer(half: Half, distance: Int) -> Bool {
-  opaque
-
-  every x: Int, r: Int {
-    if is_sheet(half, x, r) and r < 0 { x.abs() >= distance }
-  }
-}
-
-pub spec fn never_hangs(half: Half) -> Bool {
-  opaque
-
-  every x: Int, r: Int {
-    if is_sheet(half, x, r) { r >= 0 }
-  }
+  any x: Int, r: Int { is_sheet(half, x, r) and r < 0 and 2 * x.abs() < width }
 }

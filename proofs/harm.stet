@@ -21,10 +21,8 @@ proof fn swing_is_cleared(die: Die, bend: Bend, at: Position) {
 spec fn keeps_to_outline(die: Die, bend: Bend, outcome: Outcome) -> Bool {
   outline = bend.outline else return true
   furthest = edge_x(bend) + outline.swing
-  fits = outline.shortest_leg > 0
-    and 100 * (outline.shortest_leg + outline.gain) >= 71 * die.opening
-    and not outline.folds_over_centre
-    and if outline.nearest_hanging is some(x) { 2 * x >= max(die.width, die.opening) }
+  fits = wing_fits(die, outline.gain, outline.behind, bend.correction)
+    and wing_fits(die, outline.gain, outline.in_front, -bend.correction)
   match outcome {
     :two_fingers(left, right) =>
       fits and leaves_for(bend, furthest, left) and leaves_for(bend, furthest, right)
@@ -32,6 +30,13 @@ spec fn keeps_to_outline(die: Die, bend: Bend, outcome: Outcome) -> Bool {
       fits and leaves_for(bend, furthest, stop) and parked.x >= furthest
     :refused(_) => true
   }
+}
+
+spec fn wing_fits(die: Die, gain: Int, wing: Wing, shift: Int) -> Bool {
+  shift + wing.flat_length > 0
+    and 100 * (shift + wing.flat_length + gain) >= 71 * die.opening
+    and not shape.enters(wing.overhead, shift, 1)
+    and not shape.enters(wing.hanging, shift, max(die.width, die.opening))
 }
 
 spec fn leaves_for(bend: Bend, furthest: Int, stop: Stop) -> Bool {
