@@ -460,3 +460,11 @@ test "a blank whose outlines only hold for one correction doesn't load" {
 
   expect bytes.try_decode<SavedBlank>(as_bytes) is none
 }
+
+test "a Z that hangs within the die's body is refused, unless the width is given as 0" {
+  (width, expected) =
+    each((60_000, "the part would hit the die"), (0, "X 22000 R -3000, back to 42000 at 0"))
+  steps = [0, 1].map(line => Step { line, facing: :a, ram_waits: true })
+  answer = plan_profile(shop_gauge, Die { ..v16, width }, z_section(20_200), steps)[1]
+  expect pair_text(answer.outcome) == expected
+}

@@ -33,9 +33,12 @@ stet build
 tmp/main > printed
 readme_block text | diff - printed
 
+echo "It doesn't build if its die has no width."
+readme_block stet | sed '/^  die = /s/, width: 60_000//' > src/main.stet
+expect_refusal 'error: .*width'
+
 echo "The ban stops a program that makes the single-finger call."
-sed 's/plan(gauge, die, blank)/plan_allowing_single_finger(gauge, die, blank, [1])/' src/main.stet > edited
-mv edited src/main.stet
+readme_block stet | sed 's/plan(gauge, die, blank)/plan_allowing_single_finger(gauge, die, blank, [1])/' > src/main.stet
 expect_refusal 'plan_allowing_single_finger, which nobody may use'
 
 echo "So does a ban on every opt-out, which doesn't name the call."
