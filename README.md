@@ -54,7 +54,7 @@ demo/main.stet prints a fuller setup sheet. Build it with `stet build demo/main.
 
 Every number is in whole micrometres. A size or a position can be up to a kilometre, and a `Span`'s `min` can't be above its `max`. Breaking those limits panics where the value is built, so test outside data first, as with `Length.of(n)`.
 
-`finger_gap`, `edge_height`, `sag`, `correction` and the die's `width` can be left out, and each is then 0. So can `ram_waits`, which makes both fingers' `ram_travel_during_retract` 0 for one bend or step, and a bend's `outline`, which `fold` fills in. The rest have no defaults, since a safe retract can't be worked out without them.
+`finger_gap`, `edge_height`, `sag` and `correction` can be left out, and each is then 0. So can `ram_waits`, which makes both fingers' `ram_travel_during_retract` 0 for one bend or step, and a bend's `outline`, which `fold` fills in. The rest have no defaults, since a safe placement can't be worked out without them.
 
 | Number | Measured |
 |-|-|
@@ -138,7 +138,7 @@ You can also set or change the `correction` of a bend that `fold` returned. It g
 ## The die's body
 A face reaches below the die's top if the edge hangs or sags below it, or the R travel is short. It then has to stand at least the `clearance` behind the die's body, or the bend is refused. A face whose bottom is level with the die's top, or higher, may stand over the body.
 
-**Give the die its `width`.** If that's left out, or is no more than the opening, fingers are only kept clear of the opening.
+**Give the die its real `width`.** A program that leaves it out doesn't build, and a saved die without one doesn't load. If it's 0, or no more than the opening, fingers and sheet are only kept clear of the opening. So check a saved die whose width is 0, which is what older versions wrote for one that was left out.
 
 ## Sag
 A long, thin flange droops, and could slide under a finger. **Give such a bend its `sag`,** which is 0 if it's left out. The package doesn't estimate it. The face then reaches that far below the edge's underside, so it has to be taller than the sheet and the sag together.
@@ -163,7 +163,7 @@ limits
 ```
 
 ## What's proved
-The proofs go by the numbers that you give, so they only keep fingers and sheet out of the die's body if you give its `width`. They hold with any correction: "the edge" and "the sheet" below are where they lie once they're pushed up to the fingers.
+The proofs go by the numbers that you give, so they only keep fingers and sheet out of the die's body if you give its real `width`. They hold with any correction: "the edge" and "the sheet" below are where they lie once they're pushed up to the fingers.
 
 For every machine, die and blank, through both `plan` and the single-finger call:
 - Each bend gets one outcome, in order, and neither call panics or runs forever. The single-finger call fails just when a chosen index isn't in the blank, and names such an index.
@@ -208,6 +208,7 @@ Refusals, their reasons and the best placement all go by those two limits, which
 - That the two limits also hold with real sines and cosines. The proofs use fractions, as fine as you like, so the rise and the swing are each compared with separate trigonometry, for sharp and curved air bends.
 - That shape.stet folds a sheet as this page says. The steps of 1,500 random profiles are compared with a separate model, which folds the whole part square by square. Each is tried with no corrections, small ones and large ones.
 - That a folded blank can be saved and loaded, and that one from before outlines had wings fails to load.
+- That a die with no width neither builds nor loads.
 - The words for each reason and each failure. Every reason's sentence is checked on a bend that causes it.
 - That a build is stopped by the ban, for a bend or a step, by a ban on every opt-out, or by a package that makes the call with no grant.
 

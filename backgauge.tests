@@ -1,4 +1,4 @@
-const v16 = Die { opening: 16_000, clearance: 2_000 }
+const v16 = Die { opening: 16_000, clearance: 2_000, width: 0 }
 
 const standard = Finger {
   x: Span { min: 5_000, max: 600_000 },
@@ -17,9 +17,9 @@ fn flange(length: Length) -> Bend {
 
 test "the shortest flange clears the die and overhangs its shoulder" {
   expect v16.shortest_flange() == 10_000
-  expect Die { opening: 16_001, clearance: 2_000 }.shortest_flange() == 10_001
-  expect Die { opening: 16_000, clearance: 0 }.shortest_flange() == 8_001
-  expect Die { opening: 16_001, clearance: 0 }.shortest_flange() == 8_001
+  expect Die { opening: 16_001, clearance: 2_000, width: 0 }.shortest_flange() == 10_001
+  expect Die { opening: 16_000, clearance: 0, width: 0 }.shortest_flange() == 8_001
+  expect Die { opening: 16_001, clearance: 0, width: 0 }.shortest_flange() == 8_001
 }
 
 test "a longer flange reaches the finger's height sooner" {
@@ -60,7 +60,7 @@ fn straight_run(die: Die, radius: F64, angle: F64) -> F64 {
 }
 
 test "however the sheet curves, the edge is below the finger until the last safe depth" {
-  die = Die { opening: each(6_000, 16_001, 80_000), clearance: 0 }
+  die = Die { opening: each(6_000, 16_001, 80_000), clearance: 0, width: 0 }
   overhang = each(1, 2_000, 40_000, 1_500_000)
   bend = Bend { ..flange(die.opening / 2 + overhang), edge_height: each(0, 30_000) }
   height = bend.edge_height + 2_000 + each(500, 10_000)
@@ -95,7 +95,7 @@ fn furthest_swing(die: Die, bend: Bend) -> F64 {
 }
 
 test "however the sheet curves, the edge swings back no further than is allowed for" {
-  die = Die { opening: each(6_000, 16_001, 80_000), clearance: 0 }
+  die = Die { opening: each(6_000, 16_001, 80_000), clearance: 0, width: 0 }
   bend = Bend {
     ..flange(die.opening / 2 + each(1, 2_000, 40_000, 1_500_000)),
     edge_height: each(30_000, 0, -1, -2_000, -30_000, -500_000),
@@ -390,7 +390,7 @@ test "the words for no room fit a short edge, and a long one that's mostly beyon
 test "the largest numbers are still exact" {
   everywhere = Span { min: -kilometre, max: kilometre }
   giant = Finger { ..standard, x: everywhere, r: everywhere, z: everywhere, face_height: kilometre }
-  die = Die { opening: kilometre, clearance: 0 }
+  die = Die { opening: kilometre, clearance: 0, width: 0 }
   bend = Bend { flange_length: kilometre - 20_000, edge: everywhere }
   blank = Blank { thickness: 50_000, bends: [bend] }
   outcomes = plan(Backgauge { left: giant, right: giant }, die, blank)
@@ -463,7 +463,7 @@ test "a finger that can't rise above the die stays the clearance behind its body
     == "the left finger would hit the die's body"
 }
 
-test "a width that's left out, or is no more than the opening, changes nothing" {
+test "a width that's no more than the opening changes nothing" {
   die = each(v16, Die { ..v16, width: 1 }, Die { ..v16, width: 16_000 })
   expect height_and_start(low_finger, die, shop_flange(10_000)) == (5_000, 5_799)
 }
@@ -538,7 +538,7 @@ test "a single finger reaches down by the sag too" {
 }
 
 test "a die's clearance can be several times its opening" {
-  die = Die { opening: 8_000, clearance: 24_000 }
+  die = Die { opening: 8_000, clearance: 24_000, width: 0 }
   expect height_and_start(shop_finger, die, shop_flange(40_000), thickness: 1_000) == (15_000, 577)
 }
 

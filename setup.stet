@@ -42,7 +42,7 @@ pub data Die {
   clearance: Distance,
   // The whole body's, centred on the bend line. A face that reaches below the die's top stays
   // `clearance` behind the body too. A width that's no more than the opening changes nothing.
-  width: Distance = 0,
+  width: Distance,
 }
 
 // One bend, as the part lies on the die just before it's made.

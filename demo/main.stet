@@ -16,7 +16,7 @@ const finger = Finger {
 }
 
 const gauge = Backgauge { left: finger, right: finger, finger_gap: 10 * mm }
-const die = Die { opening: 16 * mm, clearance: 2 * mm }
+const die = Die { opening: 16 * mm, clearance: 2 * mm, width: 60 * mm }
 
 const long_edge = Span { min: 425 * mm, max: 825 * mm }
 const tab_edge = Span { min: 595 * mm, max: 655 * mm }

@@ -35,7 +35,7 @@ readme_block text | diff - printed
 
 echo "It doesn't build if its die has no width."
 readme_block stet | sed '/^  die = /s/, width: 60_000//' > src/main.stet
-expect_refusal 'error: .*width'
+expect_refusal 'missing-field: This `Die`'
 
 echo "The ban stops a program that makes the single-finger call."
 readme_block stet | sed 's/plan(gauge, die, blank)/plan_allowing_single_finger(gauge, die, blank, [1])/' > src/main.stet
