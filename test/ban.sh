@@ -52,3 +52,14 @@ page "$two_fingers" > site/src/app.stet
 echo "Nor can the main program."
 program "$one_finger" > src/main.stet
 expect_ban src/main.stet
+program "$two_fingers" > src/main.stet
+
+for folder in src/report tools/report; do
+  echo "Nor can a program that's added later in $folder, though it builds on two fingers."
+  mkdir -p $folder
+  program "$two_fingers" > $folder/main.stet
+  stet build $folder/main.stet --dev -o tmp/report
+  program "$one_finger" > $folder/main.stet
+  expect_ban $folder/main.stet $folder/main.stet -o tmp/report
+  rm -r $folder
+done
