@@ -11,7 +11,7 @@ None.
 5. The fingers never run into each other, and one that isn't used stays behind the sheet.
 6. Every bend gets an answer, and it's only refused if there's no way to gauge it within these rules and those below, going by README.md's limits on the edge's rise and swing. The reason that it's given is true.
 7. In a profile's step that's gauged, no part of the sheet lies in the die or across the punch's path before the ram moves, and none can swing into a finger.
-8. Every rule for a bend holds for a step too, and a shop's ban on the single-finger call stops a program that chooses a step.
+8. Every rule for a bend holds for a step too, and a shop's ban on the single-finger call stops a program or a page that chooses a bend or a step.
 9. A finger that gauges stands at exactly the corrected depth, which is the flange's length or the step's depth plus its correction. The sheet is pushed up to it, and every other rule holds for the sheet where it then lies.
 10. A correction changes no other bend's or step's answer, and nor does it change its own step's depth and edge height.
 11. In a step that's gauged, both legs are long enough for a square bend on that die.

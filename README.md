@@ -162,6 +162,20 @@ limits
   nobody may use shop/backgauge.plan_allowing_single_finger
 ```
 
+That block covers the whole project, so it doesn't build beside another `limits` block, such as a web page's. **Don't just narrow it, as the error advises, since that leaves the rest free.** In such a project, put the `nobody` line in every block, and keep each block's other lines. Then add a block with that line for any program, page or library that has none. With a main program in src/ and a page in site/, the blocks become:
+
+```limits with a page
+limits site
+  may connect to self
+  nobody may use shop/backgauge.plan_allowing_single_finger
+
+limits src
+  nobody may use shop/backgauge.plan_allowing_single_finger
+  only deps/shop.backgauge may use shop/backgauge.plan_allowing_single_finger
+```
+
+If your main program already has a block, put those last two lines there instead. The `only` line also stops a program that no block covers. It doesn't reach a page or a library, so **give each new one the `nobody` line.** To see the lines that apply to one, name its main file, as in `stet needs site/src/app.stet`.
+
 ## What's proved
 The proofs go by the numbers that you give, so they only keep fingers and sheet out of the die's body if you give its real `width`. They hold with any correction: "the edge" and "the sheet" below are where they lie once they're pushed up to the fingers.
 
@@ -210,7 +224,7 @@ Refusals, their reasons and the best placement all go by those two limits, which
 - That a folded blank can be saved and loaded, and that one from before outlines had wings fails to load.
 - That a die with no width neither builds nor loads.
 - The words for each reason and each failure. Every reason's sentence is checked on a bend that causes it.
-- That a build is stopped by the ban, for a bend or a step, by a ban on every opt-out, or by a package that makes the call with no grant.
+- That a build is stopped by the ban, for a bend or a step, by a ban on every opt-out, or by a package that makes the call with no grant. The ban is also tried in a project with a web page and several programs.
 
 ## What's checked at run time
 The limits on sizes, positions and a `Span`'s order are checked where your program builds each value. It's proved that every number within those limits is accepted, and so is every `Span` that's in order. So is every `Finger`, `Backgauge`, `Die`, `Bend`, `Outline`, `Wing`, `Blank`, `Profile` and `Step` that's made of those, in any combination. The proofs can't tell whether your values match the real machine and part.

@@ -39,7 +39,10 @@ stet add "$package" shop/backgauge
 stet new site web
 rm site/src/app.tests
 page "$two_fingers" > site/src/app.stet
-{ echo; readme_block limits; } >> package.stet
+
+# The page's block gains its line, and the main program gets a block.
+sed '/^limits site$/,/^$/d' package.stet > without-blocks
+{ cat without-blocks; echo; readme_block 'limits with a page'; } > package.stet
 
 echo "It builds if the program and the page both plan on two fingers."
 stet build
