@@ -707,3 +707,9 @@ test "a correction that leaves no flange, or one of over a kilometre, is refused
   expect shop_text(corrected(each(1, kilometre), kilometre))
     == "the left finger can't reach the edge within its X travel"
 }
+
+test "a flange that its correction makes too short is told of the correction" {
+  words = shop_text(corrected(10_050, each(-100, -51)))
+  expect words.contains("correction") and words.contains(" 10000 µm")
+  expect shop_text(corrected(10_050, -50)) == "X 10000 R 15000, back to 30000 at 8000"
+}
