@@ -713,3 +713,17 @@ test "a flange that its correction makes too short is told of the correction" {
   expect words.contains("correction") and words.contains(" 10000 µm")
   expect shop_text(corrected(10_050, -50)) == "X 10000 R 15000, back to 30000 at 8000"
 }
+
+test "a short flange's words are true of the length that they name" (
+  die: Die,
+  length: Length,
+  correction: Coordinate,
+) {
+  outcome = pair_outcome(shop_finger, die, corrected(length, correction))
+  if outcome is :refused(:flange_too_short(_)) {
+    words = words_for(outcome)
+    least = words.words().filter_map(word => word.to_int()).first() else panic("no number")
+    named = if words.contains("correction") { length + correction } else { length }
+    expect named < least
+  }
+}
