@@ -28,7 +28,7 @@ None.
 - A retract starts no deeper than half the die's opening, even if the flange is too short ever to reach the finger. The bend may be finished before the ram gets that deep.
 - A bend that's chosen in the single-finger call still gets two fingers if they fit. Otherwise it gets the finger that can stand nearer the middle of the edge, or the left one in a tie. That finger stands as near the middle as it can, and takes the lower Z of two equally central places.
 - An unused finger is parked at the back and top of its travel, at its own end of Z. If that isn't at least a retract stroke behind the edge, or isn't clear of the die's body, the other finger can't gauge the bend alone.
-- A refusal speaks of the corrected flange. So the least length that it gives for a short flange is the die's, and the flange's length plus its correction has to reach that. A correction that leaves no flange at all is refused in the same way.
+- A refusal speaks of the corrected flange. So the least length that it gives for a short flange is the die's, and its words say that the flange's length with its correction has to reach that, even if the correction is 0. A correction that leaves no flange at all is refused in the same way.
 - A step is refused for the way that the part lies on the die before anything is asked of the fingers. It then has one reason, even if it was chosen.
 - A saved blank doesn't load if its outlines have no `gain`, `behind` and `in_front`, as older ones don't. Fold its profile again.
 - A profile also fails if it doesn't have one line between each two legs. Legs and steps are numbered from 0, as lines are. If a profile has several faults, one is named, and a line that's named twice is blamed on the later step.

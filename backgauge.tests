@@ -336,7 +336,7 @@ test "a finger isn't sent into the one that's parked" {
 
 test "a failure or a refusal reads as a sentence" {
   expect "{Refusal.flange_too_short(10_000)}"
-    == "the flange has to be at least 10000 µm long to clear this die"
+    == "the flange's length with its correction has to be at least 10000 µm to clear this die"
   expect "{Refusal.finger_blocked(:right, :retract_too_slow(99))}"
     == "the right finger can't finish pulling back by a ram depth of 99 µm"
   expect "{Refusal.both_fingers_blocked(:wider_than_edge, :no_room_to_retract)}"
@@ -686,7 +686,7 @@ test "a corrected flange rises as fast as its new length makes it" {
 
 test "a correction can't take a finger into the die's clearance, but can take it out" {
   expect shop_text(corrected(10_000, -1))
-    == "the flange has to be at least 10000 µm long to clear this die"
+    == "the flange's length with its correction has to be at least 10000 µm to clear this die"
   expect shop_text(corrected(9_999, 1)) == "X 10000 R 15000, back to 30000 at 8000"
   expect shop_text(Bend { ..corrected(32_000, -1), sag: 1 })
     == "the left finger would hit the die's body"
@@ -703,7 +703,7 @@ test "a correction can't take a finger beyond its travel, or the sheet up to a p
 
 test "a correction that leaves no flange, or one of over a kilometre, is refused" {
   expect shop_text(corrected(each(1, kilometre), -kilometre))
-    == "the flange has to be at least 10000 µm long to clear this die"
+    == "the flange's length with its correction has to be at least 10000 µm to clear this die"
   expect shop_text(corrected(each(1, kilometre), kilometre))
     == "the left finger can't reach the edge within its X travel"
 }

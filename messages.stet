@@ -6,7 +6,7 @@ pub Refusal is Shown {
   fn text(self) -> Text {
     match self {
       :flange_too_short(shortest) =>
-        "the flange has to be at least {shortest} µm long to clear this die"
+        "the flange's length with its correction has to be at least {shortest} µm to clear this die"
       :finger_blocked(side, obstacle) => "the {side} finger {obstacle}"
       :no_room_for_two =>
         "there's no room for two fingers side by side on the edge within their Z travel"

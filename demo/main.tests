@@ -14,7 +14,7 @@ test "the setup sheet has each bend's fingers, or the reason that it has none" {
     Bend 3: ONE FINGER, so square the part by hand
       left  X 30000 R 15000 Z 625000, pulls back to X 50000 from ram depth 2163 to 2363
       other X 600000 R 150000 Z 1250000, parked
-    Bend 4: can't be gauged, because the flange has to be at least 10000 µm long to clear this die
+    Bend 4: can't be gauged, because the flange's length with its correction has to be at least 10000 µm to clear this die
     Bend 5: can't be gauged, because the left finger can't finish pulling back by a ram depth of 132 µm
 
     """
