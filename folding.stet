@@ -45,6 +45,8 @@ fn Profile.bend_for(self, made: [Bool], step: Step) -> Bend {
   proof gauged_point_is_found(behind, back, gauged)
   proof furthest_swing_is_found(behind, back, furthest_swing)
   proof wing_is_found(behind, flat_behind, back, outline.behind)
+
+  // The wing in front is right for the same reasons.
   proof wing_is_found(in_front, flat_in_front, front, outline.in_front)
 
   Bend {
@@ -79,9 +81,7 @@ fn spans_of(legs: [Rectangle], flat_length: Length) -> List<Span> {
   claim are_spans_of(legs, flat_length, result)
 
   var spans = List<Span>()
-  for i, leg in legs {
-    invariant are_spans_of(legs[..i], flat_length, spans)
-
+  for leg in legs {
     span = Span { min: leg.min_x, max: leg.max_x }
     if edit spans.last() is some(last) and not has_gap_before(flat_length, last, span) {
       last = Span { min: min(last.min, span.min), max: max(last.max, span.max) }

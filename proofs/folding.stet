@@ -167,7 +167,6 @@ proof fn side_moves(side: [Rectangle], flat: Stretch, half: Half) {
   claim are_legs(side, half) and are_flat_legs(half, flat.leg_count)
   claim shape.flat_run(half, 0) == shape.flat_run(unshifted(half), 0)
 
-  flat_run_stays(half, 0)
   prove every n, leg in side { leg.is_leg(half, n) } by { start_moves(half, n) }
 }
 
@@ -177,14 +176,6 @@ proof fn start_moves(half: Half, n: Int) {
   claim shape.start_of(half, n) == Start { ..still, x: still.x + half.shift }
 
   if n > 0 { start_moves(half, n - 1) }
-}
-
-proof fn flat_run_stays(half: Half, n: Int) {
-  decreases shape.leg_count(half) - n
-
-  claim shape.flat_run(half, n) == shape.flat_run(unshifted(half), n)
-
-  if n < shape.leg_count(half) { flat_run_stays(half, n + 1) }
 }
 
 // A step's correction is only copied to its bend.
