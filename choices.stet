@@ -1,4 +1,4 @@
-// Which of the safe placements is picked, as NOTES.md has it. Only the claims use these.
+// Which of the safe placements is picked, as README.md has it. Only the claims use these.
 
 part of backgauge
 
