@@ -1,22 +1,77 @@
-const v16 = Die { opening: 16_000, clearance: 2_000, width: 0 }
+// The machine, the die and the parts that all of the test files share.
 
-const standard = Finger {
+// README.md's machine and die.
+const shop_finger = Finger {
   x: Span { min: 5_000, max: 600_000 },
   r: Span { min: -20_000, max: 150_000 },
-  z: Span { min: 0, max: 1_000_000 },
+  z: Span { min: 0, max: 1_250_000 },
   width: 40_000,
-  face_height: 12_000,
+  face_height: 15_000,
   retract_stroke: 20_000,
   ram_travel_during_retract: 200,
 }
 
-// A flat flange whose edge is 400 mm long.
-fn flange(length: Length) -> Bend {
-  Bend { flange_length: length, edge: Span { min: 300_000, max: 700_000 } }
+const shop_gauge = pair_of(shop_finger)
+const shop_die = Die { opening: 16_000, clearance: 2_000, width: 60_000 }
+
+fn pair_of(finger: Finger) -> Backgauge {
+  Backgauge { left: finger, right: finger, finger_gap: 10_000 }
+}
+
+// The ram waits while this one pulls back.
+const awaited_finger = Finger { ..shop_finger, ram_travel_during_retract: 0 }
+
+// This one can't lift its face above the die's top.
+const low_finger = Finger { ..shop_finger, r: Span { min: -20_000, max: 5_000 } }
+
+// Two fingers stand on the wide edge at Z 445 and 805 mm. The narrow one only has room for one.
+const wide_edge = Span { min: 425_000, max: 825_000 }
+const narrow_edge = Span { min: 595_000, max: 655_000 }
+
+fn flange(length: Length) -> Bend { Bend { flange_length: length, edge: wide_edge } }
+
+// A 48 mm flange, whose edge begins where the narrow one does.
+fn tab(edge_length: Length) -> Bend {
+  Bend { flange_length: 48_000, edge: Span { ..narrow_edge, max: narrow_edge.min + edge_length } }
+}
+
+fn blank_of(bends: [Bend]) -> Blank { Blank { thickness: 2_000, bends } }
+
+fn profile_of(legs: [Int], lines: [Direction]) -> Profile {
+  Profile { thickness: 2_000, edge: wide_edge, gain: 1_800, legs, lines }
+}
+
+fn channel(middle: Int = 96_400) -> Profile { profile_of([23_200, middle, 23_200], [:up, :up]) }
+
+fn z_section(middle: Int = 30_200) -> Profile { profile_of([18_200, middle, 38_200], [:up, :down]) }
+
+fn box_section(first: Int) -> Profile {
+  profile_of([first, 26_400, 36_400, 23_200], [:up, :up, :up])
+}
+
+fn trough(first: Int) -> Profile {
+  profile_of([first, 36_400, 36_400, 36_400, 46_400, 50_000], [:down, :up, :up, :down, :up])
+}
+
+// Makes these lines in turn, with end A facing the fingers.
+fn from_a(lines: [Int]) -> List<Step> { lines.map(line => Step { line, facing: :a }) }
+
+// Like `from_a`, but the ram waits for the last step.
+fn waiting_from_a(lines: [Int], sag: Distance = 0) -> List<Step> {
+  last = lines.size - 1
+  from_a(lines[..last]) + [Step { line: lines[last], facing: :a, sag, ram_waits: true }]
+}
+
+fn outcome_of(gauge: Backgauge, bend: Bend) -> Outcome {
+  plan(gauge, shop_die, blank_of([bend]))[0]
+}
+
+fn outcome_if_chosen(gauge: Backgauge, bend: Bend) -> Outcome {
+  plan_allowing_single_finger(gauge, shop_die, blank_of([bend]), [0])[0]
 }
 
 test "the shortest flange clears the die and overhangs its shoulder" {
-  expect v16.shortest_flange() == 10_000
+  expect shop_die.shortest_flange() == 10_000
   expect Die { opening: 16_001, clearance: 2_000, width: 0 }.shortest_flange() == 10_001
   expect Die { opening: 16_000, clearance: 0, width: 0 }.shortest_flange() == 8_001
   expect Die { opening: 16_001, clearance: 0, width: 0 }.shortest_flange() == 8_001
@@ -24,13 +79,14 @@ test "the shortest flange clears the die and overhangs its shoulder" {
 
 test "a longer flange reaches the finger's height sooner" {
   // With 10 mm of headroom, 40 mm of overhang gets there at exactly 1 mm, which is too late.
-  expect last_safe_depth(v16, 2_000, flange(48_000), 12_000) == 999
-  expect last_safe_depth(v16, 2_000, flange(408_000), 12_000) == 99
+  expect last_safe_depth(shop_die, 2_000, flange(48_000), 12_000) == 999
+  expect last_safe_depth(shop_die, 2_000, flange(408_000), 12_000) == 99
 }
 
 test "a raised edge has less headroom, and a lowered one leaves no time at all" {
-  expect last_safe_depth(v16, 2_000, Bend { ..flange(48_000), edge_height: 5_000 }, 12_000) == 499
-  expect last_safe_depth(v16, 2_000, Bend { ..flange(48_000), edge_height: -1 }, 12_000) == 0
+  expect last_safe_depth(shop_die, 2_000, Bend { ..flange(48_000), edge_height: 5_000 }, 12_000)
+    == 499
+  expect last_safe_depth(shop_die, 2_000, Bend { ..flange(48_000), edge_height: -1 }, 12_000) == 0
 }
 
 // The height of the top corner of the flange's edge, by trigonometry. The sheet's underside curves
@@ -106,52 +162,52 @@ test "however the sheet curves, the edge swings back no further than is allowed 
 
 test "a short flange that hangs far down needs nearly all of that allowance" {
   bend = Bend { ..flange(10_000), edge_height: -500_000 }
-  expect furthest_swing(v16, bend) > 0.97 * F64(bend.back_swing())
+  expect furthest_swing(shop_die, bend) > 0.97 * F64(bend.back_swing())
 }
 
 // What a finger can do for a bend in 2 mm sheet.
-fn reach(finger: Finger, bend: Bend) -> Reach { finger.reach(v16, 2_000, bend) }
+fn reach(finger: Finger, bend: Bend) -> Reach { finger.reach(shop_die, 2_000, bend) }
 
 test "a finger stands at the flange's length, and pulls straight back in time" {
-  found = reach(standard, flange(48_000))
-  expect found.min_z == 320_000 and found.max_z == 680_000
+  found = reach(shop_finger, flange(48_000))
+  expect found.min_z == 445_000 and found.max_z == 805_000
   expect found.stop_at(500_000) == Stop {
-    position: Position { x: 48_000, r: 12_000, z: 500_000 },
+    position: Position { x: 48_000, r: 15_000, z: 500_000 },
     retract: Retract {
-      to: Position { x: 68_000, r: 12_000, z: 500_000 },
-      start_depth: 799,
-      finish_depth: 999,
+      to: Position { x: 68_000, r: 15_000, z: 500_000 },
+      start_depth: 1_099,
+      finish_depth: 1_299,
     },
   }
 }
 
 test "a finger that can't go as high pulls back sooner" {
-  found = reach(Finger { ..standard, r: Span { min: 0, max: 7_000 } }, flange(48_000))
+  found = reach(Finger { ..shop_finger, r: Span { min: 0, max: 7_000 } }, flange(48_000))
   expect found.r == 7_000 and found.finish_depth == 499
 }
 
 test "a flange that never reaches the finger has its retract start at half the opening" {
-  found = reach(standard, flange(10_000))
+  found = reach(shop_finger, flange(10_000))
   expect found.start_depth == 8_000 and found.finish_depth == 8_200
 }
 
 test "a lowered edge can only be gauged if the ram waits" {
-  lowered = Bend { ..flange(48_000), edge_height: -15_000 }
-  expect reach(standard, lowered) fails :retract_too_slow(0)
-  found = reach(Finger { ..standard, ram_travel_during_retract: 0 }, lowered)
+  lowered = Bend { ..flange(48_000), edge_height: -18_000 }
+  expect reach(shop_finger, lowered) fails :retract_too_slow(0)
+  found = reach(awaited_finger, lowered)
   expect found.r == -3_000 and found.finish_depth == 0
 }
 
 test "a finger has to pull back beyond the swing of a lowered edge" {
-  finger = Finger { ..standard, ram_travel_during_retract: 0 }
-  expect reach(finger, Bend { ..flange(48_000), edge_height: -20_000 }) succeeds
-  expect reach(finger, Bend { ..flange(48_000), edge_height: -20_001 }) fails :retract_too_short(
-    20_001
-  )
+  expect reach(awaited_finger, Bend { ..flange(48_000), edge_height: -20_000 }) succeeds
+  expect reach(awaited_finger, Bend {
+    ..flange(48_000),
+    edge_height: -20_001,
+  }) fails :retract_too_short(20_001)
 }
 
 test "the depth and the whole retract have to be within the travel" {
-  finger = Finger { ..standard, x: Span { min: 20_000, max: 100_000 } }
+  finger = Finger { ..shop_finger, x: Span { min: 20_000, max: 100_000 } }
   expect reach(finger, flange(19_999)) fails :depth_out_of_reach
   expect reach(finger, flange(each(20_000, 80_000))) succeeds
   expect reach(finger, flange(80_001)) fails :no_room_to_retract
@@ -160,168 +216,163 @@ test "the depth and the whole retract have to be within the travel" {
 
 test "the face has to cover the edge and stand above it" {
   bend = flange(48_000)
-  expect reach(Finger { ..standard, face_height: 2_000 }, bend) fails :face_too_low
-  expect reach(standard, Bend {
+  expect reach(Finger { ..shop_finger, face_height: 2_000 }, bend) fails :face_too_low
+  expect reach(shop_finger, Bend {
     ..bend,
-    edge_height: each(148_000, -32_001),
+    edge_height: each(148_000, -35_001),
   }) fails :height_out_of_reach
 }
 
 test "the finger's whole width has to be on the edge" {
   bend = Bend { ..flange(48_000), edge: Span { min: 0, max: 40_000 } }
-  expect reach(standard, bend) succeeds
-  expect reach(Finger { ..standard, width: 40_001 }, bend) fails :wider_than_edge
+  expect reach(shop_finger, bend) succeeds
+  expect reach(Finger { ..shop_finger, width: 40_001 }, bend) fails :wider_than_edge
   expect reach(
-    Finger { ..standard, z: Span { min: 20_001, max: 90_000 } },
+    Finger { ..shop_finger, z: Span { min: 20_001, max: 90_000 } },
     bend,
   ) fails :edge_out_of_reach
 }
 
 test "a retract can't start before the sheet is pinched" {
   bend = flange(48_000)
-  expect reach(Finger { ..standard, ram_travel_during_retract: 999 }, bend).start_depth == 0
+  expect reach(Finger { ..shop_finger, ram_travel_during_retract: 1_299 }, bend).start_depth == 0
   expect reach(
-    Finger { ..standard, ram_travel_during_retract: 1_000 },
+    Finger { ..shop_finger, ram_travel_during_retract: 1_300 },
     bend,
-  ) fails :retract_too_slow(999)
-}
-
-const twins = Backgauge { left: standard, right: standard, finger_gap: 10_000 }
-
-fn blank_of(bends: [Bend]) -> Blank { Blank { thickness: 2_000, bends } }
-
-fn outcome_of(gauge: Backgauge, bend: Bend) -> Outcome { plan(gauge, v16, blank_of([bend]))[0] }
-
-// A flange whose edge begins at Z = 300 mm.
-fn tab(edge_length: Length) -> Bend {
-  Bend { flange_length: 48_000, edge: Span { min: 300_000, max: 300_000 + edge_length } }
+  ) fails :retract_too_slow(1_299)
 }
 
 test "two fingers stand at the ends of the edge, at the same depth" {
-  :two_fingers(left, right) = outcome_of(twins, flange(48_000)) else panic("not placed")
-  expect left.position == Position { x: 48_000, r: 12_000, z: 320_000 }
-  expect right.position == Position { x: 48_000, r: 12_000, z: 680_000 }
+  :two_fingers(left, right) = outcome_of(shop_gauge, flange(48_000)) else panic("not placed")
+  expect left.position == Position { x: 48_000, r: 15_000, z: 445_000 }
+  expect right.position == Position { x: 48_000, r: 15_000, z: 805_000 }
 }
 
 test "on an edge that's longer than their travel, the fingers go as far as they can" {
   bend = Bend { flange_length: 48_000, edge: Span { min: -500_000, max: 2_000_000 } }
-  :two_fingers(left, right) = outcome_of(twins, bend) else panic("not placed")
-  expect left.position.z == 0 and right.position.z == 1_000_000
+  :two_fingers(left, right) = outcome_of(shop_gauge, bend) else panic("not placed")
+  expect left.position.z == 0 and right.position.z == 1_250_000
 }
 
 test "fingers whose R and Z are set by hand stay where they are" {
-  r = Span { min: 12_000, max: 12_000 }
-  left = Finger { ..standard, r, z: Span { min: 400_000, max: 400_000 } }
-  right = Finger { ..standard, r, z: Span { min: 600_000, max: 600_000 } }
+  r = Span { min: 15_000, max: 15_000 }
+  left = Finger { ..shop_finger, r, z: Span { min: 500_000, max: 500_000 } }
+  right = Finger { ..shop_finger, r, z: Span { min: 700_000, max: 700_000 } }
   expect outcome_of(Backgauge { left, right }, flange(48_000)) is :two_fingers(first, second)
-    and first.position == Position { x: 48_000, r: 12_000, z: 400_000 }
-    and second.position == Position { x: 48_000, r: 12_000, z: 600_000 }
+    and first.position == Position { x: 48_000, r: 15_000, z: 500_000 }
+    and second.position == Position { x: 48_000, r: 15_000, z: 700_000 }
 }
 
 test "each finger has its own height and retract depth" {
-  gauge = Backgauge { ..twins, right: Finger { ..standard, face_height: 22_000 } }
+  gauge = Backgauge { ..shop_gauge, right: Finger { ..shop_finger, face_height: 22_000 } }
   :two_fingers(left, right) = outcome_of(gauge, flange(48_000)) else panic("not placed")
-  expect left.position.r == 12_000 and left.retract.finish_depth == 999
+  expect left.position.r == 15_000 and left.retract.finish_depth == 1_299
   expect right.position.r == 22_000 and right.retract.finish_depth == 1_999
 }
 
 test "two fingers need both their widths and the gap between them" {
-  expect outcome_of(twins, tab(90_000)) is :two_fingers(_, _)
-  expect outcome_of(twins, tab(89_999)) == :refused(:no_room_for_two)
+  expect outcome_of(shop_gauge, tab(90_000)) is :two_fingers(_, _)
+  expect outcome_of(shop_gauge, tab(89_999)) == :refused(:no_room_for_two)
 }
 
 test "a refusal names the finger that's blocked" {
-  short = Finger { ..standard, x: Span { min: 0, max: 40_000 } }
-  expect outcome_of(Backgauge { ..twins, left: short }, flange(48_000))
+  short = Finger { ..shop_finger, x: Span { min: 0, max: 40_000 } }
+  expect outcome_of(Backgauge { ..shop_gauge, left: short }, flange(48_000))
     == :refused(:finger_blocked(:left, :depth_out_of_reach))
-  expect outcome_of(Backgauge { ..twins, right: short }, flange(48_000))
+  expect outcome_of(Backgauge { ..shop_gauge, right: short }, flange(48_000))
     == :refused(:finger_blocked(:right, :depth_out_of_reach))
 }
 
 test "a bend that's refused doesn't stop the ones after it" {
-  outcomes = plan(twins, v16, blank_of([flange(9_999), flange(10_000)]))
+  outcomes = plan(shop_gauge, shop_die, blank_of([flange(9_999), flange(10_000)]))
   expect outcomes is [:refused(:flange_too_short(10_000)), :two_fingers(_, _)]
 }
 
-expect plan(twins, v16, blank_of([])) == []
-
-fn outcome_if_chosen(gauge: Backgauge, bend: Bend) -> Outcome {
-  plan_allowing_single_finger(gauge, v16, blank_of([bend]), [0])[0]
-}
+expect plan(shop_gauge, shop_die, blank_of([])) == []
 
 test "only a chosen bend gets one finger, and only if two don't fit" {
   blank = blank_of([tab(60_000), tab(60_000), tab(90_000)])
-  expect plan_allowing_single_finger(twins, v16, blank, [2, 1, 1])
+  expect plan_allowing_single_finger(shop_gauge, shop_die, blank, [2, 1, 1])
     is [:refused(:no_room_for_two), :one_finger(_, _, _), :two_fingers(_, _)]
-  expect plan_allowing_single_finger(twins, v16, blank, []) == plan(twins, v16, blank)
+  expect plan_allowing_single_finger(shop_gauge, shop_die, blank, [])
+    == plan(shop_gauge, shop_die, blank)
 }
 
 test "choosing a bend that isn't there fails" {
   index = each(-1, 1)
-  expect plan_allowing_single_finger(twins, v16, blank_of([tab(60_000)]), [
+  expect plan_allowing_single_finger(shop_gauge, shop_die, blank_of([tab(60_000)]), [
     0,
     index,
   ]) fails NoSuchBend { index }
 }
 
 test "one finger stands in the middle of the edge, and the other is parked" {
-  :one_finger(side, stop, parked) = outcome_if_chosen(twins, tab(60_000)) else panic("not placed")
+  :one_finger(side, stop, parked) =
+    outcome_if_chosen(shop_gauge, tab(60_000)) else panic("not placed")
   expect side == :left
-  expect stop.position == Position { x: 48_000, r: 12_000, z: 330_000 }
-  expect parked == Position { x: 600_000, r: 150_000, z: 1_000_000 }
+  expect stop.position == Position { x: 48_000, r: 15_000, z: 625_000 }
+  expect parked == Position { x: 600_000, r: 150_000, z: 1_250_000 }
 }
 
 test "the finger that gets nearer the middle is used" {
-  gauge = Backgauge { ..twins, left: Finger { ..standard, z: Span { min: 0, max: 325_000 } } }
+  gauge = Backgauge {
+    ..shop_gauge,
+    left: Finger { ..shop_finger, z: Span { min: 0, max: 620_000 } },
+  }
+
   :one_finger(side, stop, parked) = outcome_if_chosen(gauge, tab(60_000)) else panic("not placed")
-  expect side == :right and stop.position.z == 330_000 and parked.z == 0
+  expect side == :right and stop.position.z == 625_000 and parked.z == 0
 }
 
 // The finger that gauges a tab alone, if the left one can only go as far as `left_z` and the right
 // one can only come as far as `right_z`.
 fn side_used(bend: Bend, left_z: Distance, right_z: Distance) -> Side {
-  left = Finger { ..standard, z: Span { min: 0, max: left_z } }
-  right = Finger { ..standard, z: Span { min: right_z, max: 1_000_000 } }
+  left = Finger { ..shop_finger, z: Span { min: 0, max: left_z } }
+  right = Finger { ..shop_finger, z: Span { min: right_z, max: 1_250_000 } }
   :one_finger(side, _, _) =
-    outcome_if_chosen(Backgauge { ..twins, left, right }, bend) else panic("not placed")
+    outcome_if_chosen(Backgauge { ..shop_gauge, left, right }, bend) else panic("not placed")
   side
 }
 
 test "if neither finger gets to the middle, the nearer one is used, or the left in a tie" {
-  // The middle is at 330_000.
-  expect side_used(tab(60_000), 328_000, 335_000) == :left
-  expect side_used(tab(60_000), 325_000, 332_000) == :right
-  expect side_used(tab(60_000), 325_000, 335_000) == :left
+  // The middle is at 625_000.
+  expect side_used(tab(60_000), 623_000, 630_000) == :left
+  expect side_used(tab(60_000), 620_000, 627_000) == :right
+  expect side_used(tab(60_000), 620_000, 630_000) == :left
 }
 
 test "the middle of an edge can fall between two micrometres" {
-  // The middle is at 330_000.5.
-  expect side_used(tab(60_001), 330_000, 330_001) == :left
-  expect side_used(tab(60_001), 329_999, 330_001) == :right
-  expect side_used(tab(60_001), 329_999, 330_002) == :left
+  // The middle is at 625_000.5.
+  expect side_used(tab(60_001), 625_000, 625_001) == :left
+  expect side_used(tab(60_001), 624_999, 625_001) == :right
+  expect side_used(tab(60_001), 624_999, 625_002) == :left
 }
 
 test "a short flange is gauged by the only finger that comes far enough forward" {
-  distant = Finger { ..standard, x: Span { min: 30_000, max: 600_000 } }
-  expect outcome_if_chosen(Backgauge { ..twins, left: distant }, flange(12_000))
+  distant = Finger { ..shop_finger, x: Span { min: 30_000, max: 600_000 } }
+  expect outcome_if_chosen(Backgauge { ..shop_gauge, left: distant }, flange(12_000))
     is :one_finger(:right, _, _)
-  expect outcome_if_chosen(Backgauge { ..twins, right: distant }, flange(12_000))
+  expect outcome_if_chosen(Backgauge { ..shop_gauge, right: distant }, flange(12_000))
     is :one_finger(:left, _, _)
 }
 
 test "one finger can't go inside the die's clearance either" {
-  expect outcome_if_chosen(twins, flange(9_999)) == :refused(:flange_too_short(10_000))
+  expect outcome_if_chosen(shop_gauge, flange(9_999)) == :refused(:flange_too_short(10_000))
 }
 
 test "a finger isn't parked where the sheet would hit it" {
-  gauge = Backgauge { ..twins, right: Finger { ..standard, x: Span { min: 0, max: 67_999 } } }
+  gauge = Backgauge {
+    ..shop_gauge,
+    right: Finger { ..shop_finger, x: Span { min: 0, max: 67_999 } },
+  }
+
   expect outcome_if_chosen(gauge, flange(48_000))
     == :refused(:both_fingers_blocked(:other_finger_in_the_way, :no_room_to_retract))
 }
 
 test "a finger isn't parked where a lowered edge would swing into it" {
-  left = Finger { ..standard, retract_stroke: 30_000, ram_travel_during_retract: 0 }
-  right = Finger { ..standard, x: Span { min: 0, max: 72_999 } }
+  left = Finger { ..shop_finger, retract_stroke: 30_000, ram_travel_during_retract: 0 }
+  right = Finger { ..shop_finger, x: Span { min: 0, max: 72_999 } }
   expect outcome_if_chosen(
     Backgauge { left, right },
     Bend { ..flange(48_000), edge_height: -25_000 },
@@ -329,8 +380,8 @@ test "a finger isn't parked where a lowered edge would swing into it" {
 }
 
 test "a finger isn't sent into the one that's parked" {
-  cramped = Finger { ..standard, z: Span { min: 300_000, max: 360_000 } }
-  expect outcome_if_chosen(Backgauge { ..twins, left: cramped, right: cramped }, tab(60_000))
+  cramped = Finger { ..shop_finger, z: narrow_edge }
+  expect outcome_if_chosen(pair_of(cramped), tab(60_000))
     == :refused(:both_fingers_blocked(:other_finger_in_the_way, :other_finger_in_the_way))
 }
 
@@ -352,29 +403,36 @@ fn words_for(outcome: Outcome) -> Text {
 }
 
 fn words_with_left(left: Finger, bend: Bend) -> Text {
-  words_for(outcome_of(Backgauge { ..twins, left }, bend))
+  words_for(outcome_of(Backgauge { ..shop_gauge, left }, bend))
 }
 
 test "the words for a blocked finger name the axis or the size that's at fault" {
-  expect words_with_left(standard, flange(600_001))
+  expect words_with_left(shop_finger, flange(600_001))
     == "the left finger can't reach the edge within its X travel"
-  expect words_with_left(standard, flange(580_001))
+  expect words_with_left(shop_finger, flange(580_001))
     == "the left finger has too little X travel left to pull back"
-  expect words_with_left(Finger { ..standard, face_height: 2_000 }, flange(48_000))
+  expect words_with_left(Finger { ..shop_finger, face_height: 2_000 }, flange(48_000))
     == "the left finger has a face that's no taller than the sheet is thick"
-  expect words_with_left(standard, Bend { ..flange(48_000), edge_height: each(200_000, -50_000) })
-    == "the left finger can't cover the edge within its R travel"
-  expect words_with_left(standard, tab(39_999)) == "the left finger is too wide for the edge"
-  expect words_with_left(Finger { ..standard, z: Span { min: 0, max: 300_000 } }, flange(48_000))
+  expect words_with_left(shop_finger, Bend {
+    ..flange(48_000),
+    edge_height: each(200_000, -50_000),
+  }) == "the left finger can't cover the edge within its R travel"
+
+  expect words_with_left(shop_finger, tab(39_999)) == "the left finger is too wide for the edge"
+  expect words_with_left(Finger { ..shop_finger, z: Span { min: 0, max: 425_000 } }, flange(48_000))
     == "the left finger can't get onto the edge within its Z travel"
-  expect words_with_left(standard, Bend { ..flange(48_000), edge_height: -25_000 })
+  expect words_with_left(shop_finger, Bend { ..flange(48_000), edge_height: -25_000 })
     == "the left finger has to pull back 25000 µm to clear the edge as it swings"
-  expect words_with_left(standard, flange(408_000))
-    == "the left finger can't finish pulling back by a ram depth of 99 µm"
+  expect words_with_left(shop_finger, flange(408_000))
+    == "the left finger can't finish pulling back by a ram depth of 129 µm"
 }
 
 test "the words for two blocked fingers give each its own obstacle" {
-  gauge = Backgauge { ..twins, right: Finger { ..standard, x: Span { min: 0, max: 67_999 } } }
+  gauge = Backgauge {
+    ..shop_gauge,
+    right: Finger { ..shop_finger, x: Span { min: 0, max: 67_999 } },
+  }
+
   expect words_for(outcome_if_chosen(gauge, flange(48_000)))
     == "the left finger needs the other one parked clear, and there's no room for that, "
       + "and the right finger has too little X travel left to pull back"
@@ -382,14 +440,21 @@ test "the words for two blocked fingers give each its own obstacle" {
 
 test "the words for no room fit a short edge, and a long one that's mostly beyond the travel" {
   // This edge would take two fingers if the part were moved to the left.
-  off_the_end = Bend { flange_length: 48_000, edge: Span { min: 950_000, max: 1_350_000 } }
-  expect words_for(outcome_of(twins, each(tab(89_999), off_the_end)))
+  off_the_end = Bend { flange_length: 48_000, edge: Span { min: 1_200_000, max: 1_600_000 } }
+  expect words_for(outcome_of(shop_gauge, each(tab(89_999), off_the_end)))
     == "there's no room for two fingers side by side on the edge within their Z travel"
 }
 
 test "the largest numbers are still exact" {
   everywhere = Span { min: -kilometre, max: kilometre }
-  giant = Finger { ..standard, x: everywhere, r: everywhere, z: everywhere, face_height: kilometre }
+  giant = Finger {
+    ..shop_finger,
+    x: everywhere,
+    r: everywhere,
+    z: everywhere,
+    face_height: kilometre,
+  }
+
   die = Die { opening: kilometre, clearance: 0, width: 0 }
   bend = Bend { flange_length: kilometre - 20_000, edge: everywhere }
   blank = Blank { thickness: 50_000, bends: [bend] }
@@ -409,32 +474,16 @@ test "a size or a position can be anything up to a kilometre, and no more" {
 }
 
 test "fingers may touch unless they're given a gap" {
-  gauge = Backgauge { left: standard, right: standard }
+  gauge = Backgauge { left: shop_finger, right: shop_finger }
   expect outcome_of(gauge, tab(80_000)) is :two_fingers(_, _)
   expect outcome_of(gauge, tab(79_999)) == :refused(:no_room_for_two)
 }
 
-// README.md's machine and die.
-const shop_finger = Finger { ..standard, z: Span { min: 0, max: 1_250_000 }, face_height: 15_000 }
-const shop_gauge = Backgauge { left: shop_finger, right: shop_finger, finger_gap: 10_000 }
-const wide_v16 = Die { ..v16, width: 60_000 }
-
-// The ram waits while this one pulls back.
-const awaited_finger = Finger { ..shop_finger, ram_travel_during_retract: 0 }
-
-// This one can't lift its face above the die's top.
-const low_finger = Finger { ..shop_finger, r: Span { min: -20_000, max: 5_000 } }
-
-fn shop_flange(length: Length) -> Bend {
-  Bend { flange_length: length, edge: Span { min: 425_000, max: 825_000 } }
-}
-
 fn pair_outcome(finger: Finger, die: Die, bend: Bend, thickness: Length = 2_000) -> Outcome {
-  gauge = Backgauge { left: finger, right: finger, finger_gap: 10_000 }
-  plan(gauge, die, Blank { thickness, bends: [bend] })[0]
+  plan(pair_of(finger), die, Blank { thickness, bends: [bend] })[0]
 }
 
-// The R and the start depth that both fingers get at the ends of a `shop_flange`.
+// The R and the start depth that both fingers get at the ends of a `flange`.
 fn height_and_start(finger: Finger, die: Die, bend: Bend, thickness: Length = 2_000) -> (Int, Int) {
   :two_fingers(left, right) = pair_outcome(finger, die, bend, thickness) else panic("not placed")
   expect left.position == Position { x: bend.flange_length, r: right.position.r, z: 445_000 }
@@ -444,36 +493,36 @@ fn height_and_start(finger: Finger, die: Die, bend: Bend, thickness: Length = 2_
 }
 
 test "a face that's level with the die's top may stand over its body" {
-  expect height_and_start(shop_finger, wide_v16, shop_flange(10_000)) == (15_000, 8_000)
+  expect height_and_start(shop_finger, shop_die, flange(10_000)) == (15_000, 8_000)
 }
 
 test "a finger doesn't follow a hanging edge into the die's body" {
-  inside = Bend { ..shop_flange(25_000), edge_height: -10_000 }
-  expect words_for(pair_outcome(awaited_finger, wide_v16, inside))
+  inside = Bend { ..flange(25_000), edge_height: -10_000 }
+  expect words_for(pair_outcome(awaited_finger, shop_die, inside))
     == "the left finger would hit the die's body"
   behind = Bend { ..inside, flange_length: 32_000 }
-  expect height_and_start(awaited_finger, wide_v16, behind) == (5_000, 0)
+  expect height_and_start(awaited_finger, shop_die, behind) == (5_000, 0)
 }
 
 test "a finger that can't rise above the die stays the clearance behind its body" {
-  expect words_for(pair_outcome(low_finger, wide_v16, shop_flange(each(10_000, 31_999))))
+  expect words_for(pair_outcome(low_finger, shop_die, flange(each(10_000, 31_999))))
     == "the left finger would hit the die's body"
-  expect height_and_start(low_finger, wide_v16, shop_flange(32_000)) == (5_000, 299)
-  expect words_for(pair_outcome(low_finger, Die { ..v16, width: 60_001 }, shop_flange(32_000)))
+  expect height_and_start(low_finger, shop_die, flange(32_000)) == (5_000, 299)
+  expect words_for(pair_outcome(low_finger, Die { ..shop_die, width: 60_001 }, flange(32_000)))
     == "the left finger would hit the die's body"
 }
 
 test "a width that's no more than the opening changes nothing" {
-  die = each(v16, Die { ..v16, width: 1 }, Die { ..v16, width: 16_000 })
-  expect height_and_start(low_finger, die, shop_flange(10_000)) == (5_000, 5_799)
+  die = Die { ..shop_die, width: each(0, 1, 16_000) }
+  expect height_and_start(low_finger, die, flange(10_000)) == (5_000, 5_799)
 }
 
 // A short tab is gauged alone, beside a `low_finger` whose X travel ends at `right_x`.
 fn outcome_beside_low_finger(right_x: Distance) -> Outcome {
   right = Finger { ..low_finger, x: Span { min: 0, max: right_x } }
-  gauge = Backgauge { left: shop_finger, right, finger_gap: 10_000 }
-  bend = Bend { flange_length: 10_000, edge: Span { min: 595_000, max: 655_000 } }
-  plan_allowing_single_finger(gauge, wide_v16, blank_of([bend]), [0])[0]
+  gauge = Backgauge { ..shop_gauge, right }
+  bend = Bend { flange_length: 10_000, edge: narrow_edge }
+  outcome_if_chosen(gauge, bend)
 }
 
 test "a finger isn't parked in the die's body" {
@@ -487,72 +536,71 @@ test "a finger isn't parked in the die's body" {
 }
 
 test "a face reaches down by the sag, and its retract is timed from the undrooped edge" {
-  bend = Bend { ..shop_flange(200_000), sag: 1_300 }
-  expect height_and_start(shop_finger, wide_v16, bend, thickness: 800) == (13_700, 68)
+  bend = Bend { ..flange(200_000), sag: 1_300 }
+  expect height_and_start(shop_finger, shop_die, bend, thickness: 800) == (13_700, 68)
 }
 
 test "a finger that's lowered for a sag may have too little time, unless the ram waits" {
-  bend = Bend { ..shop_flange(250_000), sag: 3_000 }
-  expect height_and_start(awaited_finger, wide_v16, bend, thickness: 800) == (12_000, 185)
-  expect words_for(pair_outcome(shop_finger, wide_v16, bend, thickness: 800))
+  bend = Bend { ..flange(250_000), sag: 3_000 }
+  expect height_and_start(awaited_finger, shop_die, bend, thickness: 800) == (12_000, 185)
+  expect words_for(pair_outcome(shop_finger, shop_die, bend, thickness: 800))
     == "the left finger can't finish pulling back by a ram depth of 185 µm"
 }
 
 test "a face has to be taller than the sheet and its sag together" {
-  bend = Bend { ..shop_flange(100_000), sag: 12_999 }
-  expect height_and_start(awaited_finger, wide_v16, bend) == (2_001, 0)
-  expect words_for(pair_outcome(awaited_finger, wide_v16, Bend { ..bend, sag: 13_000 }))
+  bend = Bend { ..flange(100_000), sag: 12_999 }
+  expect height_and_start(awaited_finger, shop_die, bend) == (2_001, 0)
+  expect words_for(pair_outcome(awaited_finger, shop_die, Bend { ..bend, sag: 13_000 }))
     == "the left finger has a face that's too short for the sheet and its sag"
 }
 
 test "a face that's too short for the sheet alone isn't blamed on the sag" {
-  bend = Bend { ..shop_flange(100_000), sag: 1_000 }
-  expect pair_outcome(shop_finger, wide_v16, bend, thickness: 15_000)
+  bend = Bend { ..flange(100_000), sag: 1_000 }
+  expect pair_outcome(shop_finger, shop_die, bend, thickness: 15_000)
     == :refused(:finger_blocked(:left, :face_too_low))
 }
 
 test "a sag can't lower a face into the die's body" {
-  expect words_for(pair_outcome(shop_finger, wide_v16, Bend { ..shop_flange(10_000), sag: 1 }))
+  expect words_for(pair_outcome(shop_finger, shop_die, Bend { ..flange(10_000), sag: 1 }))
     == "the left finger would hit the die's body"
-  raised = Bend { ..shop_flange(10_000), edge_height: 1_000, sag: 1_000 }
-  expect height_and_start(shop_finger, wide_v16, raised) == (15_000, 8_000)
+  raised = Bend { ..flange(10_000), edge_height: 1_000, sag: 1_000 }
+  expect height_and_start(shop_finger, shop_die, raised) == (15_000, 8_000)
 }
 
 test "the R travel has to go low enough for the sag" {
   finger = Finger { ..shop_finger, r: Span { min: 14_000, max: 150_000 } }
-  bend = Bend { ..shop_flange(48_000), sag: 1_000 }
-  expect height_and_start(finger, wide_v16, bend) == (14_000, 999)
-  expect pair_outcome(finger, wide_v16, Bend { ..bend, sag: 1_001 })
+  bend = Bend { ..flange(48_000), sag: 1_000 }
+  expect height_and_start(finger, shop_die, bend) == (14_000, 999)
+  expect pair_outcome(finger, shop_die, Bend { ..bend, sag: 1_001 })
     == :refused(:finger_blocked(:left, :height_out_of_reach))
 }
 
 test "a sag doesn't count as hanging, even if it's more than the retract's stroke" {
   finger = Finger { ..shop_finger, retract_stroke: 1_000 }
-  bend = Bend { ..shop_flange(48_000), sag: 3_000 }
-  expect height_and_start(finger, wide_v16, bend) == (12_000, 799)
+  bend = Bend { ..flange(48_000), sag: 3_000 }
+  expect height_and_start(finger, shop_die, bend) == (12_000, 799)
 }
 
 test "a single finger reaches down by the sag too" {
-  expect outcome_if_chosen(twins, Bend { ..tab(60_000), sag: 3_000 }) is :one_finger(:left, stop, _)
-    and stop.position.r == 9_000
+  expect outcome_if_chosen(shop_gauge, Bend { ..tab(60_000), sag: 3_000 })
+      is :one_finger(:left, stop, _)
+    and stop.position.r == 12_000
 }
 
 test "a die's clearance can be several times its opening" {
   die = Die { opening: 8_000, clearance: 24_000, width: 0 }
-  expect height_and_start(shop_finger, die, shop_flange(40_000), thickness: 1_000) == (15_000, 577)
+  expect height_and_start(shop_finger, die, flange(40_000), thickness: 1_000) == (15_000, 577)
 }
 
 test "of two equally central places, a single finger takes the lower Z" {
-  gauge = Backgauge { left: shop_finger, right: shop_finger, finger_gap: 10_000 }
   bend = Bend { flange_length: 30_000, edge: Span { min: 595_000, max: 655_001 } }
-  expect plan_allowing_single_finger(gauge, wide_v16, blank_of([bend]), [0])
-      is [:one_finger(:left, stop, _)]
+  expect outcome_if_chosen(shop_gauge, bend) is :one_finger(:left, stop, _)
     and stop.position == Position { x: 30_000, r: 15_000, z: 625_000 }
     and stop.retract.start_depth == 2_163
 }
 
 test "either finger takes the lower Z, even below zero" {
-  able = Finger { ..standard, z: Span { min: -1_000_000, max: 0 } }
+  able = Finger { ..shop_finger, z: Span { min: -1_000_000, max: 0 } }
   unable = Finger { ..able, face_height: 2_000 }
   gauge = each(Backgauge { left: able, right: unable }, Backgauge { left: unable, right: able })
   bend = Bend { flange_length: 30_000, edge: Span { min: -655_001, max: -595_000 } }
@@ -561,10 +609,10 @@ test "either finger takes the lower Z, even below zero" {
 
 test "the ram can wait for one bend, and not for the next" {
   long = flange(408_000)
-  expect plan(twins, v16, blank_of([Bend { ..long, ram_waits: true }, long]))
-      is [:two_fingers(left, right), :refused(:finger_blocked(:left, :retract_too_slow(99)))]
+  expect plan(shop_gauge, shop_die, blank_of([Bend { ..long, ram_waits: true }, long]))
+      is [:two_fingers(left, right), :refused(:finger_blocked(:left, :retract_too_slow(129)))]
     and [left, right].all(
-      stop => stop.retract.start_depth == 99 and stop.retract.finish_depth == 99
+      stop => stop.retract.start_depth == 129 and stop.retract.finish_depth == 129
     )
 }
 
@@ -577,9 +625,9 @@ fn outlined(outline: Outline) -> Bend { Bend { ..flange(48_000), outline } }
 fn swinging(swing: Distance) -> Bend { outlined(Outline { ..flat_outline, swing }) }
 
 test "if any of the part can swing behind the edge, the retract has to finish at the pinch" {
-  expect reach(standard, swinging(0)).finish_depth == 999
-  expect reach(standard, swinging(1)) fails :retract_too_slow(0)
-  expect reach(standard, Bend { ..swinging(1), ram_waits: true }).finish_depth == 0
+  expect reach(shop_finger, swinging(0)).finish_depth == 1_299
+  expect reach(shop_finger, swinging(1)) fails :retract_too_slow(0)
+  expect reach(shop_finger, Bend { ..swinging(1), ram_waits: true }).finish_depth == 0
 }
 
 test "a finger pulls back beyond the edge or the rest of the part, whichever swings further" {
@@ -599,7 +647,7 @@ fn hanging_from(x: Distance) -> Wing {
 test "a part that can't lie on the die has one reason, even if the bend was chosen" {
   (wing, words) = each(
     (Wing { ..flat_wing, flat_length: 8_000 }, "a leg is too short to rest on the die"),
-    (hanging_from(7_999), "the part would hit the die"),
+    (hanging_from(29_999), "the part would hit the die"),
     (
       Wing { ..flat_wing, overhead: [Span { min: 0, max: 50_000 }] },
       "the part is in the punch's way",
@@ -610,24 +658,24 @@ test "a part that can't lie on the die has one reason, even if the bend was chos
     ),
   )
 
-  expect words_for(outcome_of(twins, fronted(wing))) == words
-  expect words_for(outcome_if_chosen(twins, fronted(wing))) == words
+  expect words_for(outcome_of(shop_gauge, fronted(wing))) == words
+  expect words_for(outcome_if_chosen(shop_gauge, fronted(wing))) == words
 }
 
 test "the sheet may touch the die's body, which is at least as wide as the opening" {
   (width, nearest) = each((0, 8_000), (60_000, 30_000), (60_001, 30_001))
-  die = Die { ..v16, width }
+  die = Die { ..shop_die, width }
   touching = fronted(hanging_from(nearest))
   inside = fronted(hanging_from(nearest - 1))
-  expect plan(twins, die, blank_of([touching, inside]))
+  expect plan(shop_gauge, die, blank_of([touching, inside]))
     is [:two_fingers(_, _), :refused(:part_hits_die)]
 }
 
 fn corrected(length: Length, correction: Coordinate) -> Bend {
-  Bend { ..shop_flange(length), correction }
+  Bend { ..flange(length), correction }
 }
 
-// Where both fingers gauge a `shop_flange`, and how they pull back.
+// Where both fingers gauge a `flange`, and how they pull back.
 fn pair_text(outcome: Outcome) -> Text {
   :two_fingers(left, right) = outcome else return words_for(outcome)
   expect left.position.z == 445_000 and right.position.z == 805_000
@@ -640,36 +688,34 @@ fn stop_text(stop: Stop) -> Text {
   "X {at.x} R {at.r}, back to {stop.retract.to.x} at {stop.retract.start_depth}"
 }
 
-fn shop_text(bend: Bend) -> Text { pair_text(pair_outcome(shop_finger, wide_v16, bend)) }
+fn shop_text(bend: Bend) -> Text { pair_text(pair_outcome(shop_finger, shop_die, bend)) }
 
 test "both fingers gauge at the corrected depth, and pull back from there" {
   expect shop_text(corrected(200_000, 150)) == "X 200150 R 15000, back to 220150 at 70"
   expect shop_text(corrected(200_000, -100)) == "X 199900 R 15000, back to 219900 at 70"
-  expect shop_text(each(corrected(200_000, 0), shop_flange(200_000)))
+  expect shop_text(each(corrected(200_000, 0), flange(200_000)))
     == "X 200000 R 15000, back to 220000 at 70"
 }
 
 test "each bend has its own correction" {
-  blank = blank_of([corrected(120_000, 1), shop_flange(120_000), corrected(120_000, -1)])
-  expect plan(shop_gauge, wide_v16, blank).map(pair_text) == [
+  blank = blank_of([corrected(120_000, 1), flange(120_000), corrected(120_000, -1)])
+  expect plan(shop_gauge, shop_die, blank).map(pair_text) == [
     "X 120001 R 15000, back to 140001 at 264",
     "X 120000 R 15000, back to 140000 at 264",
     "X 119999 R 15000, back to 139999 at 264",
   ]
 }
 
-const narrow_edge = Span { min: 595_000, max: 655_000 }
-
 test "a single finger takes the correction too" {
   blank = blank_of([Bend { flange_length: 150_000, edge: narrow_edge, correction: -80 }])
-  expect plan_allowing_single_finger(shop_gauge, wide_v16, blank, [0])
+  expect plan_allowing_single_finger(shop_gauge, shop_die, blank, [0])
       is [:one_finger(:left, stop, parked)]
     and stop_text(stop) == "X 149920 R 15000, back to 169920 at 166"
     and stop.position.z == 625_000
     and parked == Position { x: 600_000, r: 150_000, z: 1_250_000 }
-  expect plan_allowing_single_finger(shop_gauge, wide_v16, blank, [])
+  expect plan_allowing_single_finger(shop_gauge, shop_die, blank, [])
     == [:refused(:no_room_for_two)]
-  expect plan(shop_gauge, wide_v16, blank) == [:refused(:no_room_for_two)]
+  expect plan(shop_gauge, shop_die, blank) == [:refused(:no_room_for_two)]
 }
 
 test "a hanging edge can be corrected" {
@@ -695,7 +741,11 @@ test "a correction can't take a finger into the die's clearance, but can take it
 test "a correction can't take a finger beyond its travel, or the sheet up to a parked one" {
   expect shop_text(corrected(580_000, 1))
     == "the left finger has too little X travel left to pull back"
-  gauge = Backgauge { ..twins, right: Finger { ..standard, x: Span { min: 0, max: 68_000 } } }
+  gauge = Backgauge {
+    ..shop_gauge,
+    right: Finger { ..shop_finger, x: Span { min: 0, max: 68_000 } },
+  }
+
   expect outcome_if_chosen(gauge, tab(60_000)) is :one_finger(:left, _, _)
   expect outcome_if_chosen(gauge, Bend { ..tab(60_000), correction: 1 })
     == :refused(:both_fingers_blocked(:other_finger_in_the_way, :no_room_to_retract))

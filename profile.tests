@@ -2,16 +2,6 @@ import bytes { Bytes }
 import codec
 import json { Json }
 
-// A 2 mm sheet with the given legs and lines.
-fn profile_of(legs: [Int], lines: [Direction]) -> Profile {
-  Profile { thickness: 2_000, edge: Span { min: 425_000, max: 825_000 }, gain: 1_800, legs, lines }
-}
-
-fn channel(middle: Int = 96_400) -> Profile { profile_of([23_200, middle, 23_200], [:up, :up]) }
-
-// Makes these lines in turn, with end A facing the fingers.
-fn from_a(lines: [Int]) -> List<Step> { lines.map(line => Step { line, facing: :a }) }
-
 test "a profile needs two legs, and one line between each two" {
   expect profile_of([], []).check_sizes() fails :too_few_legs
   expect profile_of([50_000], []).check_sizes() fails :too_few_legs
@@ -94,7 +84,7 @@ test "a profile or a step that's at fault fails the whole call" {
 
 // Each step's answer on README.md's machine and die, in the ticket's words.
 fn answers(profile: Profile, steps: [Step]) -> List<Text> {
-  plan_profile(shop_gauge, wide_v16, profile, steps).map(answer => {
+  plan_profile(shop_gauge, shop_die, profile, steps).map(answer => {
     "depth {answer.depth}, height {answer.edge_height}: " + match answer.outcome {
       :two_fingers(left, right) => {
         at = left.position
@@ -109,12 +99,6 @@ fn answers(profile: Profile, steps: [Step]) -> List<Text> {
 }
 
 fn last_answer(profile: Profile, steps: [Step]) -> Text { answers(profile, steps)[steps.size - 1] }
-
-// Like `from_a`, but the ram waits for the last step.
-fn waiting_from_a(lines: [Int], sag: Distance = 0) -> List<Step> {
-  last = lines.size - 1
-  from_a(lines[..last]) + [Step { line: lines[last], facing: :a, sag, ram_waits: true }]
-}
 
 test "a channel is gauged on its first flange's outside face" {
   expect answers(channel(), from_a([0, 1])) == [
@@ -132,8 +116,6 @@ test "a step's sag and its waiting ram apply to that step alone" {
     "depth 398200, height 0: R 12000, back at 102",
   ]
 }
-
-fn z_section(middle: Int = 30_200) -> Profile { profile_of([18_200, middle, 38_200], [:up, :down]) }
 
 test "a Z's hanging flange is only gauged if the ram waits" {
   expect last_answer(z_section(), from_a([0, 1]))
@@ -157,10 +139,6 @@ test "a refused step's bend is still made for the steps after it" {
   ]
 }
 
-fn trough(first: Int) -> Profile {
-  profile_of([first, 36_400, 36_400, 36_400, 46_400, 50_000], [:down, :up, :up, :down, :up])
-}
-
 test "a trough only hurries the retract if it can swing past the depth" {
   steps = from_a([0, 1, 2, 3, 4])
   expect last_answer(trough(38_200), steps) == "depth 124200, height 0: R 15000, back at 247"
@@ -173,10 +151,6 @@ test "the fingers have to pull back as far as a trough can swing" {
   expect last_answer(trough(18_200), steps) == "depth 104200, height 0: R 15000, back at 0"
   expect last_answer(trough(18_199), steps)
     == "depth 104199, height 0: the left finger has to pull back 20001 µm to clear the edge as it swings"
-}
-
-fn box_section(first: Int) -> Profile {
-  profile_of([first, 26_400, 36_400, 23_200], [:up, :up, :up])
 }
 
 test "neither side may fold back as far as the centre line" {
@@ -206,9 +180,9 @@ test "a channel's plan fails as a whole for a bad step or a short leg" {
 fn narrow_trough_outcome(right_x: Distance, chosen: [Int]) -> Outcome {
   left = Finger { ..shop_finger, retract_stroke: 30_000 }
   right = Finger { ..shop_finger, x: Span { min: 5_000, max: right_x } }
-  profile = Profile { ..trough(13_200), edge: Span { min: 595_000, max: 655_000 } }
+  profile = Profile { ..trough(13_200), edge: narrow_edge }
   blank = fold(profile, waiting_from_a([0, 1, 2, 3, 4]))
-  plan_allowing_single_finger(Backgauge { ..shop_gauge, left, right }, wide_v16, blank, chosen)[4]
+  plan_allowing_single_finger(Backgauge { ..shop_gauge, left, right }, shop_die, blank, chosen)[4]
 }
 
 test "a chosen step gets one finger, if the other can park beyond the trough's swing" {
@@ -232,7 +206,7 @@ test "a profile that's a kilometre long is still exact" {
 
 // Like `answers`, but with where the fingers stand and pull back to.
 fn gauged_answers(profile: Profile, steps: [Step]) -> List<Text> {
-  plan_profile(shop_gauge, wide_v16, profile, steps)
+  plan_profile(shop_gauge, shop_die, profile, steps)
     .map(answer => "depth {answer.depth}, height {answer.edge_height}: {pair_text(answer.outcome)}")
 }
 
@@ -251,7 +225,7 @@ test "a step is gauged at its corrected depth, and still gives the depth that it
 test "a step that's chosen for one finger takes its correction too" {
   blank = fold(Profile { ..channel(), edge: narrow_edge }, corrected_channel_steps)
   expect blank.bends.map(bend => bend.flange_length) == [23_200, 98_200]
-  expect plan_allowing_single_finger(shop_gauge, wide_v16, blank, [0, 1])
+  expect plan_allowing_single_finger(shop_gauge, shop_die, blank, [0, 1])
       is [:one_finger(:left, first, _), :one_finger(:left, second, _)]
     and first.position == Position { x: 23_200, r: 15_000, z: 625_000 }
     and second.position == Position { x: 98_140, r: 15_000, z: 625_000 }
@@ -275,8 +249,8 @@ fn verdict(
 ) -> Text {
   steps = from_a(earlier) + [Step { line, facing, ram_waits: true, correction }]
   last = earlier.size
-  outcome = plan_profile(shop_gauge, wide_v16, profile, steps)[last].outcome
-  expect plan_allowing_single_finger(shop_gauge, wide_v16, fold(profile, steps), [last])[last]
+  outcome = plan_profile(shop_gauge, shop_die, profile, steps)[last].outcome
+  expect plan_allowing_single_finger(shop_gauge, shop_die, fold(profile, steps), [last])[last]
     == outcome
   if outcome is :two_fingers(left, _) { "X {left.position.x}" } else { words_for(outcome) }
 }
@@ -329,7 +303,7 @@ test "a leg of thick plate has to stay on the shoulder, though a plain flange ke
   plate = Profile { ..profile_of([first, 200_000], [:up]), thickness: 10_000, gain: 9_000 }
   answer = plan_profile(shop_gauge, die, plate, from_a([0]))[0]
   expect answer.depth == first and pair_text(answer.outcome) == expected
-  expect pair_text(pair_outcome(shop_finger, die, shop_flange(42_000), thickness: 10_000))
+  expect pair_text(pair_outcome(shop_finger, die, flange(42_000), thickness: 10_000))
     == "X 42000 R 15000, back to 62000 at 40000"
 }
 
@@ -337,8 +311,8 @@ test "a leg of thick plate has to stay on the shoulder, though a plain flange ke
 fn front_leg_text(leg: Int, correction: Coordinate = 0, gain: Distance = 1_800) -> Text {
   profile = Profile { ..profile_of([50_000, leg], [:up]), gain }
   steps = [Step { line: 0, facing: :a, correction }]
-  outcome = plan_profile(shop_gauge, wide_v16, profile, steps)[0].outcome
-  expect plan_allowing_single_finger(shop_gauge, wide_v16, fold(profile, steps), [0]) == [outcome]
+  outcome = plan_profile(shop_gauge, shop_die, profile, steps)[0].outcome
+  expect plan_allowing_single_finger(shop_gauge, shop_die, fold(profile, steps), [0]) == [outcome]
   pair_text(outcome)
 }
 
@@ -369,8 +343,8 @@ fn corrected_after_fold(profile: Profile, steps: [Step], correction: Coordinate)
   last = steps.size - 1
   var blank = fold(profile, steps)
   blank.bends[last].correction = correction
-  outcomes = plan(shop_gauge, wide_v16, blank)
-  expect plan_allowing_single_finger(shop_gauge, wide_v16, blank, [last]) == outcomes
+  outcomes = plan(shop_gauge, shop_die, blank)
+  expect plan_allowing_single_finger(shop_gauge, shop_die, blank, [last]) == outcomes
   outcomes.map(pair_text)
 }
 
@@ -404,10 +378,10 @@ const corrected_z_steps: List<Step> = [
 
 test "a correction that's put on a folded bend reaches a single finger, or stops it" {
   var blank = fold(Profile { ..z_section(), edge: narrow_edge }, corrected_z_steps)
-  expect plan_allowing_single_finger(shop_gauge, wide_v16, blank, [1])[1]
+  expect plan_allowing_single_finger(shop_gauge, shop_die, blank, [1])[1]
     == :refused(:part_hits_die)
   blank.bends[1].correction = -150
-  expect plan_allowing_single_finger(shop_gauge, wide_v16, blank, [1])[1]
+  expect plan_allowing_single_finger(shop_gauge, shop_die, blank, [1])[1]
       is :one_finger(:left, stop, _)
     and stop.position == Position { x: 38_050, r: 15_000, z: 625_000 }
 }
@@ -437,9 +411,9 @@ test "a folded blank can be saved, loaded and then given another correction" {
   saved = SavedBlank { blank: fold(z_section(), corrected_z_steps) }
   expect bytes.try_decode<SavedBlank>(bytes.encode(saved)) == saved
   var blank = json.decode<SavedBlank>(json.encode(saved)).blank
-  expect plan(shop_gauge, wide_v16, blank)[1] == :refused(:part_hits_die)
+  expect plan(shop_gauge, shop_die, blank)[1] == :refused(:part_hits_die)
   blank.bends[1].correction = 0
-  expect plan(shop_gauge, wide_v16, blank)[1] is :two_fingers(_, _)
+  expect plan(shop_gauge, shop_die, blank)[1] is :two_fingers(_, _)
 }
 
 // These were written for that Z by the version whose outlines included the correction.
@@ -465,6 +439,6 @@ test "a Z that hangs within the die's body is refused, unless the width is given
   (width, expected) =
     each((60_000, "the part would hit the die"), (0, "X 22000 R -3000, back to 42000 at 0"))
   steps = [0, 1].map(line => Step { line, facing: :a, ram_waits: true })
-  answer = plan_profile(shop_gauge, Die { ..v16, width }, z_section(20_200), steps)[1]
+  answer = plan_profile(shop_gauge, Die { ..shop_die, width }, z_section(20_200), steps)[1]
   expect pair_text(answer.outcome) == expected
 }

@@ -51,10 +51,9 @@ fn with_one_missing(tree: json.Tree) -> List<(Text, json.Tree)> {
 
 // A default for a size that every machine, die or part has would be a silent guess.
 test "a job may only leave out what a real one may not have" {
-  legs = [18_200, 30_200, 38_200]
-  profile = Profile { thickness: 2_000, edge: narrow_edge, gain: 1_800, legs, lines: [:up, :down] }
+  profile = z_section()
   steps = [Step { line: 0, facing: :a }, Step { line: 1, facing: :b }]
-  job = SavedJob { gauge: shop_gauge, die: wide_v16, blank: fold(profile, steps), profile, steps }
+  job = SavedJob { gauge: shop_gauge, die: shop_die, blank: fold(profile, steps), profile, steps }
   optional = with_one_missing(json.decode<json.Tree>(json.encode(job)))
     .filter(((_, tree)) => json.try_decode<SavedJob>(tree.json()) is not none)
     .map(((name, _)) => name)
