@@ -1,4 +1,4 @@
-// The machine, the die and the parts that all of the test files share.
+// The machine, the die, the parts and the helpers that all of the test files share.
 
 // README.md's machine and die.
 const shop_finger = Finger {
@@ -41,6 +41,11 @@ fn profile_of(legs: [Int], lines: [Direction]) -> Profile {
   Profile { thickness: 2_000, edge: wide_edge, gain: 1_800, legs, lines }
 }
 
+// One bend, with 50 mm toward end A.
+fn l_section(second: Int, gain: Distance = 1_800) -> Profile {
+  Profile { ..profile_of([50_000, second], [:up]), gain }
+}
+
 fn channel(middle: Int = 96_400) -> Profile { profile_of([23_200, middle, 23_200], [:up, :up]) }
 
 fn z_section(middle: Int = 30_200) -> Profile { profile_of([18_200, middle, 38_200], [:up, :down]) }
@@ -53,21 +58,74 @@ fn trough(first: Int) -> Profile {
   profile_of([first, 36_400, 36_400, 36_400, 46_400, 50_000], [:down, :up, :up, :down, :up])
 }
 
-// Makes these lines in turn, with end A facing the fingers.
-fn from_a(lines: [Int]) -> List<Step> { lines.map(line => Step { line, facing: :a }) }
-
-// Like `from_a`, but the ram waits for the last step.
-fn waiting_from_a(lines: [Int], sag: Distance = 0) -> List<Step> {
+// Makes these lines in turn, with end A facing the fingers. The other arguments only apply to the
+// last step.
+fn making(
+  lines: [Int],
+  last_facing: End = :a,
+  sag: Distance = 0,
+  ram_waits: Bool = false,
+  correction: Coordinate = 0,
+) -> List<Step> {
   last = lines.size - 1
-  from_a(lines[..last]) + [Step { line: lines[last], facing: :a, sag, ram_waits: true }]
+  lines[..last].map(line => Step { line, facing: :a })
+    + [Step { line: lines[last], facing: last_facing, sag, ram_waits, correction }]
 }
 
-fn outcome_of(gauge: Backgauge, bend: Bend) -> Outcome {
-  plan(gauge, shop_die, blank_of([bend]))[0]
+// How the tests write an outcome. It's only for two fingers if they do the same thing at the two
+// ends of the wide edge, so a test of any other pair looks at their stops.
+fn Outcome.summary(self) -> Text {
+  match self {
+    :two_fingers(left, right) => {
+      expect left.position.z == 445_000 and right.position.z == 805_000
+      expect left.summary() == right.summary()
+      left.summary()
+    }
+    :one_finger(side, stop, parked) => "{side} alone at Z {stop.position.z}: {stop.summary()}; "
+      + "parked at X {parked.x} R {parked.r} Z {parked.z}"
+    :refused(reason) => "{reason}"
+  }
 }
 
-fn outcome_if_chosen(gauge: Backgauge, bend: Bend) -> Outcome {
+fn Stop.summary(self) -> Text {
+  "X {@position.x} R {@position.r}, back to {@retract.to.x} at {@retract.start_depth}"
+}
+
+// Plans a blank. It also checks that choosing a bend for one finger changes nothing, unless that
+// bend was refused because of the fingers.
+fn outcomes_of(blank: Blank, gauge: Backgauge = shop_gauge, die: Die = shop_die) -> List<Outcome> {
+  outcomes = plan(gauge, die, blank)
+  for i, outcome in outcomes {
+    if outcome is not :refused(:finger_blocked(_, _) | :no_room_for_two) {
+      expect plan_allowing_single_finger(gauge, die, blank, [i]) == outcomes
+    }
+  }
+
+  outcomes
+}
+
+fn outcome_of(
+  bend: Bend,
+  gauge: Backgauge = shop_gauge,
+  die: Die = shop_die,
+  thickness: Length = 2_000,
+) -> Outcome {
+  outcomes_of(Blank { thickness, bends: [bend] }, gauge, die)[0]
+}
+
+fn outcome_if_chosen(bend: Bend, gauge: Backgauge = shop_gauge) -> Outcome {
   plan_allowing_single_finger(gauge, shop_die, blank_of([bend]), [0])[0]
+}
+
+// Plans a profile, and checks that its folded blank gets the same outcomes.
+fn answers_of(profile: Profile, steps: [Step], die: Die = shop_die) -> List<Text> {
+  answers = plan_profile(shop_gauge, die, profile, steps)
+  expect answers.map(answer => answer.outcome) == outcomes_of(fold(profile, steps), die: die)
+  answers.map(step => "depth {step.depth}, height {step.edge_height}: {step.outcome.summary()}")
+}
+
+fn last_answer(profile: Profile, steps: [Step], die: Die = shop_die) -> Text {
+  answers_of(profile, steps, die)[steps.size - 1]
 }
 
 test "the shortest flange clears the die and overhangs its shoulder" {
@@ -243,14 +301,14 @@ test "a retract can't start before the sheet is pinched" {
 }
 
 test "two fingers stand at the ends of the edge, at the same depth" {
-  :two_fingers(left, right) = outcome_of(shop_gauge, flange(48_000)) else panic("not placed")
+  :two_fingers(left, right) = outcome_of(flange(48_000)) else panic("not placed")
   expect left.position == Position { x: 48_000, r: 15_000, z: 445_000 }
   expect right.position == Position { x: 48_000, r: 15_000, z: 805_000 }
 }
 
 test "on an edge that's longer than their travel, the fingers go as far as they can" {
   bend = Bend { flange_length: 48_000, edge: Span { min: -500_000, max: 2_000_000 } }
-  :two_fingers(left, right) = outcome_of(shop_gauge, bend) else panic("not placed")
+  :two_fingers(left, right) = outcome_of(bend) else panic("not placed")
   expect left.position.z == 0 and right.position.z == 1_250_000
 }
 
@@ -258,28 +316,28 @@ test "fingers whose R and Z are set by hand stay where they are" {
   r = Span { min: 15_000, max: 15_000 }
   left = Finger { ..shop_finger, r, z: Span { min: 500_000, max: 500_000 } }
   right = Finger { ..shop_finger, r, z: Span { min: 700_000, max: 700_000 } }
-  expect outcome_of(Backgauge { left, right }, flange(48_000)) is :two_fingers(first, second)
+  expect outcome_of(flange(48_000), Backgauge { left, right }) is :two_fingers(first, second)
     and first.position == Position { x: 48_000, r: 15_000, z: 500_000 }
     and second.position == Position { x: 48_000, r: 15_000, z: 700_000 }
 }
 
 test "each finger has its own height and retract depth" {
   gauge = Backgauge { ..shop_gauge, right: Finger { ..shop_finger, face_height: 22_000 } }
-  :two_fingers(left, right) = outcome_of(gauge, flange(48_000)) else panic("not placed")
+  :two_fingers(left, right) = outcome_of(flange(48_000), gauge) else panic("not placed")
   expect left.position.r == 15_000 and left.retract.finish_depth == 1_299
   expect right.position.r == 22_000 and right.retract.finish_depth == 1_999
 }
 
 test "two fingers need both their widths and the gap between them" {
-  expect outcome_of(shop_gauge, tab(90_000)) is :two_fingers(_, _)
-  expect outcome_of(shop_gauge, tab(89_999)) == :refused(:no_room_for_two)
+  expect outcome_of(tab(90_000)) is :two_fingers(_, _)
+  expect outcome_of(tab(89_999)) == :refused(:no_room_for_two)
 }
 
 test "a refusal names the finger that's blocked" {
   short = Finger { ..shop_finger, x: Span { min: 0, max: 40_000 } }
-  expect outcome_of(Backgauge { ..shop_gauge, left: short }, flange(48_000))
+  expect outcome_of(flange(48_000), Backgauge { ..shop_gauge, left: short })
     == :refused(:finger_blocked(:left, :depth_out_of_reach))
-  expect outcome_of(Backgauge { ..shop_gauge, right: short }, flange(48_000))
+  expect outcome_of(flange(48_000), Backgauge { ..shop_gauge, right: short })
     == :refused(:finger_blocked(:right, :depth_out_of_reach))
 }
 
@@ -307,11 +365,9 @@ test "choosing a bend that isn't there fails" {
 }
 
 test "one finger stands in the middle of the edge, and the other is parked" {
-  :one_finger(side, stop, parked) =
-    outcome_if_chosen(shop_gauge, tab(60_000)) else panic("not placed")
-  expect side == :left
-  expect stop.position == Position { x: 48_000, r: 15_000, z: 625_000 }
-  expect parked == Position { x: 600_000, r: 150_000, z: 1_250_000 }
+  expect outcome_if_chosen(tab(60_000)).summary()
+    == "left alone at Z 625000: X 48000 R 15000, back to 68000 at 1099; "
+      + "parked at X 600000 R 150000 Z 1250000"
 }
 
 test "the finger that gets nearer the middle is used" {
@@ -320,8 +376,9 @@ test "the finger that gets nearer the middle is used" {
     left: Finger { ..shop_finger, z: Span { min: 0, max: 620_000 } },
   }
 
-  :one_finger(side, stop, parked) = outcome_if_chosen(gauge, tab(60_000)) else panic("not placed")
-  expect side == :right and stop.position.z == 625_000 and parked.z == 0
+  expect outcome_if_chosen(tab(60_000), gauge).summary()
+    == "right alone at Z 625000: X 48000 R 15000, back to 68000 at 1099; "
+      + "parked at X 600000 R 150000 Z 0"
 }
 
 // The finger that gauges a tab alone, if the left one can only go as far as `left_z` and the right
@@ -330,7 +387,7 @@ fn side_used(bend: Bend, left_z: Distance, right_z: Distance) -> Side {
   left = Finger { ..shop_finger, z: Span { min: 0, max: left_z } }
   right = Finger { ..shop_finger, z: Span { min: right_z, max: 1_250_000 } }
   :one_finger(side, _, _) =
-    outcome_if_chosen(Backgauge { ..shop_gauge, left, right }, bend) else panic("not placed")
+    outcome_if_chosen(bend, Backgauge { ..shop_gauge, left, right }) else panic("not placed")
   side
 }
 
@@ -350,14 +407,14 @@ test "the middle of an edge can fall between two micrometres" {
 
 test "a short flange is gauged by the only finger that comes far enough forward" {
   distant = Finger { ..shop_finger, x: Span { min: 30_000, max: 600_000 } }
-  expect outcome_if_chosen(Backgauge { ..shop_gauge, left: distant }, flange(12_000))
+  expect outcome_if_chosen(flange(12_000), Backgauge { ..shop_gauge, left: distant })
     is :one_finger(:right, _, _)
-  expect outcome_if_chosen(Backgauge { ..shop_gauge, right: distant }, flange(12_000))
+  expect outcome_if_chosen(flange(12_000), Backgauge { ..shop_gauge, right: distant })
     is :one_finger(:left, _, _)
 }
 
 test "one finger can't go inside the die's clearance either" {
-  expect outcome_if_chosen(shop_gauge, flange(9_999)) == :refused(:flange_too_short(10_000))
+  expect outcome_if_chosen(flange(9_999)) == :refused(:flange_too_short(10_000))
 }
 
 test "a finger isn't parked where the sheet would hit it" {
@@ -366,7 +423,7 @@ test "a finger isn't parked where the sheet would hit it" {
     right: Finger { ..shop_finger, x: Span { min: 0, max: 67_999 } },
   }
 
-  expect outcome_if_chosen(gauge, flange(48_000))
+  expect outcome_if_chosen(flange(48_000), gauge)
     == :refused(:both_fingers_blocked(:other_finger_in_the_way, :no_room_to_retract))
 }
 
@@ -374,14 +431,14 @@ test "a finger isn't parked where a lowered edge would swing into it" {
   left = Finger { ..shop_finger, retract_stroke: 30_000, ram_travel_during_retract: 0 }
   right = Finger { ..shop_finger, x: Span { min: 0, max: 72_999 } }
   expect outcome_if_chosen(
-    Backgauge { left, right },
     Bend { ..flange(48_000), edge_height: -25_000 },
+    Backgauge { left, right },
   ) == :refused(:both_fingers_blocked(:other_finger_in_the_way, :retract_too_short(25_000)))
 }
 
 test "a finger isn't sent into the one that's parked" {
   cramped = Finger { ..shop_finger, z: narrow_edge }
-  expect outcome_if_chosen(pair_of(cramped), tab(60_000))
+  expect outcome_if_chosen(tab(60_000), pair_of(cramped))
     == :refused(:both_fingers_blocked(:other_finger_in_the_way, :other_finger_in_the_way))
 }
 
@@ -396,14 +453,8 @@ test "a failure or a refusal reads as a sentence" {
   expect "{NoSuchBend { index: 7 }}" == "the blank has no bend at index 7"
 }
 
-// What a programmer reads when a bend is refused.
-fn words_for(outcome: Outcome) -> Text {
-  :refused(reason) = outcome else panic("not refused")
-  "{reason}"
-}
-
 fn words_with_left(left: Finger, bend: Bend) -> Text {
-  words_for(outcome_of(Backgauge { ..shop_gauge, left }, bend))
+  outcome_of(bend, Backgauge { ..shop_gauge, left }).summary()
 }
 
 test "the words for a blocked finger name the axis or the size that's at fault" {
@@ -433,7 +484,7 @@ test "the words for two blocked fingers give each its own obstacle" {
     right: Finger { ..shop_finger, x: Span { min: 0, max: 67_999 } },
   }
 
-  expect words_for(outcome_if_chosen(gauge, flange(48_000)))
+  expect outcome_if_chosen(flange(48_000), gauge).summary()
     == "the left finger needs the other one parked clear, and there's no room for that, "
       + "and the right finger has too little X travel left to pull back"
 }
@@ -441,7 +492,7 @@ test "the words for two blocked fingers give each its own obstacle" {
 test "the words for no room fit a short edge, and a long one that's mostly beyond the travel" {
   // This edge would take two fingers if the part were moved to the left.
   off_the_end = Bend { flange_length: 48_000, edge: Span { min: 1_200_000, max: 1_600_000 } }
-  expect words_for(outcome_of(shop_gauge, each(tab(89_999), off_the_end)))
+  expect outcome_of(each(tab(89_999), off_the_end)).summary()
     == "there's no room for two fingers side by side on the edge within their Z travel"
 }
 
@@ -475,46 +526,37 @@ test "a size or a position can be anything up to a kilometre, and no more" {
 
 test "fingers may touch unless they're given a gap" {
   gauge = Backgauge { left: shop_finger, right: shop_finger }
-  expect outcome_of(gauge, tab(80_000)) is :two_fingers(_, _)
-  expect outcome_of(gauge, tab(79_999)) == :refused(:no_room_for_two)
-}
-
-fn pair_outcome(finger: Finger, die: Die, bend: Bend, thickness: Length = 2_000) -> Outcome {
-  plan(pair_of(finger), die, Blank { thickness, bends: [bend] })[0]
-}
-
-// The R and the start depth that both fingers get at the ends of a `flange`.
-fn height_and_start(finger: Finger, die: Die, bend: Bend, thickness: Length = 2_000) -> (Int, Int) {
-  :two_fingers(left, right) = pair_outcome(finger, die, bend, thickness) else panic("not placed")
-  expect left.position == Position { x: bend.flange_length, r: right.position.r, z: 445_000 }
-  expect right.position == Position { ..left.position, z: 805_000 }
-  expect left.retract.start_depth == right.retract.start_depth
-  (left.position.r, left.retract.start_depth)
+  expect outcome_of(tab(80_000), gauge) is :two_fingers(_, _)
+  expect outcome_of(tab(79_999), gauge) == :refused(:no_room_for_two)
 }
 
 test "a face that's level with the die's top may stand over its body" {
-  expect height_and_start(shop_finger, shop_die, flange(10_000)) == (15_000, 8_000)
+  expect outcome_of(flange(10_000)).summary() == "X 10000 R 15000, back to 30000 at 8000"
 }
 
 test "a finger doesn't follow a hanging edge into the die's body" {
   inside = Bend { ..flange(25_000), edge_height: -10_000 }
-  expect words_for(pair_outcome(awaited_finger, shop_die, inside))
+  expect outcome_of(inside, pair_of(awaited_finger)).summary()
     == "the left finger would hit the die's body"
   behind = Bend { ..inside, flange_length: 32_000 }
-  expect height_and_start(awaited_finger, shop_die, behind) == (5_000, 0)
+  expect outcome_of(behind, pair_of(awaited_finger)).summary()
+    == "X 32000 R 5000, back to 52000 at 0"
 }
 
 test "a finger that can't rise above the die stays the clearance behind its body" {
-  expect words_for(pair_outcome(low_finger, shop_die, flange(each(10_000, 31_999))))
+  expect outcome_of(flange(each(10_000, 31_999)), pair_of(low_finger)).summary()
     == "the left finger would hit the die's body"
-  expect height_and_start(low_finger, shop_die, flange(32_000)) == (5_000, 299)
-  expect words_for(pair_outcome(low_finger, Die { ..shop_die, width: 60_001 }, flange(32_000)))
+  expect outcome_of(flange(32_000), pair_of(low_finger)).summary()
+    == "X 32000 R 5000, back to 52000 at 299"
+  expect outcome_of(flange(32_000), pair_of(low_finger), Die { ..shop_die, width: 60_001 })
+      .summary()
     == "the left finger would hit the die's body"
 }
 
 test "a width that's no more than the opening changes nothing" {
   die = Die { ..shop_die, width: each(0, 1, 16_000) }
-  expect height_and_start(low_finger, die, flange(10_000)) == (5_000, 5_799)
+  expect outcome_of(flange(10_000), pair_of(low_finger), die).summary()
+    == "X 10000 R 5000, back to 30000 at 5799"
 }
 
 // A short tab is gauged alone, beside a `low_finger` whose X travel ends at `right_x`.
@@ -522,81 +564,81 @@ fn outcome_beside_low_finger(right_x: Distance) -> Outcome {
   right = Finger { ..low_finger, x: Span { min: 0, max: right_x } }
   gauge = Backgauge { ..shop_gauge, right }
   bend = Bend { flange_length: 10_000, edge: narrow_edge }
-  outcome_if_chosen(gauge, bend)
+  outcome_if_chosen(bend, gauge)
 }
 
 test "a finger isn't parked in the die's body" {
-  :one_finger(side, stop, parked) = outcome_beside_low_finger(32_000) else panic("not placed")
-  expect side == :left and stop.retract.start_depth == 8_000
-  expect stop.position == Position { x: 10_000, r: 15_000, z: 625_000 }
-  expect parked == Position { x: 32_000, r: 5_000, z: 1_250_000 }
-  expect words_for(outcome_beside_low_finger(31_999))
+  expect outcome_beside_low_finger(32_000).summary()
+    == "left alone at Z 625000: X 10000 R 15000, back to 30000 at 8000; "
+      + "parked at X 32000 R 5000 Z 1250000"
+  expect outcome_beside_low_finger(31_999).summary()
     == "the left finger needs the other one parked clear, and there's no room for that, "
       + "and the right finger would hit the die's body"
 }
 
 test "a face reaches down by the sag, and its retract is timed from the undrooped edge" {
   bend = Bend { ..flange(200_000), sag: 1_300 }
-  expect height_and_start(shop_finger, shop_die, bend, thickness: 800) == (13_700, 68)
+  expect outcome_of(bend, thickness: 800).summary() == "X 200000 R 13700, back to 220000 at 68"
 }
 
 test "a finger that's lowered for a sag may have too little time, unless the ram waits" {
   bend = Bend { ..flange(250_000), sag: 3_000 }
-  expect height_and_start(awaited_finger, shop_die, bend, thickness: 800) == (12_000, 185)
-  expect words_for(pair_outcome(shop_finger, shop_die, bend, thickness: 800))
+  expect outcome_of(bend, pair_of(awaited_finger), thickness: 800).summary()
+    == "X 250000 R 12000, back to 270000 at 185"
+  expect outcome_of(bend, thickness: 800).summary()
     == "the left finger can't finish pulling back by a ram depth of 185 µm"
 }
 
 test "a face has to be taller than the sheet and its sag together" {
   bend = Bend { ..flange(100_000), sag: 12_999 }
-  expect height_and_start(awaited_finger, shop_die, bend) == (2_001, 0)
-  expect words_for(pair_outcome(awaited_finger, shop_die, Bend { ..bend, sag: 13_000 }))
+  expect outcome_of(bend, pair_of(awaited_finger)).summary()
+    == "X 100000 R 2001, back to 120000 at 0"
+  expect outcome_of(Bend { ..bend, sag: 13_000 }, pair_of(awaited_finger)).summary()
     == "the left finger has a face that's too short for the sheet and its sag"
 }
 
 test "a face that's too short for the sheet alone isn't blamed on the sag" {
   bend = Bend { ..flange(100_000), sag: 1_000 }
-  expect pair_outcome(shop_finger, shop_die, bend, thickness: 15_000)
-    == :refused(:finger_blocked(:left, :face_too_low))
+  expect outcome_of(bend, thickness: 15_000) == :refused(:finger_blocked(:left, :face_too_low))
 }
 
 test "a sag can't lower a face into the die's body" {
-  expect words_for(pair_outcome(shop_finger, shop_die, Bend { ..flange(10_000), sag: 1 }))
+  expect outcome_of(Bend { ..flange(10_000), sag: 1 }).summary()
     == "the left finger would hit the die's body"
   raised = Bend { ..flange(10_000), edge_height: 1_000, sag: 1_000 }
-  expect height_and_start(shop_finger, shop_die, raised) == (15_000, 8_000)
+  expect outcome_of(raised).summary() == "X 10000 R 15000, back to 30000 at 8000"
 }
 
 test "the R travel has to go low enough for the sag" {
   finger = Finger { ..shop_finger, r: Span { min: 14_000, max: 150_000 } }
   bend = Bend { ..flange(48_000), sag: 1_000 }
-  expect height_and_start(finger, shop_die, bend) == (14_000, 999)
-  expect pair_outcome(finger, shop_die, Bend { ..bend, sag: 1_001 })
+  expect outcome_of(bend, pair_of(finger)).summary() == "X 48000 R 14000, back to 68000 at 999"
+  expect outcome_of(Bend { ..bend, sag: 1_001 }, pair_of(finger))
     == :refused(:finger_blocked(:left, :height_out_of_reach))
 }
 
 test "a sag doesn't count as hanging, even if it's more than the retract's stroke" {
   finger = Finger { ..shop_finger, retract_stroke: 1_000 }
   bend = Bend { ..flange(48_000), sag: 3_000 }
-  expect height_and_start(finger, shop_die, bend) == (12_000, 799)
+  expect outcome_of(bend, pair_of(finger)).summary() == "X 48000 R 12000, back to 49000 at 799"
 }
 
 test "a single finger reaches down by the sag too" {
-  expect outcome_if_chosen(shop_gauge, Bend { ..tab(60_000), sag: 3_000 })
-      is :one_finger(:left, stop, _)
+  expect outcome_if_chosen(Bend { ..tab(60_000), sag: 3_000 }) is :one_finger(:left, stop, _)
     and stop.position.r == 12_000
 }
 
 test "a die's clearance can be several times its opening" {
   die = Die { opening: 8_000, clearance: 24_000, width: 0 }
-  expect height_and_start(shop_finger, die, flange(40_000), thickness: 1_000) == (15_000, 577)
+  expect outcome_of(flange(40_000), die: die, thickness: 1_000).summary()
+    == "X 40000 R 15000, back to 60000 at 577"
 }
 
 test "of two equally central places, a single finger takes the lower Z" {
   bend = Bend { flange_length: 30_000, edge: Span { min: 595_000, max: 655_001 } }
-  expect outcome_if_chosen(shop_gauge, bend) is :one_finger(:left, stop, _)
-    and stop.position == Position { x: 30_000, r: 15_000, z: 625_000 }
-    and stop.retract.start_depth == 2_163
+  expect outcome_if_chosen(bend).summary()
+    == "left alone at Z 625000: X 30000 R 15000, back to 50000 at 2163; "
+      + "parked at X 600000 R 150000 Z 1250000"
 }
 
 test "either finger takes the lower Z, even below zero" {
@@ -604,7 +646,7 @@ test "either finger takes the lower Z, even below zero" {
   unable = Finger { ..able, face_height: 2_000 }
   gauge = each(Backgauge { left: able, right: unable }, Backgauge { left: unable, right: able })
   bend = Bend { flange_length: 30_000, edge: Span { min: -655_001, max: -595_000 } }
-  expect outcome_if_chosen(gauge, bend) is :one_finger(_, stop, _) and stop.position.z == -625_001
+  expect outcome_if_chosen(bend, gauge) is :one_finger(_, stop, _) and stop.position.z == -625_001
 }
 
 test "the ram can wait for one bend, and not for the next" {
@@ -658,8 +700,8 @@ test "a part that can't lie on the die has one reason, even if the bend was chos
     ),
   )
 
-  expect words_for(outcome_of(shop_gauge, fronted(wing))) == words
-  expect words_for(outcome_if_chosen(shop_gauge, fronted(wing))) == words
+  expect outcome_of(fronted(wing)).summary() == words
+  expect outcome_if_chosen(fronted(wing)).summary() == words
 }
 
 test "the sheet may touch the die's body, which is at least as wide as the opening" {
@@ -675,31 +717,16 @@ fn corrected(length: Length, correction: Coordinate) -> Bend {
   Bend { ..flange(length), correction }
 }
 
-// Where both fingers gauge a `flange`, and how they pull back.
-fn pair_text(outcome: Outcome) -> Text {
-  :two_fingers(left, right) = outcome else return words_for(outcome)
-  expect left.position.z == 445_000 and right.position.z == 805_000
-  expect stop_text(left) == stop_text(right)
-  stop_text(left)
-}
-
-fn stop_text(stop: Stop) -> Text {
-  at = stop.position
-  "X {at.x} R {at.r}, back to {stop.retract.to.x} at {stop.retract.start_depth}"
-}
-
-fn shop_text(bend: Bend) -> Text { pair_text(pair_outcome(shop_finger, shop_die, bend)) }
-
 test "both fingers gauge at the corrected depth, and pull back from there" {
-  expect shop_text(corrected(200_000, 150)) == "X 200150 R 15000, back to 220150 at 70"
-  expect shop_text(corrected(200_000, -100)) == "X 199900 R 15000, back to 219900 at 70"
-  expect shop_text(each(corrected(200_000, 0), flange(200_000)))
+  expect outcome_of(corrected(200_000, 150)).summary() == "X 200150 R 15000, back to 220150 at 70"
+  expect outcome_of(corrected(200_000, -100)).summary() == "X 199900 R 15000, back to 219900 at 70"
+  expect outcome_of(each(corrected(200_000, 0), flange(200_000))).summary()
     == "X 200000 R 15000, back to 220000 at 70"
 }
 
 test "each bend has its own correction" {
   blank = blank_of([corrected(120_000, 1), flange(120_000), corrected(120_000, -1)])
-  expect plan(shop_gauge, shop_die, blank).map(pair_text) == [
+  expect outcomes_of(blank).map(Outcome.summary) == [
     "X 120001 R 15000, back to 140001 at 264",
     "X 120000 R 15000, back to 140000 at 264",
     "X 119999 R 15000, back to 139999 at 264",
@@ -707,61 +734,60 @@ test "each bend has its own correction" {
 }
 
 test "a single finger takes the correction too" {
-  blank = blank_of([Bend { flange_length: 150_000, edge: narrow_edge, correction: -80 }])
-  expect plan_allowing_single_finger(shop_gauge, shop_die, blank, [0])
-      is [:one_finger(:left, stop, parked)]
-    and stop_text(stop) == "X 149920 R 15000, back to 169920 at 166"
-    and stop.position.z == 625_000
-    and parked == Position { x: 600_000, r: 150_000, z: 1_250_000 }
-  expect plan_allowing_single_finger(shop_gauge, shop_die, blank, [])
+  bend = Bend { flange_length: 150_000, edge: narrow_edge, correction: -80 }
+  expect outcome_if_chosen(bend).summary()
+    == "left alone at Z 625000: X 149920 R 15000, back to 169920 at 166; "
+      + "parked at X 600000 R 150000 Z 1250000"
+  expect plan_allowing_single_finger(shop_gauge, shop_die, blank_of([bend]), [])
     == [:refused(:no_room_for_two)]
-  expect plan(shop_gauge, shop_die, blank) == [:refused(:no_room_for_two)]
+  expect outcome_of(bend) == :refused(:no_room_for_two)
 }
 
 test "a hanging edge can be corrected" {
-  expect shop_text(Bend { ..corrected(60_000, -300), edge_height: -18_000, ram_waits: true })
+  expect outcome_of(Bend { ..corrected(60_000, -300), edge_height: -18_000, ram_waits: true })
+      .summary()
     == "X 59700 R -3000, back to 79700 at 0"
 }
 
 test "a corrected flange rises as fast as its new length makes it" {
-  expect shop_text(corrected(25_000, 200)) == "X 25200 R 15000, back to 45200 at 2823"
-  expect shop_text(corrected(25_000, -200)) == "X 24800 R 15000, back to 44800 at 2895"
-  expect shop_text(corrected(267_999, 1))
+  expect outcome_of(corrected(25_000, 200)).summary() == "X 25200 R 15000, back to 45200 at 2823"
+  expect outcome_of(corrected(25_000, -200)).summary() == "X 24800 R 15000, back to 44800 at 2895"
+  expect outcome_of(corrected(267_999, 1)).summary()
     == "the left finger can't finish pulling back by a ram depth of 199 µm"
 }
 
 test "a correction can't take a finger into the die's clearance, but can take it out" {
-  expect shop_text(corrected(10_000, -1))
+  expect outcome_of(corrected(10_000, -1)).summary()
     == "the flange's length with its correction has to be at least 10000 µm to clear this die"
-  expect shop_text(corrected(9_999, 1)) == "X 10000 R 15000, back to 30000 at 8000"
-  expect shop_text(Bend { ..corrected(32_000, -1), sag: 1 })
+  expect outcome_of(corrected(9_999, 1)).summary() == "X 10000 R 15000, back to 30000 at 8000"
+  expect outcome_of(Bend { ..corrected(32_000, -1), sag: 1 }).summary()
     == "the left finger would hit the die's body"
 }
 
 test "a correction can't take a finger beyond its travel, or the sheet up to a parked one" {
-  expect shop_text(corrected(580_000, 1))
+  expect outcome_of(corrected(580_000, 1)).summary()
     == "the left finger has too little X travel left to pull back"
   gauge = Backgauge {
     ..shop_gauge,
     right: Finger { ..shop_finger, x: Span { min: 0, max: 68_000 } },
   }
 
-  expect outcome_if_chosen(gauge, tab(60_000)) is :one_finger(:left, _, _)
-  expect outcome_if_chosen(gauge, Bend { ..tab(60_000), correction: 1 })
+  expect outcome_if_chosen(tab(60_000), gauge) is :one_finger(:left, _, _)
+  expect outcome_if_chosen(Bend { ..tab(60_000), correction: 1 }, gauge)
     == :refused(:both_fingers_blocked(:other_finger_in_the_way, :no_room_to_retract))
 }
 
 test "a correction that leaves no flange, or one of over a kilometre, is refused" {
-  expect shop_text(corrected(each(1, kilometre), -kilometre))
+  expect outcome_of(corrected(each(1, kilometre), -kilometre)).summary()
     == "the flange's length with its correction has to be at least 10000 µm to clear this die"
-  expect shop_text(corrected(each(1, kilometre), kilometre))
+  expect outcome_of(corrected(each(1, kilometre), kilometre)).summary()
     == "the left finger can't reach the edge within its X travel"
 }
 
 test "a flange that its correction makes too short is told of the correction" {
-  words = shop_text(corrected(10_050, each(-100, -51)))
+  words = outcome_of(corrected(10_050, each(-100, -51))).summary()
   expect words.contains("correction") and words.contains(" 10000 µm")
-  expect shop_text(corrected(10_050, -50)) == "X 10000 R 15000, back to 30000 at 8000"
+  expect outcome_of(corrected(10_050, -50)).summary() == "X 10000 R 15000, back to 30000 at 8000"
 }
 
 test "a short flange's words are true of the length that they name" (
@@ -769,9 +795,9 @@ test "a short flange's words are true of the length that they name" (
   length: Length,
   correction: Coordinate,
 ) {
-  outcome = pair_outcome(shop_finger, die, corrected(length, correction))
+  outcome = outcome_of(corrected(length, correction), die: die)
   if outcome is :refused(:flange_too_short(_)) {
-    words = words_for(outcome)
+    words = outcome.summary()
     least = words.words().filter_map(word => word.to_int()).first() else panic("no number")
     named = if words.contains("correction") { length + correction } else { length }
     expect named < least

@@ -1,5 +1,5 @@
-// Compares the planner with a slow model, which is written from the ticket's words. It folds the
-// whole part from end A, a stretch at a time, and only then lays it on the die.
+// Compares the planner with a slow model, which follows README.md's account of a profile. It folds
+// the whole part from end A, a stretch at a time, and only then lays it on the die.
 
 import random
 
@@ -160,7 +160,7 @@ test "each step agrees with a model that folds the sheet square by square" {
       reasons = misfits(die, profile, steps[..i], step, pushed(cells, step.correction))
       if not reasons.is_empty() {
         expect outcome is :refused(reason) and reasons.has(reason)
-        seen.add(words_for(outcome))
+        seen.add(outcome.summary())
         continue
       }
 

@@ -22,9 +22,9 @@ test "the legs and two gains for each line can come to a kilometre, and no more"
 
 test "each step has to name a line that's there, and that no earlier step did" {
   line = each(-1, 2)
-  expect channel().check_steps(from_a([0, line])) fails :no_such_line(1, line)
-  expect channel().check_steps(from_a([0, 1, 0])) fails :line_named_twice(2, 0)
-  expect channel().check_steps(from_a([1, 0])) succeeds
+  expect channel().check_steps(making([0, line])) fails :no_such_line(1, line)
+  expect channel().check_steps(making([0, 1, 0])) fails :line_named_twice(2, 0)
+  expect channel().check_steps(making([1, 0])) succeeds
 }
 
 test "a bad profile's words name the culprit" {
@@ -46,20 +46,20 @@ fn depth_and_height(profile: Profile, steps: [Step]) -> (Int, Int) {
 }
 
 test "a made bend adds its gain, and a line that isn't made yet stays flat" {
-  expect depth_and_height(channel(), from_a([0])) == (23_200, 0)
-  expect depth_and_height(channel(), from_a([0, 1])) == (98_200, 0)
-  expect depth_and_height(channel(), from_a([1])) == (119_600, 0)
+  expect depth_and_height(channel(), making([0])) == (23_200, 0)
+  expect depth_and_height(channel(), making([0, 1])) == (98_200, 0)
+  expect depth_and_height(channel(), making([1])) == (119_600, 0)
 }
 
 test "the sheet is turned over for a line that folds down" {
   (same, other) = each((Direction.up, Direction.down), (Direction.down, Direction.up))
   legs = [18_200, 30_200, 38_200]
-  expect depth_and_height(profile_of(legs, [same, same]), from_a([0, 1])) == (32_000, 0)
-  expect depth_and_height(profile_of(legs, [other, same]), from_a([0, 1])) == (32_000, -18_000)
+  expect depth_and_height(profile_of(legs, [same, same]), making([0, 1])) == (32_000, 0)
+  expect depth_and_height(profile_of(legs, [other, same]), making([0, 1])) == (32_000, -18_000)
 }
 
 test "the outline covers the side in front of the die, but the swing doesn't" {
-  expect last_bend(z_section(), from_a([0]) + [Step { line: 1, facing: :b }]).outline == Outline {
+  expect last_bend(z_section(), making([0, 1], last_facing: :b)).outline == Outline {
     swing: 0,
     gain: 1_800,
     behind: Wing { flat_length: 38_200, hanging: [], overhead: [] },
@@ -72,108 +72,93 @@ test "the outline covers the side in front of the die, but the swing doesn't" {
 }
 
 test "a leg's flat length runs on across a line that isn't made" {
-  expect last_bend(channel(4_000), from_a([0])).outline?.in_front.flat_length == 27_200
-  expect last_bend(channel(4_000), from_a([1, 0])).outline?.in_front.flat_length == 4_000
+  expect last_bend(channel(4_000), making([0])).outline?.in_front.flat_length == 27_200
+  expect last_bend(channel(4_000), making([1, 0])).outline?.in_front.flat_length == 4_000
 }
 
 test "a profile or a step that's at fault fails the whole call" {
   expect fold(channel(3_999), []) fails :leg_too_short(1)
-  expect fold(channel(), from_a([0, 2])) fails :no_such_line(1, 2)
+  expect fold(channel(), making([0, 2])) fails :no_such_line(1, 2)
   expect fold(channel(), []).bends == []
 }
 
-// Each step's answer on README.md's machine and die, in the ticket's words.
-fn answers(profile: Profile, steps: [Step]) -> List<Text> {
-  plan_profile(shop_gauge, shop_die, profile, steps).map(answer => {
-    "depth {answer.depth}, height {answer.edge_height}: " + match answer.outcome {
-      :two_fingers(left, right) => {
-        at = left.position
-        expect at.x == answer.depth and at.z == 445_000
-        expect right.position == Position { ..at, z: 805_000 }
-        expect right.retract.start_depth == left.retract.start_depth
-        "R {at.r}, back at {left.retract.start_depth}"
-      }
-      else => words_for(answer.outcome)
-    }
-  })
-}
-
-fn last_answer(profile: Profile, steps: [Step]) -> Text { answers(profile, steps)[steps.size - 1] }
-
 test "a channel is gauged on its first flange's outside face" {
-  expect answers(channel(), from_a([0, 1])) == [
-    "depth 23200, height 0: R 15000, back at 3221",
-    "depth 98200, height 0: R 15000, back at 376",
+  expect answers_of(channel(), making([0, 1])) == [
+    "depth 23200, height 0: X 23200 R 15000, back to 43200 at 3221",
+    "depth 98200, height 0: X 98200 R 15000, back to 118200 at 376",
   ]
-  expect last_answer(channel(), from_a([1])) == "depth 119600, height 0: R 15000, back at 265"
+  expect last_answer(channel(), making([1]))
+    == "depth 119600, height 0: X 119600 R 15000, back to 139600 at 265"
 }
 
 test "a step's sag and its waiting ram apply to that step alone" {
-  expect last_answer(channel(396_400), from_a([0, 1]))
+  expect last_answer(channel(396_400), making([0, 1]))
     == "depth 398200, height 0: the left finger can't finish pulling back by a ram depth of 133 µm"
-  expect answers(channel(396_400), waiting_from_a([0, 1], sag: 3_000)) == [
-    "depth 23200, height 0: R 15000, back at 3221",
-    "depth 398200, height 0: R 12000, back at 102",
+  expect answers_of(channel(396_400), making([0, 1], sag: 3_000, ram_waits: true)) == [
+    "depth 23200, height 0: X 23200 R 15000, back to 43200 at 3221",
+    "depth 398200, height 0: X 398200 R 12000, back to 418200 at 102",
   ]
 }
 
 test "a Z's hanging flange is only gauged if the ram waits" {
-  expect last_answer(z_section(), from_a([0, 1]))
+  expect last_answer(z_section(), making([0, 1]))
     == "depth 32000, height -18000: the left finger can't finish pulling back by a ram depth of 0 µm"
-  expect last_answer(z_section(), waiting_from_a([0, 1]))
-    == "depth 32000, height -18000: R -3000, back at 0"
+  expect last_answer(z_section(), making([0, 1], ram_waits: true))
+    == "depth 32000, height -18000: X 32000 R -3000, back to 52000 at 0"
 }
 
 test "a Z's flange may touch the die's front, and come no nearer" {
-  steps = from_a([0]) + [Step { line: 1, facing: :b }]
-  expect last_answer(z_section(), steps) == "depth 38200, height 0: R 15000, back at 1521"
+  steps = making([0, 1], last_facing: :b)
+  expect last_answer(z_section(), steps)
+    == "depth 38200, height 0: X 38200 R 15000, back to 58200 at 1521"
   expect last_answer(z_section(30_199), steps)
     == "depth 38200, height 0: the part would hit the die"
 }
 
 test "a refused step's bend is still made for the steps after it" {
   profile = profile_of([38_200, 26_400, 46_400, 23_200], [:down, :up, :up])
-  expect answers(profile, from_a([0, 1, 2]))[1..] == [
+  expect answers_of(profile, making([0, 1, 2]))[1..] == [
     "depth 28200, height -38000: the part would hit the die",
-    "depth 86200, height 28000: R 43000, back at 464",
+    "depth 86200, height 28000: X 86200 R 43000, back to 106200 at 464",
   ]
 }
 
 test "a trough only hurries the retract if it can swing past the depth" {
-  steps = from_a([0, 1, 2, 3, 4])
-  expect last_answer(trough(38_200), steps) == "depth 124200, height 0: R 15000, back at 247"
+  steps = making([0, 1, 2, 3, 4])
+  expect last_answer(trough(38_200), steps)
+    == "depth 124200, height 0: X 124200 R 15000, back to 144200 at 247"
   expect last_answer(trough(38_199), steps)
     == "depth 124199, height 0: the left finger can't finish pulling back by a ram depth of 0 µm"
 }
 
 test "the fingers have to pull back as far as a trough can swing" {
-  steps = waiting_from_a([0, 1, 2, 3, 4])
-  expect last_answer(trough(18_200), steps) == "depth 104200, height 0: R 15000, back at 0"
+  steps = making([0, 1, 2, 3, 4], ram_waits: true)
+  expect last_answer(trough(18_200), steps)
+    == "depth 104200, height 0: X 104200 R 15000, back to 124200 at 0"
   expect last_answer(trough(18_199), steps)
     == "depth 104199, height 0: the left finger has to pull back 20001 µm to clear the edge as it swings"
 }
 
 test "neither side may fold back as far as the centre line" {
-  expect last_answer(box_section(36_399), from_a([0, 1, 2]))
-    == "depth 38200, height 0: R 15000, back at 1521"
-  expect last_answer(box_section(36_400), from_a([0, 1, 2]))
+  expect last_answer(box_section(36_399), making([0, 1, 2]))
+    == "depth 38200, height 0: X 38200 R 15000, back to 58200 at 1521"
+  expect last_answer(box_section(36_400), making([0, 1, 2]))
     == "depth 38200, height 0: the part is in the punch's way"
-  expect last_answer(box_section(36_400), from_a([0, 1]) + [Step { line: 2, facing: :b }])
+  expect last_answer(box_section(36_400), making([0, 1, 2], last_facing: :b))
     == "depth 23200, height 0: the part is in the punch's way"
 }
 
 test "the leg in front has to reach past the die's shoulder too" {
-  expect last_answer(profile_of([50_000, 8_001], [:up]), from_a([0]))
-    == "depth 50000, height 0: {slips}"
-  expect last_answer(profile_of([50_000, 8_000], [:up]), from_a([0]))
-    == "depth 50000, height 0: a leg is too short to rest on the die"
+  expect last_answer(l_section(8_001), making([0])) == "depth 50000, height 0: {slips}"
+  expect last_answer(l_section(8_000), making([0])) == "depth 50000, height 0: {too_short}"
 }
 
 test "a channel's plan fails as a whole for a bad step or a short leg" {
-  expect answers(channel(), from_a([0, 2])) fails :no_such_line(1, 2)
-  expect answers(channel(), from_a([0, 0])) fails :line_named_twice(1, 0)
-  expect answers(channel(3_999), from_a([0])) fails :leg_too_short(1)
-  expect answers(channel(4_000), from_a([0])) == ["depth 23200, height 0: R 15000, back at 3221"]
+  expect answers_of(channel(), making([0, 2])) fails :no_such_line(1, 2)
+  expect answers_of(channel(), making([0, 0])) fails :line_named_twice(1, 0)
+  expect answers_of(channel(3_999), making([0])) fails :leg_too_short(1)
+  expect last_answer(channel(4_000), making([0]))
+    == "depth 23200, height 0: X 23200 R 15000, back to 43200 at 3221"
 }
 
 // The last step of a narrow trough, with the right finger's X travel ending at `right_x`.
@@ -181,7 +166,7 @@ fn narrow_trough_outcome(right_x: Distance, chosen: [Int]) -> Outcome {
   left = Finger { ..shop_finger, retract_stroke: 30_000 }
   right = Finger { ..shop_finger, x: Span { min: 5_000, max: right_x } }
   profile = Profile { ..trough(13_200), edge: narrow_edge }
-  blank = fold(profile, waiting_from_a([0, 1, 2, 3, 4]))
+  blank = fold(profile, making([0, 1, 2, 3, 4], ram_waits: true))
   plan_allowing_single_finger(Backgauge { ..shop_gauge, left, right }, shop_die, blank, chosen)[4]
 }
 
@@ -198,32 +183,21 @@ test "a chosen step gets one finger, if the other can park beyond the trough's s
 
 test "a profile that's a kilometre long is still exact" {
   profile = profile_of([kilometre - 67_200, 30_000, 30_000], [:up, :down])
-  expect answers(profile, from_a([0, 1])) == [
+  expect answers_of(profile, making([0, 1])) == [
     "depth 999932800, height 0: the left finger can't reach the edge within its X travel",
     "depth 31800, height -999932600: the part would hit the die",
   ]
 }
 
-// Like `answers`, but with where the fingers stand and pull back to.
-fn gauged_answers(profile: Profile, steps: [Step]) -> List<Text> {
-  plan_profile(shop_gauge, shop_die, profile, steps)
-    .map(answer => "depth {answer.depth}, height {answer.edge_height}: {pair_text(answer.outcome)}")
-}
-
-const corrected_channel_steps: List<Step> = [
-  Step { line: 0, facing: :a },
-  Step { line: 1, facing: :a, correction: -60 },
-]
-
 test "a step is gauged at its corrected depth, and still gives the depth that it folds to" {
-  expect gauged_answers(channel(), corrected_channel_steps) == [
+  expect answers_of(channel(), making([0, 1], correction: -60)) == [
     "depth 23200, height 0: X 23200 R 15000, back to 43200 at 3221",
     "depth 98200, height 0: X 98140 R 15000, back to 118140 at 376",
   ]
 }
 
 test "a step that's chosen for one finger takes its correction too" {
-  blank = fold(Profile { ..channel(), edge: narrow_edge }, corrected_channel_steps)
+  blank = fold(Profile { ..channel(), edge: narrow_edge }, making([0, 1], correction: -60))
   expect blank.bends.map(bend => bend.flange_length) == [23_200, 98_200]
   expect plan_allowing_single_finger(shop_gauge, shop_die, blank, [0, 1])
       is [:one_finger(:left, first, _), :one_finger(:left, second, _)]
@@ -233,66 +207,66 @@ test "a step that's chosen for one finger takes its correction too" {
 
 test "later steps fold the profile as it's given, whatever an earlier one's correction" {
   steps = [Step { line: 1, facing: :a, correction: 100 }, Step { line: 0, facing: :b }]
-  expect gauged_answers(channel(), steps) == [
+  expect answers_of(channel(), steps) == [
     "depth 119600, height 0: X 119700 R 15000, back to 139700 at 265",
     "depth 98200, height 0: X 98200 R 15000, back to 118200 at 376",
   ]
 }
 
-// What happens to a corrected step, after these lines are made. Choosing it makes no difference.
-fn verdict(
-  profile: Profile,
-  earlier: [Int],
-  line: Int,
-  facing: End,
-  correction: Coordinate,
-) -> Text {
-  steps = from_a(earlier) + [Step { line, facing, ram_waits: true, correction }]
-  last = earlier.size
-  outcome = plan_profile(shop_gauge, shop_die, profile, steps)[last].outcome
-  expect plan_allowing_single_finger(shop_gauge, shop_die, fold(profile, steps), [last])[last]
-    == outcome
-  if outcome is :two_fingers(left, _) { "X {left.position.x}" } else { words_for(outcome) }
-}
-
 test "a correction moves a hanging flange into the die, or out of it" {
-  expect verdict(z_section(), [0], 1, :b, 1) == "the part would hit the die"
-  expect verdict(z_section(), [0], 1, :b, -1) == "X 38199"
-  expect verdict(z_section(30_199), [0], 1, :b, -1) == "X 38199"
-  expect verdict(z_section(), [0], 1, :a, -1) == "the part would hit the die"
-  expect verdict(z_section(30_199), [0], 1, :a, 1) == "X 32000"
+  expect last_answer(z_section(), making([0, 1], last_facing: :b, correction: 1))
+    == "depth 38200, height 0: the part would hit the die"
+  expect last_answer(z_section(), making([0, 1], last_facing: :b, correction: -1))
+    == "depth 38200, height 0: X 38199 R 15000, back to 58199 at 1521"
+  expect last_answer(z_section(30_199), making([0, 1], last_facing: :b, correction: -1))
+    == "depth 38200, height 0: X 38199 R 15000, back to 58199 at 1521"
+  expect last_answer(z_section(), making([0, 1], ram_waits: true, correction: -1))
+    == "depth 32000, height -18000: the part would hit the die"
+  expect last_answer(z_section(30_199), making([0, 1], ram_waits: true, correction: 1))
+    == "depth 31999, height -18000: X 32000 R -3000, back to 52000 at 0"
 }
 
 test "a correction moves a returning leg into the punch's way, or out of it" {
-  expect verdict(box_section(36_399), [0, 1], 2, :a, -1) == "the part is in the punch's way"
-  expect verdict(box_section(36_400), [0, 1], 2, :a, 1) == "X 38201"
-  expect verdict(box_section(36_399), [0, 1], 2, :b, 1) == "the part is in the punch's way"
-  expect verdict(box_section(36_400), [0, 1], 2, :b, -1) == "X 23199"
+  expect last_answer(box_section(36_399), making([0, 1, 2], correction: -1))
+    == "depth 38200, height 0: the part is in the punch's way"
+  expect last_answer(box_section(36_400), making([0, 1, 2], correction: 1))
+    == "depth 38200, height 0: X 38201 R 15000, back to 58201 at 1521"
+  expect last_answer(box_section(36_399), making([0, 1, 2], last_facing: :b, correction: 1))
+    == "depth 23200, height 0: the part is in the punch's way"
+  expect last_answer(box_section(36_400), making([0, 1, 2], last_facing: :b, correction: -1))
+    == "depth 23200, height 0: X 23199 R 15000, back to 43199 at 3221"
 }
 
 test "a correction moves a leg off the die's shoulder, or onto it" {
-  too_short = "a leg is too short to rest on the die"
-  expect verdict(profile_of([50_000, 8_001], [:up]), [], 0, :a, 1) == too_short
-  expect verdict(profile_of([50_000, 8_000], [:up]), [], 0, :a, -1) == slips
-  expect verdict(Profile { ..profile_of([50_000, 8_000], [:up]), gain: 4_000 }, [], 0, :a, -1)
-    == "X 49999"
-  expect verdict(channel(8_001), [0], 1, :a, -1) == too_short
-  expect verdict(channel(8_000), [0], 1, :a, 200) == slips
-  expect verdict(Profile { ..channel(8_000), gain: 4_000 }, [0], 1, :a, 200) == "X 12200"
+  expect last_answer(l_section(8_001), making([0], correction: 1))
+    == "depth 50000, height 0: {too_short}"
+  expect last_answer(l_section(8_000), making([0], correction: -1))
+    == "depth 50000, height 0: {slips}"
+  expect last_answer(l_section(8_000, gain: 4_000), making([0], correction: -1))
+    == "depth 50000, height 0: X 49999 R 15000, back to 69999 at 1038"
+  expect last_answer(channel(8_001), making([0, 1], correction: -1))
+    == "depth 9801, height 0: {too_short}"
+  expect last_answer(channel(8_000), making([0, 1], correction: 200))
+    == "depth 9800, height 0: {slips}"
+  expect last_answer(Profile { ..channel(8_000), gain: 4_000 }, making([0, 1], correction: 200))
+    == "depth 12000, height 0: X 12200 R 15000, back to 32200 at 8000"
 }
 
 test "a flat leg that a correction moves under the punch isn't in its way" {
-  expect verdict(channel(4_000), [], 1, :a, -5_000) == "X 22200"
-  expect verdict(channel(4_000), [], 1, :b, 5_000) == "X 28200"
+  expect last_answer(channel(4_000), making([1], correction: -5_000))
+    == "depth 27200, height 0: X 22200 R 15000, back to 42200 at 3461"
+  expect last_answer(channel(4_000), making([1], last_facing: :b, correction: 5_000))
+    == "depth 23200, height 0: X 28200 R 15000, back to 48200 at 2374"
 }
 
 test "the greatest correction on the longest part is refused, and its depth is still exact" {
   profile = profile_of([30_000, kilometre - 67_200, 30_000], [:up, :down])
   correction = each(-kilometre, kilometre)
-  expect gauged_answers(profile, from_a([0]) + [Step { line: 1, facing: :a, correction }])[1]
-    == "depth 999934600, height -29800: a leg is too short to rest on the die"
+  expect last_answer(profile, making([0, 1], correction: correction))
+    == "depth 999934600, height -29800: {too_short}"
 }
 
+const too_short = "a leg is too short to rest on the die"
 const slips = "a leg would slip into the die before the bend is square"
 
 test "a leg of thick plate has to stay on the shoulder, though a plain flange keeps its rule" {
@@ -301,51 +275,42 @@ test "a leg of thick plate has to stay on the shoulder, though a plain flange ke
     each((42_000, slips), (47_799, slips), (47_800, "X 47800 R 15000, back to 67800 at 12620"))
 
   plate = Profile { ..profile_of([first, 200_000], [:up]), thickness: 10_000, gain: 9_000 }
-  answer = plan_profile(shop_gauge, die, plate, from_a([0]))[0]
-  expect answer.depth == first and pair_text(answer.outcome) == expected
-  expect pair_text(pair_outcome(shop_finger, die, flange(42_000), thickness: 10_000))
+  expect last_answer(plate, making([0]), die) == "depth {first}, height 0: {expected}"
+  expect outcome_of(flange(42_000), die: die, thickness: 10_000).summary()
     == "X 42000 R 15000, back to 62000 at 40000"
 }
 
-// The outcome of a part's only bend, which has 50 mm behind it. Choosing it makes no difference.
-fn front_leg_text(leg: Int, correction: Coordinate = 0, gain: Distance = 1_800) -> Text {
-  profile = Profile { ..profile_of([50_000, leg], [:up]), gain }
-  steps = [Step { line: 0, facing: :a, correction }]
-  outcome = plan_profile(shop_gauge, shop_die, profile, steps)[0].outcome
-  expect plan_allowing_single_finger(shop_gauge, shop_die, fold(profile, steps), [0]) == [outcome]
-  pair_text(outcome)
-}
-
 test "the leg in front has to stay on the shoulder too, from where the corrected sheet lies" {
-  expect front_leg_text(9_560) == "X 50000 R 15000, back to 70000 at 1038"
-  expect front_leg_text(9_560, correction: 1) == slips
-  expect front_leg_text(each(9_559, 8_001)) == slips
-  expect front_leg_text(9_559, correction: -1) == "X 49999 R 15000, back to 69999 at 1038"
+  expect last_answer(l_section(9_560), making([0]))
+    == "depth 50000, height 0: X 50000 R 15000, back to 70000 at 1038"
+  expect last_answer(l_section(9_560), making([0], correction: 1))
+    == "depth 50000, height 0: {slips}"
+  expect last_answer(l_section(each(9_559, 8_001)), making([0])) == "depth 50000, height 0: {slips}"
+  expect last_answer(l_section(9_559), making([0], correction: -1))
+    == "depth 50000, height 0: X 49999 R 15000, back to 69999 at 1038"
 }
 
 test "however large the gain, the flat leg has to reach past the shoulder" {
-  expect front_leg_text(8_001, gain: 4_000) == "X 50000 R 15000, back to 70000 at 1038"
-  expect front_leg_text(8_000, gain: 4_000) == "a leg is too short to rest on the die"
+  expect last_answer(l_section(8_001, gain: 4_000), making([0]))
+    == "depth 50000, height 0: X 50000 R 15000, back to 70000 at 1038"
+  expect last_answer(l_section(8_000, gain: 4_000), making([0]))
+    == "depth 50000, height 0: {too_short}"
 }
 
 test "a leg that ends at a made bend still only counts one gain" {
   (middle, second) = each((9_560, "X 50000 R 15000, back to 70000 at 1038"), (9_559, slips))
-  steps = [Step { line: 0, facing: :a }, Step { line: 1, facing: :b }]
-  expect gauged_answers(profile_of([18_200, middle, 50_000], [:up, :up]), steps) == [
+  steps = making([0, 1], last_facing: :b)
+  expect answers_of(profile_of([18_200, middle, 50_000], [:up, :up]), steps) == [
     "depth 18200, height 0: X 18200 R 15000, back to 38200 at 4898",
     "depth 50000, height 0: {second}",
   ]
 }
 
-// The outcomes once the last bend of a folded blank is given this correction. Choosing that bend
-// makes no difference.
-fn corrected_after_fold(profile: Profile, steps: [Step], correction: Coordinate) -> List<Text> {
-  last = steps.size - 1
+// A folded blank, whose last bend is then given this correction.
+fn fold_and_correct(profile: Profile, steps: [Step], correction: Coordinate) -> Blank {
   var blank = fold(profile, steps)
-  blank.bends[last].correction = correction
-  outcomes = plan(shop_gauge, shop_die, blank)
-  expect plan_allowing_single_finger(shop_gauge, shop_die, blank, [last]) == outcomes
-  outcomes.map(pair_text)
+  blank.bends[steps.size - 1].correction = correction
+  blank
 }
 
 test "a correction that's put on a folded Z moves its flange into the die, or out of it" {
@@ -355,26 +320,26 @@ test "a correction that's put on a folded Z moves its flange into the die, or ou
     (150, -150, "X 38050 R 15000, back to 58050 at 1530"),
   )
 
-  steps = [Step { line: 0, facing: :a }, Step { line: 1, facing: :b, correction: on_step }]
-  expect corrected_after_fold(z_section(), steps, on_bend)
+  steps = making([0, 1], last_facing: :b, correction: on_step)
+  blank = fold_and_correct(z_section(), steps, on_bend)
+  expect outcomes_of(blank).map(Outcome.summary)
     == ["X 18200 R 15000, back to 38200 at 4898", second]
 }
 
 test "a correction that's put on a folded bend moves a returning leg into the punch's way" {
   (correction, third) =
     each((0, "X 38200 R 15000, back to 58200 at 1521"), (-1, "the part is in the punch's way"))
-  expect corrected_after_fold(box_section(36_399), from_a([0, 1, 2]), correction)[2] == third
+  blank = fold_and_correct(box_section(36_399), making([0, 1, 2]), correction)
+  expect outcomes_of(blank)[2].summary() == third
 }
 
 test "a correction that's put on a folded bend makes a leg slip" {
-  expect corrected_after_fold(profile_of([50_000, 9_560], [:up]), from_a([0]), 1) == [slips]
+  blank = fold_and_correct(l_section(9_560), making([0]), 1)
+  expect outcomes_of(blank).map(Outcome.summary) == [slips]
 }
 
 // This correction takes a Z's hanging flange into the die.
-const corrected_z_steps: List<Step> = [
-  Step { line: 0, facing: :a },
-  Step { line: 1, facing: :b, correction: 150 },
-]
+const corrected_z_steps = making([0, 1], last_facing: :b, correction: 150)
 
 test "a correction that's put on a folded bend reaches a single finger, or stops it" {
   var blank = fold(Profile { ..z_section(), edge: narrow_edge }, corrected_z_steps)
@@ -391,7 +356,7 @@ test "a coiled or corrugated part's outlines don't grow with its legs" {
   lines = List.filled_by(200, line => pattern[line % pattern.size])
   for bend in fold(
     profile_of(List.filled(201, 30_000), lines),
-    from_a(List.filled_by(200, line => line)),
+    making(List.filled_by(200, line => line)),
   ).bends {
     expect bend.outline is some(outline)
       and outline.behind.hanging.size + outline.behind.overhead.size <= 2
@@ -402,7 +367,8 @@ test "a leg that crosses over the die and hangs in front only hits it once it's 
   profile = profile_of([100_000, 150_000, 26_400, 36_400, 200_000], [:up, :up, :up, :up])
   (correction, words) =
     each((83_400, "the part is in the punch's way"), (83_401, "the part would hit the die"))
-  expect corrected_after_fold(profile, from_a([0, 1, 2, 3]), correction)[3] == words
+  blank = fold_and_correct(profile, making([0, 1, 2, 3]), correction)
+  expect outcomes_of(blank)[3].summary() == words
 }
 
 data SavedBlank is Json, Bytes { blank: Blank }
@@ -439,6 +405,6 @@ test "a Z that hangs within the die's body is refused, unless the width is given
   (width, expected) =
     each((60_000, "the part would hit the die"), (0, "X 22000 R -3000, back to 42000 at 0"))
   steps = [0, 1].map(line => Step { line, facing: :a, ram_waits: true })
-  answer = plan_profile(shop_gauge, Die { ..shop_die, width }, z_section(20_200), steps)[1]
-  expect pair_text(answer.outcome) == expected
+  expect last_answer(z_section(20_200), steps, Die { ..shop_die, width })
+    == "depth 22000, height -18000: {expected}"
 }

@@ -52,7 +52,7 @@ fn with_one_missing(tree: json.Tree) -> List<(Text, json.Tree)> {
 // A default for a size that every machine, die or part has would be a silent guess.
 test "a job may only leave out what a real one may not have" {
   profile = z_section()
-  steps = [Step { line: 0, facing: :a }, Step { line: 1, facing: :b }]
+  steps = making([0, 1], last_facing: :b)
   job = SavedJob { gauge: shop_gauge, die: shop_die, blank: fold(profile, steps), profile, steps }
   optional = with_one_missing(json.decode<json.Tree>(json.encode(job)))
     .filter(((_, tree)) => json.try_decode<SavedJob>(tree.json()) is not none)
