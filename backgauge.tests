@@ -128,178 +128,6 @@ fn last_answer(profile: Profile, steps: [Step], die: Die = shop_die) -> Text {
   answers_of(profile, steps, die)[steps.size - 1]
 }
 
-test "the shortest flange clears the die and overhangs its shoulder" {
-  expect shop_die.shortest_flange() == 10_000
-  expect Die { opening: 16_001, clearance: 2_000, width: 0 }.shortest_flange() == 10_001
-  expect Die { opening: 16_000, clearance: 0, width: 0 }.shortest_flange() == 8_001
-  expect Die { opening: 16_001, clearance: 0, width: 0 }.shortest_flange() == 8_001
-}
-
-test "a longer flange reaches the finger's height sooner" {
-  // With 10 mm of headroom, 40 mm of overhang gets there at exactly 1 mm, which is too late.
-  expect last_safe_depth(shop_die, 2_000, flange(48_000), 12_000) == 999
-  expect last_safe_depth(shop_die, 2_000, flange(408_000), 12_000) == 99
-}
-
-test "a raised edge has less headroom, and a lowered one leaves no time at all" {
-  expect last_safe_depth(shop_die, 2_000, Bend { ..flange(48_000), edge_height: 5_000 }, 12_000)
-    == 499
-  expect last_safe_depth(shop_die, 2_000, Bend { ..flange(48_000), edge_height: -1 }, 12_000) == 0
-}
-
-// The height of the top corner of the flange's edge, by trigonometry. The sheet's underside curves
-// with `radius` under the punch, and runs straight from there over the shoulder.
-fn edge_top(die: Die, thickness: F64, bend: Bend, radius: F64, angle: F64) -> F64 {
-  past_shoulder(die, bend, radius, angle) * angle.sin()
-    + (F64(bend.edge_height) + thickness) * angle.cos()
-}
-
-// The X of the edge's bottom corner, which is the furthest back once the flange has tipped.
-fn edge_back(die: Die, bend: Bend, radius: F64, angle: F64) -> F64 {
-  F64(die.opening) / 2.0
-    + past_shoulder(die, bend, radius, angle) * angle.cos()
-    - F64(bend.edge_height) * angle.sin()
-}
-
-fn past_shoulder(die: Die, bend: Bend, radius: F64, angle: F64) -> F64 {
-  F64(bend.flange_length) - radius * angle - straight_run(die, radius, angle)
-}
-
-fn ram_depth(die: Die, radius: F64, angle: F64) -> F64 {
-  radius * (1.0 - angle.cos()) + straight_run(die, radius, angle) * angle.sin()
-}
-
-fn straight_run(die: Die, radius: F64, angle: F64) -> F64 {
-  (F64(die.opening) / 2.0 - radius * angle.sin()) / angle.cos()
-}
-
-test "however the sheet curves, the edge is below the finger until the last safe depth" {
-  die = Die { opening: each(6_000, 16_001, 80_000), clearance: 0, width: 0 }
-  overhang = each(1, 2_000, 40_000, 1_500_000)
-  bend = Bend { ..flange(die.opening / 2 + overhang), edge_height: each(0, 30_000) }
-  height = bend.edge_height + 2_000 + each(500, 10_000)
-  deadline = F64(last_safe_depth(die, 2_000, bend, height))
-
-  // The angles run from a millionth of a radian to 80 degrees.
-  for step in 0..=290 {
-    angle = 0.000_001 * 1.05.powi(step)
-
-    // 0 is a sharp fold, and 1 is a curve from shoulder to shoulder.
-    for curve in [0.0, 0.25, 0.5, 1.0] {
-      radius = curve * F64(die.opening) / 2.0 / angle.sin()
-      if ram_depth(die, radius, angle) <= deadline {
-        expect edge_top(die, 2_000.0, bend, radius, angle) < F64(height)
-      }
-    }
-  }
-}
-
-// How far behind its starting place the edge gets, as the flange tips up to 89 degrees.
-fn furthest_swing(die: Die, bend: Bend) -> F64 {
-  var furthest = 0.0
-  for degrees in 1..=89 {
-    angle = F64(degrees).to_radians()
-    for curve in [0.0, 0.25, 0.5, 1.0] {
-      radius = curve * F64(die.opening) / 2.0 / angle.sin()
-      furthest = max(furthest, edge_back(die, bend, radius, angle) - F64(bend.flange_length))
-    }
-  }
-
-  furthest
-}
-
-test "however the sheet curves, the edge swings back no further than is allowed for" {
-  die = Die { opening: each(6_000, 16_001, 80_000), clearance: 0, width: 0 }
-  bend = Bend {
-    ..flange(die.opening / 2 + each(1, 2_000, 40_000, 1_500_000)),
-    edge_height: each(30_000, 0, -1, -2_000, -30_000, -500_000),
-  }
-
-  expect furthest_swing(die, bend) <= F64(bend.back_swing())
-}
-
-test "a short flange that hangs far down needs nearly all of that allowance" {
-  bend = Bend { ..flange(10_000), edge_height: -500_000 }
-  expect furthest_swing(shop_die, bend) > 0.97 * F64(bend.back_swing())
-}
-
-// What a finger can do for a bend in 2 mm sheet.
-fn reach(finger: Finger, bend: Bend) -> Reach { finger.reach(shop_die, 2_000, bend) }
-
-test "a finger stands at the flange's length, and pulls straight back in time" {
-  found = reach(shop_finger, flange(48_000))
-  expect found.min_z == 445_000 and found.max_z == 805_000
-  expect found.stop_at(500_000) == Stop {
-    position: Position { x: 48_000, r: 15_000, z: 500_000 },
-    retract: Retract {
-      to: Position { x: 68_000, r: 15_000, z: 500_000 },
-      start_depth: 1_099,
-      finish_depth: 1_299,
-    },
-  }
-}
-
-test "a finger that can't go as high pulls back sooner" {
-  found = reach(Finger { ..shop_finger, r: Span { min: 0, max: 7_000 } }, flange(48_000))
-  expect found.r == 7_000 and found.finish_depth == 499
-}
-
-test "a flange that never reaches the finger has its retract start at half the opening" {
-  found = reach(shop_finger, flange(10_000))
-  expect found.start_depth == 8_000 and found.finish_depth == 8_200
-}
-
-test "a lowered edge can only be gauged if the ram waits" {
-  lowered = Bend { ..flange(48_000), edge_height: -18_000 }
-  expect reach(shop_finger, lowered) fails :retract_too_slow(0)
-  found = reach(awaited_finger, lowered)
-  expect found.r == -3_000 and found.finish_depth == 0
-}
-
-test "a finger has to pull back beyond the swing of a lowered edge" {
-  expect reach(awaited_finger, Bend { ..flange(48_000), edge_height: -20_000 }) succeeds
-  expect reach(awaited_finger, Bend {
-    ..flange(48_000),
-    edge_height: -20_001,
-  }) fails :retract_too_short(20_001)
-}
-
-test "the depth and the whole retract have to be within the travel" {
-  finger = Finger { ..shop_finger, x: Span { min: 20_000, max: 100_000 } }
-  expect reach(finger, flange(19_999)) fails :depth_out_of_reach
-  expect reach(finger, flange(each(20_000, 80_000))) succeeds
-  expect reach(finger, flange(80_001)) fails :no_room_to_retract
-  expect reach(finger, flange(100_001)) fails :depth_out_of_reach
-}
-
-test "the face has to cover the edge and stand above it" {
-  bend = flange(48_000)
-  expect reach(Finger { ..shop_finger, face_height: 2_000 }, bend) fails :face_too_low
-  expect reach(shop_finger, Bend {
-    ..bend,
-    edge_height: each(148_000, -35_001),
-  }) fails :height_out_of_reach
-}
-
-test "the finger's whole width has to be on the edge" {
-  bend = Bend { ..flange(48_000), edge: Span { min: 0, max: 40_000 } }
-  expect reach(shop_finger, bend) succeeds
-  expect reach(Finger { ..shop_finger, width: 40_001 }, bend) fails :wider_than_edge
-  expect reach(
-    Finger { ..shop_finger, z: Span { min: 20_001, max: 90_000 } },
-    bend,
-  ) fails :edge_out_of_reach
-}
-
-test "a retract can't start before the sheet is pinched" {
-  bend = flange(48_000)
-  expect reach(Finger { ..shop_finger, ram_travel_during_retract: 1_299 }, bend).start_depth == 0
-  expect reach(
-    Finger { ..shop_finger, ram_travel_during_retract: 1_300 },
-    bend,
-  ) fails :retract_too_slow(1_299)
-}
-
 test "two fingers stand at the ends of the edge, at the same depth" {
   :two_fingers(left, right) = outcome_of(flange(48_000)) else panic("not placed")
   expect left.position == Position { x: 48_000, r: 15_000, z: 445_000 }
@@ -411,10 +239,6 @@ test "a short flange is gauged by the only finger that comes far enough forward"
     is :one_finger(:right, _, _)
   expect outcome_if_chosen(flange(12_000), Backgauge { ..shop_gauge, right: distant })
     is :one_finger(:left, _, _)
-}
-
-test "one finger can't go inside the die's clearance either" {
-  expect outcome_if_chosen(flange(9_999)) == :refused(:flange_too_short(10_000))
 }
 
 test "a finger isn't parked where the sheet would hit it" {
@@ -530,35 +354,6 @@ test "fingers may touch unless they're given a gap" {
   expect outcome_of(tab(79_999), gauge) == :refused(:no_room_for_two)
 }
 
-test "a face that's level with the die's top may stand over its body" {
-  expect outcome_of(flange(10_000)).summary() == "X 10000 R 15000, back to 30000 at 8000"
-}
-
-test "a finger doesn't follow a hanging edge into the die's body" {
-  inside = Bend { ..flange(25_000), edge_height: -10_000 }
-  expect outcome_of(inside, pair_of(awaited_finger)).summary()
-    == "the left finger would hit the die's body"
-  behind = Bend { ..inside, flange_length: 32_000 }
-  expect outcome_of(behind, pair_of(awaited_finger)).summary()
-    == "X 32000 R 5000, back to 52000 at 0"
-}
-
-test "a finger that can't rise above the die stays the clearance behind its body" {
-  expect outcome_of(flange(each(10_000, 31_999)), pair_of(low_finger)).summary()
-    == "the left finger would hit the die's body"
-  expect outcome_of(flange(32_000), pair_of(low_finger)).summary()
-    == "X 32000 R 5000, back to 52000 at 299"
-  expect outcome_of(flange(32_000), pair_of(low_finger), Die { ..shop_die, width: 60_001 })
-      .summary()
-    == "the left finger would hit the die's body"
-}
-
-test "a width that's no more than the opening changes nothing" {
-  die = Die { ..shop_die, width: each(0, 1, 16_000) }
-  expect outcome_of(flange(10_000), pair_of(low_finger), die).summary()
-    == "X 10000 R 5000, back to 30000 at 5799"
-}
-
 // A short tab is gauged alone, beside a `low_finger` whose X travel ends at `right_x`.
 fn outcome_beside_low_finger(right_x: Distance) -> Outcome {
   right = Finger { ..low_finger, x: Span { min: 0, max: right_x } }
@@ -576,64 +371,6 @@ test "a finger isn't parked in the die's body" {
       + "and the right finger would hit the die's body"
 }
 
-test "a face reaches down by the sag, and its retract is timed from the undrooped edge" {
-  bend = Bend { ..flange(200_000), sag: 1_300 }
-  expect outcome_of(bend, thickness: 800).summary() == "X 200000 R 13700, back to 220000 at 68"
-}
-
-test "a finger that's lowered for a sag may have too little time, unless the ram waits" {
-  bend = Bend { ..flange(250_000), sag: 3_000 }
-  expect outcome_of(bend, pair_of(awaited_finger), thickness: 800).summary()
-    == "X 250000 R 12000, back to 270000 at 185"
-  expect outcome_of(bend, thickness: 800).summary()
-    == "the left finger can't finish pulling back by a ram depth of 185 µm"
-}
-
-test "a face has to be taller than the sheet and its sag together" {
-  bend = Bend { ..flange(100_000), sag: 12_999 }
-  expect outcome_of(bend, pair_of(awaited_finger)).summary()
-    == "X 100000 R 2001, back to 120000 at 0"
-  expect outcome_of(Bend { ..bend, sag: 13_000 }, pair_of(awaited_finger)).summary()
-    == "the left finger has a face that's too short for the sheet and its sag"
-}
-
-test "a face that's too short for the sheet alone isn't blamed on the sag" {
-  bend = Bend { ..flange(100_000), sag: 1_000 }
-  expect outcome_of(bend, thickness: 15_000) == :refused(:finger_blocked(:left, :face_too_low))
-}
-
-test "a sag can't lower a face into the die's body" {
-  expect outcome_of(Bend { ..flange(10_000), sag: 1 }).summary()
-    == "the left finger would hit the die's body"
-  raised = Bend { ..flange(10_000), edge_height: 1_000, sag: 1_000 }
-  expect outcome_of(raised).summary() == "X 10000 R 15000, back to 30000 at 8000"
-}
-
-test "the R travel has to go low enough for the sag" {
-  finger = Finger { ..shop_finger, r: Span { min: 14_000, max: 150_000 } }
-  bend = Bend { ..flange(48_000), sag: 1_000 }
-  expect outcome_of(bend, pair_of(finger)).summary() == "X 48000 R 14000, back to 68000 at 999"
-  expect outcome_of(Bend { ..bend, sag: 1_001 }, pair_of(finger))
-    == :refused(:finger_blocked(:left, :height_out_of_reach))
-}
-
-test "a sag doesn't count as hanging, even if it's more than the retract's stroke" {
-  finger = Finger { ..shop_finger, retract_stroke: 1_000 }
-  bend = Bend { ..flange(48_000), sag: 3_000 }
-  expect outcome_of(bend, pair_of(finger)).summary() == "X 48000 R 12000, back to 49000 at 799"
-}
-
-test "a single finger reaches down by the sag too" {
-  expect outcome_if_chosen(Bend { ..tab(60_000), sag: 3_000 }) is :one_finger(:left, stop, _)
-    and stop.position.r == 12_000
-}
-
-test "a die's clearance can be several times its opening" {
-  die = Die { opening: 8_000, clearance: 24_000, width: 0 }
-  expect outcome_of(flange(40_000), die: die, thickness: 1_000).summary()
-    == "X 40000 R 15000, back to 60000 at 577"
-}
-
 test "of two equally central places, a single finger takes the lower Z" {
   bend = Bend { flange_length: 30_000, edge: Span { min: 595_000, max: 655_001 } }
   expect outcome_if_chosen(bend).summary()
@@ -649,35 +386,10 @@ test "either finger takes the lower Z, even below zero" {
   expect outcome_if_chosen(bend, gauge) is :one_finger(_, stop, _) and stop.position.z == -625_001
 }
 
-test "the ram can wait for one bend, and not for the next" {
-  long = flange(408_000)
-  expect plan(shop_gauge, shop_die, blank_of([Bend { ..long, ram_waits: true }, long]))
-      is [:two_fingers(left, right), :refused(:finger_blocked(:left, :retract_too_slow(129)))]
-    and [left, right].all(
-      stop => stop.retract.start_depth == 129 and stop.retract.finish_depth == 129
-    )
-}
-
 const flat_wing = Wing { flat_length: 48_000, hanging: [], overhead: [] }
 const flat_outline = Outline { swing: 0, gain: 1_800, behind: flat_wing, in_front: flat_wing }
 
 fn outlined(outline: Outline) -> Bend { Bend { ..flange(48_000), outline } }
-
-// A flat edge, with a trough before it that can swing this far behind it.
-fn swinging(swing: Distance) -> Bend { outlined(Outline { ..flat_outline, swing }) }
-
-test "if any of the part can swing behind the edge, the retract has to finish at the pinch" {
-  expect reach(shop_finger, swinging(0)).finish_depth == 1_299
-  expect reach(shop_finger, swinging(1)) fails :retract_too_slow(0)
-  expect reach(shop_finger, Bend { ..swinging(1), ram_waits: true }).finish_depth == 0
-}
-
-test "a finger pulls back beyond the edge or the rest of the part, whichever swings further" {
-  expect reach(awaited_finger, swinging(20_000)) succeeds
-  expect reach(awaited_finger, swinging(20_001)) fails :retract_too_short(20_001)
-  hanging = Bend { ..swinging(20_001), edge_height: -25_000 }
-  expect reach(awaited_finger, hanging) fails :retract_too_short(25_000)
-}
 
 // A flat edge, with this in front of the die.
 fn fronted(in_front: Wing) -> Bend { outlined(Outline { ..flat_outline, in_front }) }

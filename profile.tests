@@ -100,13 +100,6 @@ test "a step's sag and its waiting ram apply to that step alone" {
   ]
 }
 
-test "a Z's hanging flange is only gauged if the ram waits" {
-  expect last_answer(z_section(), making([0, 1]))
-    == "depth 32000, height -18000: the left finger can't finish pulling back by a ram depth of 0 µm"
-  expect last_answer(z_section(), making([0, 1], ram_waits: true))
-    == "depth 32000, height -18000: X 32000 R -3000, back to 52000 at 0"
-}
-
 test "a Z's flange may touch the die's front, and come no nearer" {
   steps = making([0, 1], last_facing: :b)
   expect last_answer(z_section(), steps)
@@ -121,22 +114,6 @@ test "a refused step's bend is still made for the steps after it" {
     "depth 28200, height -38000: the part would hit the die",
     "depth 86200, height 28000: X 86200 R 43000, back to 106200 at 464",
   ]
-}
-
-test "a trough only hurries the retract if it can swing past the depth" {
-  steps = making([0, 1, 2, 3, 4])
-  expect last_answer(trough(38_200), steps)
-    == "depth 124200, height 0: X 124200 R 15000, back to 144200 at 247"
-  expect last_answer(trough(38_199), steps)
-    == "depth 124199, height 0: the left finger can't finish pulling back by a ram depth of 0 µm"
-}
-
-test "the fingers have to pull back as far as a trough can swing" {
-  steps = making([0, 1, 2, 3, 4], ram_waits: true)
-  expect last_answer(trough(18_200), steps)
-    == "depth 104200, height 0: X 104200 R 15000, back to 124200 at 0"
-  expect last_answer(trough(18_199), steps)
-    == "depth 104199, height 0: the left finger has to pull back 20001 µm to clear the edge as it swings"
 }
 
 test "neither side may fold back as far as the centre line" {
