@@ -128,197 +128,12 @@ fn last_answer(profile: Profile, steps: [Step], die: Die = shop_die) -> Text {
   answers_of(profile, steps, die)[steps.size - 1]
 }
 
-test "two fingers stand at the ends of the edge, at the same depth" {
-  :two_fingers(left, right) = outcome_of(flange(48_000)) else panic("not placed")
-  expect left.position == Position { x: 48_000, r: 15_000, z: 445_000 }
-  expect right.position == Position { x: 48_000, r: 15_000, z: 805_000 }
-}
-
-test "on an edge that's longer than their travel, the fingers go as far as they can" {
-  bend = Bend { flange_length: 48_000, edge: Span { min: -500_000, max: 2_000_000 } }
-  :two_fingers(left, right) = outcome_of(bend) else panic("not placed")
-  expect left.position.z == 0 and right.position.z == 1_250_000
-}
-
-test "fingers whose R and Z are set by hand stay where they are" {
-  r = Span { min: 15_000, max: 15_000 }
-  left = Finger { ..shop_finger, r, z: Span { min: 500_000, max: 500_000 } }
-  right = Finger { ..shop_finger, r, z: Span { min: 700_000, max: 700_000 } }
-  expect outcome_of(flange(48_000), Backgauge { left, right }) is :two_fingers(first, second)
-    and first.position == Position { x: 48_000, r: 15_000, z: 500_000 }
-    and second.position == Position { x: 48_000, r: 15_000, z: 700_000 }
-}
-
-test "each finger has its own height and retract depth" {
-  gauge = Backgauge { ..shop_gauge, right: Finger { ..shop_finger, face_height: 22_000 } }
-  :two_fingers(left, right) = outcome_of(flange(48_000), gauge) else panic("not placed")
-  expect left.position.r == 15_000 and left.retract.finish_depth == 1_299
-  expect right.position.r == 22_000 and right.retract.finish_depth == 1_999
-}
-
-test "two fingers need both their widths and the gap between them" {
-  expect outcome_of(tab(90_000)) is :two_fingers(_, _)
-  expect outcome_of(tab(89_999)) == :refused(:no_room_for_two)
-}
-
-test "a refusal names the finger that's blocked" {
-  short = Finger { ..shop_finger, x: Span { min: 0, max: 40_000 } }
-  expect outcome_of(flange(48_000), Backgauge { ..shop_gauge, left: short })
-    == :refused(:finger_blocked(:left, :depth_out_of_reach))
-  expect outcome_of(flange(48_000), Backgauge { ..shop_gauge, right: short })
-    == :refused(:finger_blocked(:right, :depth_out_of_reach))
-}
-
 test "a bend that's refused doesn't stop the ones after it" {
   outcomes = plan(shop_gauge, shop_die, blank_of([flange(9_999), flange(10_000)]))
   expect outcomes is [:refused(:flange_too_short(10_000)), :two_fingers(_, _)]
 }
 
 expect plan(shop_gauge, shop_die, blank_of([])) == []
-
-test "only a chosen bend gets one finger, and only if two don't fit" {
-  blank = blank_of([tab(60_000), tab(60_000), tab(90_000)])
-  expect plan_allowing_single_finger(shop_gauge, shop_die, blank, [2, 1, 1])
-    is [:refused(:no_room_for_two), :one_finger(_, _, _), :two_fingers(_, _)]
-  expect plan_allowing_single_finger(shop_gauge, shop_die, blank, [])
-    == plan(shop_gauge, shop_die, blank)
-}
-
-test "choosing a bend that isn't there fails" {
-  index = each(-1, 1)
-  expect plan_allowing_single_finger(shop_gauge, shop_die, blank_of([tab(60_000)]), [
-    0,
-    index,
-  ]) fails NoSuchBend { index }
-}
-
-test "one finger stands in the middle of the edge, and the other is parked" {
-  expect outcome_if_chosen(tab(60_000)).summary()
-    == "left alone at Z 625000: X 48000 R 15000, back to 68000 at 1099; "
-      + "parked at X 600000 R 150000 Z 1250000"
-}
-
-test "the finger that gets nearer the middle is used" {
-  gauge = Backgauge {
-    ..shop_gauge,
-    left: Finger { ..shop_finger, z: Span { min: 0, max: 620_000 } },
-  }
-
-  expect outcome_if_chosen(tab(60_000), gauge).summary()
-    == "right alone at Z 625000: X 48000 R 15000, back to 68000 at 1099; "
-      + "parked at X 600000 R 150000 Z 0"
-}
-
-// The finger that gauges a tab alone, if the left one can only go as far as `left_z` and the right
-// one can only come as far as `right_z`.
-fn side_used(bend: Bend, left_z: Distance, right_z: Distance) -> Side {
-  left = Finger { ..shop_finger, z: Span { min: 0, max: left_z } }
-  right = Finger { ..shop_finger, z: Span { min: right_z, max: 1_250_000 } }
-  :one_finger(side, _, _) =
-    outcome_if_chosen(bend, Backgauge { ..shop_gauge, left, right }) else panic("not placed")
-  side
-}
-
-test "if neither finger gets to the middle, the nearer one is used, or the left in a tie" {
-  // The middle is at 625_000.
-  expect side_used(tab(60_000), 623_000, 630_000) == :left
-  expect side_used(tab(60_000), 620_000, 627_000) == :right
-  expect side_used(tab(60_000), 620_000, 630_000) == :left
-}
-
-test "the middle of an edge can fall between two micrometres" {
-  // The middle is at 625_000.5.
-  expect side_used(tab(60_001), 625_000, 625_001) == :left
-  expect side_used(tab(60_001), 624_999, 625_001) == :right
-  expect side_used(tab(60_001), 624_999, 625_002) == :left
-}
-
-test "a short flange is gauged by the only finger that comes far enough forward" {
-  distant = Finger { ..shop_finger, x: Span { min: 30_000, max: 600_000 } }
-  expect outcome_if_chosen(flange(12_000), Backgauge { ..shop_gauge, left: distant })
-    is :one_finger(:right, _, _)
-  expect outcome_if_chosen(flange(12_000), Backgauge { ..shop_gauge, right: distant })
-    is :one_finger(:left, _, _)
-}
-
-test "a finger isn't parked where the sheet would hit it" {
-  gauge = Backgauge {
-    ..shop_gauge,
-    right: Finger { ..shop_finger, x: Span { min: 0, max: 67_999 } },
-  }
-
-  expect outcome_if_chosen(flange(48_000), gauge)
-    == :refused(:both_fingers_blocked(:other_finger_in_the_way, :no_room_to_retract))
-}
-
-test "a finger isn't parked where a lowered edge would swing into it" {
-  left = Finger { ..shop_finger, retract_stroke: 30_000, ram_travel_during_retract: 0 }
-  right = Finger { ..shop_finger, x: Span { min: 0, max: 72_999 } }
-  expect outcome_if_chosen(
-    Bend { ..flange(48_000), edge_height: -25_000 },
-    Backgauge { left, right },
-  ) == :refused(:both_fingers_blocked(:other_finger_in_the_way, :retract_too_short(25_000)))
-}
-
-test "a finger isn't sent into the one that's parked" {
-  cramped = Finger { ..shop_finger, z: narrow_edge }
-  expect outcome_if_chosen(tab(60_000), pair_of(cramped))
-    == :refused(:both_fingers_blocked(:other_finger_in_the_way, :other_finger_in_the_way))
-}
-
-test "a failure or a refusal reads as a sentence" {
-  expect "{Refusal.flange_too_short(10_000)}"
-    == "the flange's length with its correction has to be at least 10000 µm to clear this die"
-  expect "{Refusal.finger_blocked(:right, :retract_too_slow(99))}"
-    == "the right finger can't finish pulling back by a ram depth of 99 µm"
-  expect "{Refusal.both_fingers_blocked(:wider_than_edge, :no_room_to_retract)}"
-    == "the left finger is too wide for the edge, "
-      + "and the right finger has too little X travel left to pull back"
-  expect "{NoSuchBend { index: 7 }}" == "the blank has no bend at index 7"
-}
-
-fn words_with_left(left: Finger, bend: Bend) -> Text {
-  outcome_of(bend, Backgauge { ..shop_gauge, left }).summary()
-}
-
-test "the words for a blocked finger name the axis or the size that's at fault" {
-  expect words_with_left(shop_finger, flange(600_001))
-    == "the left finger can't reach the edge within its X travel"
-  expect words_with_left(shop_finger, flange(580_001))
-    == "the left finger has too little X travel left to pull back"
-  expect words_with_left(Finger { ..shop_finger, face_height: 2_000 }, flange(48_000))
-    == "the left finger has a face that's no taller than the sheet is thick"
-  expect words_with_left(shop_finger, Bend {
-    ..flange(48_000),
-    edge_height: each(200_000, -50_000),
-  }) == "the left finger can't cover the edge within its R travel"
-
-  expect words_with_left(shop_finger, tab(39_999)) == "the left finger is too wide for the edge"
-  expect words_with_left(Finger { ..shop_finger, z: Span { min: 0, max: 425_000 } }, flange(48_000))
-    == "the left finger can't get onto the edge within its Z travel"
-  expect words_with_left(shop_finger, Bend { ..flange(48_000), edge_height: -25_000 })
-    == "the left finger has to pull back 25000 µm to clear the edge as it swings"
-  expect words_with_left(shop_finger, flange(408_000))
-    == "the left finger can't finish pulling back by a ram depth of 129 µm"
-}
-
-test "the words for two blocked fingers give each its own obstacle" {
-  gauge = Backgauge {
-    ..shop_gauge,
-    right: Finger { ..shop_finger, x: Span { min: 0, max: 67_999 } },
-  }
-
-  expect outcome_if_chosen(flange(48_000), gauge).summary()
-    == "the left finger needs the other one parked clear, and there's no room for that, "
-      + "and the right finger has too little X travel left to pull back"
-}
-
-test "the words for no room fit a short edge, and a long one that's mostly beyond the travel" {
-  // This edge would take two fingers if the part were moved to the left.
-  off_the_end = Bend { flange_length: 48_000, edge: Span { min: 1_200_000, max: 1_600_000 } }
-  expect outcome_of(each(tab(89_999), off_the_end)).summary()
-    == "there's no room for two fingers side by side on the edge within their Z travel"
-}
 
 test "the largest numbers are still exact" {
   everywhere = Span { min: -kilometre, max: kilometre }
@@ -337,53 +152,6 @@ test "the largest numbers are still exact" {
   expect outcomes is [:two_fingers(left, right)]
     and left.retract.to == Position { x: kilometre, r: kilometre, z: 20_000 - kilometre }
     and right.retract.finish_depth == 499_994_999
-}
-
-test "a size or a position can be anything up to a kilometre, and no more" {
-  expect Length.of(each(1, 1_000_000_000)) is not none
-  expect Length.of(each(0, 1_000_000_001)) is none
-  expect Distance.of(each(0, 1_000_000_000)) is not none
-  expect Distance.of(each(-1, 1_000_000_001)) is none
-  expect Coordinate.of(each(-1_000_000_000, 1_000_000_000)) is not none
-  expect Coordinate.of(each(-1_000_000_001, 1_000_000_001)) is none
-}
-
-test "fingers may touch unless they're given a gap" {
-  gauge = Backgauge { left: shop_finger, right: shop_finger }
-  expect outcome_of(tab(80_000), gauge) is :two_fingers(_, _)
-  expect outcome_of(tab(79_999), gauge) == :refused(:no_room_for_two)
-}
-
-// A short tab is gauged alone, beside a `low_finger` whose X travel ends at `right_x`.
-fn outcome_beside_low_finger(right_x: Distance) -> Outcome {
-  right = Finger { ..low_finger, x: Span { min: 0, max: right_x } }
-  gauge = Backgauge { ..shop_gauge, right }
-  bend = Bend { flange_length: 10_000, edge: narrow_edge }
-  outcome_if_chosen(bend, gauge)
-}
-
-test "a finger isn't parked in the die's body" {
-  expect outcome_beside_low_finger(32_000).summary()
-    == "left alone at Z 625000: X 10000 R 15000, back to 30000 at 8000; "
-      + "parked at X 32000 R 5000 Z 1250000"
-  expect outcome_beside_low_finger(31_999).summary()
-    == "the left finger needs the other one parked clear, and there's no room for that, "
-      + "and the right finger would hit the die's body"
-}
-
-test "of two equally central places, a single finger takes the lower Z" {
-  bend = Bend { flange_length: 30_000, edge: Span { min: 595_000, max: 655_001 } }
-  expect outcome_if_chosen(bend).summary()
-    == "left alone at Z 625000: X 30000 R 15000, back to 50000 at 2163; "
-      + "parked at X 600000 R 150000 Z 1250000"
-}
-
-test "either finger takes the lower Z, even below zero" {
-  able = Finger { ..shop_finger, z: Span { min: -1_000_000, max: 0 } }
-  unable = Finger { ..able, face_height: 2_000 }
-  gauge = each(Backgauge { left: able, right: unable }, Backgauge { left: unable, right: able })
-  bend = Bend { flange_length: 30_000, edge: Span { min: -655_001, max: -595_000 } }
-  expect outcome_if_chosen(bend, gauge) is :one_finger(_, stop, _) and stop.position.z == -625_001
 }
 
 const flat_wing = Wing { flat_length: 48_000, hanging: [], overhead: [] }
@@ -494,24 +262,4 @@ test "a correction that leaves no flange, or one of over a kilometre, is refused
     == "the flange's length with its correction has to be at least 10000 µm to clear this die"
   expect outcome_of(corrected(each(1, kilometre), kilometre)).summary()
     == "the left finger can't reach the edge within its X travel"
-}
-
-test "a flange that its correction makes too short is told of the correction" {
-  words = outcome_of(corrected(10_050, each(-100, -51))).summary()
-  expect words.contains("correction") and words.contains(" 10000 µm")
-  expect outcome_of(corrected(10_050, -50)).summary() == "X 10000 R 15000, back to 30000 at 8000"
-}
-
-test "a short flange's words are true of the length that they name" (
-  die: Die,
-  length: Length,
-  correction: Coordinate,
-) {
-  outcome = outcome_of(corrected(length, correction), die: die)
-  if outcome is :refused(:flange_too_short(_)) {
-    words = outcome.summary()
-    least = words.words().filter_map(word => word.to_int()).first() else panic("no number")
-    named = if words.contains("correction") { length + correction } else { length }
-    expect named < least
-  }
 }

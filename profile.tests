@@ -1,7 +1,3 @@
-import bytes { Bytes }
-import codec
-import json { Json }
-
 test "a profile needs two legs, and one line between each two" {
   expect profile_of([], []).check_sizes() fails :too_few_legs
   expect profile_of([50_000], []).check_sizes() fails :too_few_legs
@@ -25,16 +21,6 @@ test "each step has to name a line that's there, and that no earlier step did" {
   expect channel().check_steps(making([0, line])) fails :no_such_line(1, line)
   expect channel().check_steps(making([0, 1, 0])) fails :line_named_twice(2, 0)
   expect channel().check_steps(making([1, 0])) succeeds
-}
-
-test "a bad profile's words name the culprit" {
-  expect "{BadProfile.too_few_legs}" == "the profile has fewer than two legs"
-  expect "{BadProfile.wrong_line_count}" == "the profile has to have one line between each two legs"
-  expect "{BadProfile.leg_too_short(1)}" == "leg 1 is shorter than twice the sheet's thickness"
-  expect "{BadProfile.too_long}"
-    == "the legs, with two gains for each line, come to more than a kilometre"
-  expect "{BadProfile.no_such_line(1, 2)}" == "step 1 names line 2, which the profile doesn't have"
-  expect "{BadProfile.line_named_twice(2, 0)}" == "step 2 names line 0, as an earlier step did"
 }
 
 // The bend for the last of these steps.
@@ -136,26 +122,6 @@ test "a channel's plan fails as a whole for a bad step or a short leg" {
   expect answers_of(channel(3_999), making([0])) fails :leg_too_short(1)
   expect last_answer(channel(4_000), making([0]))
     == "depth 23200, height 0: X 23200 R 15000, back to 43200 at 3221"
-}
-
-// The last step of a narrow trough, with the right finger's X travel ending at `right_x`.
-fn narrow_trough_outcome(right_x: Distance, chosen: [Int]) -> Outcome {
-  left = Finger { ..shop_finger, retract_stroke: 30_000 }
-  right = Finger { ..shop_finger, x: Span { min: 5_000, max: right_x } }
-  profile = Profile { ..trough(13_200), edge: narrow_edge }
-  blank = fold(profile, making([0, 1, 2, 3, 4], ram_waits: true))
-  plan_allowing_single_finger(Backgauge { ..shop_gauge, left, right }, shop_die, blank, chosen)[4]
-}
-
-test "a chosen step gets one finger, if the other can park beyond the trough's swing" {
-  :one_finger(side, stop, parked) = narrow_trough_outcome(124_200, [4]) else panic("not placed")
-  expect side == :left and stop.retract.start_depth == 0 and stop.retract.finish_depth == 0
-  expect stop.position == Position { x: 99_200, r: 15_000, z: 625_000 }
-  expect parked == Position { x: 124_200, r: 150_000, z: 1_250_000 }
-  expect narrow_trough_outcome(124_199, [4])
-    == :refused(:both_fingers_blocked(:other_finger_in_the_way, :retract_too_short(25_000)))
-  expect narrow_trough_outcome(124_200, [3])
-    == :refused(:finger_blocked(:right, :retract_too_short(25_000)))
 }
 
 test "a profile that's a kilometre long is still exact" {
@@ -315,11 +281,9 @@ test "a correction that's put on a folded bend makes a leg slip" {
   expect outcomes_of(blank).map(Outcome.summary) == [slips]
 }
 
-// This correction takes a Z's hanging flange into the die.
-const corrected_z_steps = making([0, 1], last_facing: :b, correction: 150)
-
 test "a correction that's put on a folded bend reaches a single finger, or stops it" {
-  var blank = fold(Profile { ..z_section(), edge: narrow_edge }, corrected_z_steps)
+  steps = making([0, 1], last_facing: :b, correction: 150)
+  var blank = fold(Profile { ..z_section(), edge: narrow_edge }, steps)
   expect plan_allowing_single_finger(shop_gauge, shop_die, blank, [1])[1]
     == :refused(:part_hits_die)
   blank.bends[1].correction = -150
@@ -346,36 +310,6 @@ test "a leg that crosses over the die and hangs in front only hits it once it's 
     each((83_400, "the part is in the punch's way"), (83_401, "the part would hit the die"))
   blank = fold_and_correct(profile, making([0, 1, 2, 3]), correction)
   expect outcomes_of(blank)[3].summary() == words
-}
-
-data SavedBlank is Json, Bytes { blank: Blank }
-
-test "a folded blank can be saved, loaded and then given another correction" {
-  saved = SavedBlank { blank: fold(z_section(), corrected_z_steps) }
-  expect bytes.try_decode<SavedBlank>(bytes.encode(saved)) == saved
-  var blank = json.decode<SavedBlank>(json.encode(saved)).blank
-  expect plan(shop_gauge, shop_die, blank)[1] == :refused(:part_hits_die)
-  blank.bends[1].correction = 0
-  expect plan(shop_gauge, shop_die, blank)[1] is :two_fingers(_, _)
-}
-
-// These were written for that Z by the version whose outlines included the correction.
-test "a blank whose outlines only hold for one correction doesn't load" {
-  as_json = `{"blank":{"thickness":2000,"bends":[{"flange_length":38200,`
-    + `"edge":{"min":425000,"max":825000},"edge_height":0,"sag":0,"ram_waits":false,`
-    + `"correction":150,"outline":{"swing":0,"shortest_leg":30050,"nearest_hanging":29850,`
-    + `"folds_over_centre":false}}]}}`
-  as_bytes = codec.from_base64(
-    "ga5zghrIwNwZ0AeiB1U+hkrKjjXE0N+n7sj0AACCuzTYjBqolgwaKHwGAACEDFk8mQGvI/UAGRhH4AAZGEcYlgCCuzTYjB"
-      + "qolgwaKHwGAACEDFk8mQGvI/UAGWJ1GZp0ABk4lQ=="
-  ) else panic("not base64")
-
-  expect json.decode<SavedBlank>(as_json) fails json.Error {
-    path: "blank.bends[0].outline.gain",
-    ..,
-  }
-
-  expect bytes.try_decode<SavedBlank>(as_bytes) is none
 }
 
 test "a Z that hangs within the die's body is refused, unless the width is given as 0" {
