@@ -135,6 +135,47 @@ test "a bend that's refused doesn't stop the ones after it" {
 
 expect plan(shop_gauge, shop_die, blank_of([])) == []
 
+test "a hat is bent from both ends, and its last two edges hang" {
+  hat = profile_of([18_200, 36_400, 96_400, 36_400, 18_200], [:down, :up, :up, :down])
+  steps = [
+    Step { line: 0, facing: :a },
+    Step { line: 3, facing: :b },
+    Step { line: 1, facing: :a, ram_waits: true },
+    Step { line: 2, facing: :b, ram_waits: true },
+  ]
+
+  expect answers_of(hat, steps) == [
+    "depth 18200, height 0: X 18200 R 15000, back to 38200 at 4898",
+    "depth 18200, height 0: X 18200 R 15000, back to 38200 at 4898",
+    "depth 38200, height -18000: X 38200 R -3000, back to 58200 at 0",
+    "depth 38200, height -18000: X 38200 R -3000, back to 58200 at 0",
+  ]
+}
+
+test "a step can have a sag, a correction and a waiting ram all at once" {
+  steps = making([0, 1], sag: 2_000, ram_waits: true, correction: -120)
+  expect last_answer(channel(196_400), steps)
+    == "depth 198200, height 0: X 198080 R 13000, back to 218080 at 231"
+  expect plan_profile(shop_gauge, shop_die, channel(196_400), steps)[1].outcome
+      is :two_fingers(left, right)
+    and left.retract.finish_depth == 231
+    and right.retract.finish_depth == 231
+}
+
+test "on a narrow channel, only the chosen step is gauged, by the finger that reaches its middle" {
+  left = Finger { ..shop_finger, z: Span { min: 0, max: 615_000 } }
+  gauge = Backgauge { ..shop_gauge, left }
+  steps = making([0, 1], sag: 1_000, correction: 40)
+  blank = fold(Profile { ..channel(), edge: narrow_edge }, steps)
+  outcomes = plan_allowing_single_finger(gauge, shop_die, blank, [1])
+  expect outcomes[0] == :refused(:no_room_for_two)
+  expect outcomes[1].summary()
+    == "right alone at Z 625000: X 98240 R 14000, back to 118240 at 331; "
+      + "parked at X 600000 R 150000 Z 0"
+  expect plan_allowing_single_finger(gauge, shop_die, blank, [2]) fails NoSuchBend { index: 2 }
+  expect "{NoSuchBend { index: 2 }}" == "the blank has no bend at index 2"
+}
+
 test "the largest numbers are still exact" {
   everywhere = Span { min: -kilometre, max: kilometre }
   giant = Finger {

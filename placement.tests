@@ -10,6 +10,15 @@ test "on an edge that's longer than their travel, the fingers go as far as they 
   expect left.position.z == 0 and right.position.z == 1_250_000
 }
 
+test "on an edge that runs far past their travel, both fingers may stand at one end" {
+  bend = Bend { flange_length: 50_000, edge: Span { min: 1_180_000, max: 3_180_000 } }
+  :two_fingers(left, right) = outcome_of(bend) else panic("not placed")
+  expect left.position.z == 1_200_000 and right.position.z == 1_250_000
+  for stop in [left, right] {
+    expect stop.summary() == "X 50000 R 15000, back to 70000 at 1038"
+  }
+}
+
 test "fingers whose R and Z are set by hand stay where they are" {
   r = Span { min: 15_000, max: 15_000 }
   left = Finger { ..shop_finger, r, z: Span { min: 500_000, max: 500_000 } }

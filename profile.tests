@@ -94,6 +94,14 @@ test "a Z's flange may touch the die's front, and come no nearer" {
     == "depth 38200, height 0: the part would hit the die"
 }
 
+test "a hanging leg only has to clear a narrow die before the ram moves" {
+  gauged = "X 38200 R 15000, back to 58200 at 1521"
+  (width, expected) =
+    each((20_000, gauged), (22_000, gauged), (22_001, "the part would hit the die"))
+  expect last_answer(z_section(11_200), making([0, 1], last_facing: :b), Die { ..shop_die, width })
+    == "depth 38200, height 0: {expected}"
+}
+
 test "a refused step's bend is still made for the steps after it" {
   profile = profile_of([38_200, 26_400, 46_400, 23_200], [:down, :up, :up])
   expect answers_of(profile, making([0, 1, 2]))[1..] == [
@@ -238,6 +246,21 @@ test "however large the gain, the flat leg has to reach past the shoulder" {
     == "depth 50000, height 0: X 50000 R 15000, back to 70000 at 1038"
   expect last_answer(l_section(8_000, gain: 4_000), making([0]))
     == "depth 50000, height 0: {too_short}"
+}
+
+test "the least leg is rounded up, if 71% of the opening isn't a whole number" {
+  die = Die { ..shop_die, opening: 16_001 }
+  expect last_answer(l_section(9_560), making([0]), die) == "depth 50000, height 0: {slips}"
+  expect last_answer(l_section(9_561), making([0]), die)
+    == "depth 50000, height 0: X 50000 R 15000, back to 70000 at 1038"
+}
+
+test "a leg that stays on the shoulder can still be too short for the fingers to clear the die" {
+  expect last_answer(profile_of([9_560, 50_000], [:up]), making([0]))
+    == "depth 9560, height 0: "
+      + "the flange's length with its correction has to be at least 10000 µm to clear this die"
+  expect last_answer(profile_of([10_000, 50_000], [:up]), making([0]))
+    == "depth 10000, height 0: X 10000 R 15000, back to 30000 at 8000"
 }
 
 test "a leg that ends at a made bend still only counts one gain" {
