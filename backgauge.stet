@@ -10,6 +10,7 @@ import ./validity { are_valid_steps, has_valid_sizes, is_named, is_true_fault }
 part setup
 part profile
 part folding
+part outline
 part flange
 part finger
 part placement

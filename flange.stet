@@ -10,10 +10,6 @@ pub fn Die.shortest_flange(self) -> Int {
   max(@opening.ceil_div(2) + @clearance, @opening / 2 + 1)
 }
 
-// The least outside length that's still on the shoulder once the bend is square. The leg then lies
-// at 45 degrees, so that's the opening over √2, which is rounded up to 71%.
-fn Die.shortest_square_leg(self) -> Int { (71 * @opening).ceil_div(100) }
-
 // The X of the edge, once the sheet has been pushed up to the fingers.
 fn Bend.gauged_depth(self) -> Int { @flange_length + @correction }
 
@@ -26,32 +22,6 @@ fn Bend.misfit(self, die: Die) -> Refusal? {
   shortest = die.shortest_flange()
   if @gauged_depth() < shortest { :flange_too_short(shortest) } else { none }
 }
-
-// The sheet is pushed up to the fingers, so the correction moves all of it toward the back.
-fn Outline.misfit(self, die: Die, correction: Coordinate) -> Refusal? {
-  shortest_leg = min(@behind.flat_length + correction, @in_front.flat_length - correction)
-  if 2 * shortest_leg <= die.opening { return :leg_too_short_to_rest }
-  if @behind.hits_die(die, correction) or @in_front.hits_die(die, -correction) {
-    return :part_hits_die
-  }
-
-  if @behind.folds_over_centre(correction) or @in_front.folds_over_centre(-correction) {
-    return :part_in_punch_way
-  }
-
-  if shortest_leg + @gain < die.shortest_square_leg() { :leg_slips_into_die } else { none }
-}
-
-// In these two, the bend's line lies `shift` beyond the die's centre line, toward the wing's end.
-fn Wing.hits_die(self, die: Die, shift: Coordinate) -> Bool {
-  @hanging.any(span => 2 * span.distance_to(-shift) < max(die.width, die.opening))
-}
-
-fn Wing.folds_over_centre(self, shift: Coordinate) -> Bool {
-  @overhead.any(span => span.distance_to(-shift) == 0)
-}
-
-fn Span.distance_to(self, x: Coordinate) -> Int { max(max(@min - x, x - @max), 0) }
 
 // The deepest that the ram can go with the flange's edge still below `height`.
 //

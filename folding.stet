@@ -17,88 +17,6 @@ spec fn Profile.can_fold(self, made: [Bool], line: Size) -> Bool {
   has_valid_sizes(self) and made.size == @lines.size and 0 <= line < made.size and not made[line]
 }
 
-// A caller can change the bend's correction, so nothing else in the bend may depend on it.
-fn Profile.bend_for(self, made: [Bool], step: Step) -> Bend {
-  proved require @can_fold(made, step.line)
-
-  claim shape.is_bend_for(self, made, step, result)
-
-  front_end: End = if step.facing is :a { :b } else { :a }
-  behind = @fold_side(made, step.line, step.facing)
-  in_front = @fold_side(made, step.line, front_end)
-  flat_behind = @flat_stretch(made, step.line, step.facing)
-  flat_in_front = @flat_stretch(made, step.line, front_end)
-
-  gauged = behind.max_by(leg => (leg.max_x, -leg.min_r)) else never
-  furthest_swing = behind.map(leg => leg.max_x + max(-leg.min_r, 0)).max() else never
-  outline = Outline {
-    swing: furthest_swing - gauged.max_x,
-    gain: @gain,
-    behind: wing_of(behind, flat_behind),
-    in_front: wing_of(in_front, flat_in_front),
-  }
-
-  spec back = shape.half_behind(self, made, step)
-  spec front = shape.half_in_front(self, made, step)
-  proof side_moves(behind, flat_behind, back)
-  proof side_moves(in_front, flat_in_front, front)
-  proof gauged_point_is_found(behind, back, gauged)
-  proof furthest_swing_is_found(behind, back, furthest_swing)
-  proof wing_is_found(behind, flat_behind, back, outline.behind)
-
-  // The wing in front is right for the same reasons.
-  proof wing_is_found(in_front, flat_in_front, front, outline.in_front)
-
-  Bend {
-    flange_length: gauged.max_x,
-    edge: @edge,
-    edge_height: gauged.min_r,
-    sag: step.sag,
-    ram_waits: step.ram_waits,
-    correction: step.correction,
-    outline,
-  }
-}
-
-fn wing_of(side: [Rectangle], flat: Stretch) -> Wing {
-  proved require flat.leg_count <= side.size and every leg in side { leg.is_within(kilometre) }
-
-  claim is_wing_for(side, flat, result)
-
-  // The flat stretch lies across the centre line, and doesn't count as folding back to it.
-  Wing {
-    flat_length: flat.length,
-    hanging: spans_of(side.filter(leg => leg.min_r < 0), flat.length),
-    overhead: spans_of(side[flat.leg_count..].filter(leg => leg.max_r > 0), flat.length),
-  }
-}
-
-// Where these legs lie along X. Each is joined to the one before, unless the die could be between
-// them. With a span for every leg, a blank's size would grow with the legs times the steps.
-fn spans_of(legs: [Rectangle], flat_length: Length) -> List<Span> {
-  proved require every leg in legs { leg.is_within(kilometre) }
-
-  claim are_spans_of(legs, flat_length, result)
-
-  var spans = List<Span>()
-  for leg in legs {
-    span = Span { min: leg.min_x, max: leg.max_x }
-    if edit spans.last() is some(last) and not has_gap_before(flat_length, last, span) {
-      last = Span { min: min(last.min, span.min), max: max(last.max, span.max) }
-    } else {
-      spans.push(span)
-    }
-  }
-
-  spans
-}
-
-// Whether there's a gap between the two spans, which begins before `x`.
-fn has_gap_before(x: Length, one: Span, other: Span) -> Bool {
-  gap_start = min(one.max, other.max)
-  gap_start < max(one.min, other.min) and gap_start < x
-}
-
 // From `line` toward `end`, as far as the next made bend or the end itself.
 fn Profile.flat_stretch(self, made: [Bool], line: Size, end: End) -> Stretch {
   proved require @can_fold(made, line)

@@ -60,30 +60,8 @@ pub data Bend {
   // How much further back than `flange_length` the fingers gauge. The sheet is pushed up to them,
   // so a positive correction makes the flange longer.
   correction: Coordinate = 0,
-  // If this is left out, only the edge is followed.
+  // The rest of the part, which `fold` fills in. If it's left out, only the edge is followed.
   outline: Outline? = none,
-}
-
-// What matters about the rest of the part, as it lies for one bend. `fold` works it out. It's
-// measured from the bend's line and not from the die, so it holds for any correction.
-pub data Outline {
-  // How far behind the edge any point on the fingers' side can swing.
-  swing: Distance,
-  // The profile's.
-  gain: Distance,
-  behind: Wing,
-  in_front: Wing,
-}
-
-// The sheet from a bend's line to one end, with X counted from the line toward that end. A span may
-// run across a gap that's beyond the flat length, since the die is never there.
-pub data Wing {
-  // To the next made bend, or the end.
-  flat_length: Length,
-  // Where the sheet is below the die's top.
-  hanging: List<Span>,
-  // Where it's above the die's top, apart from the flat length.
-  overhead: List<Span>,
 }
 
 // A flat blank, with its bends in the order that they're made.
