@@ -4,7 +4,7 @@ pub module
 
 must not panic
 
-import ./shape { Half, Start }
+import ./shape { ExactWing, Start }
 import ./validity { are_valid_steps, has_valid_sizes, is_named, is_true_fault }
 
 part setup

@@ -1,9 +1,10 @@
-// Folds a profile's earlier bends, to find how the part lies on the die for a step.
+// Folds a profile's earlier bends, to find where each leg lies for a step. It folds one wing at a
+// time, which is the sheet from the step's line to one end.
 
 part of backgauge
 
-// One leg, in cross-section. X counts from the step's line toward the side that the leg is on, so
-// the two sides are folded alike.
+// One leg, in cross-section. X counts from the step's line toward the end of the leg's own wing, so
+// the two wings are folded alike.
 type Rectangle { min_x: Coordinate, max_x: Coordinate, min_r: Coordinate, max_r: Coordinate }
 
 // The legs from a step's line to the next made bend or the end, which all lie flat on the die.
@@ -21,15 +22,15 @@ spec fn Profile.can_fold(self, made: [Bool], line: Size) -> Bool {
 fn Profile.flat_stretch(self, made: [Bool], line: Size, end: End) -> Stretch {
   proved require @can_fold(made, line)
 
-  spec half = Half { profile: self, made, line, end, shift: 0 }
+  spec wing = ExactWing { profile: self, made, line, end, shift: 0 }
 
-  claim result.length == shape.flat_run(half, 0)
-  claim are_flat_legs(half, result.leg_count)
+  claim result.length == shape.flat_run(wing, 0)
+  claim are_flat_legs(wing, result.leg_count)
 
   var length = 0
   for n in 0..@leg_count(line, end) {
     invariant length == first_legs(self, line, end, n).sum()
-    invariant length + shape.flat_run(half, n) == shape.flat_run(half, 0)
+    invariant length + shape.flat_run(wing, n) == shape.flat_run(wing, 0)
 
     (near_line, leg) = line_and_leg(line, end, n)
     if made[near_line] { return Stretch { leg_count: n, length } }
@@ -40,20 +41,20 @@ fn Profile.flat_stretch(self, made: [Bool], line: Size, end: End) -> Stretch {
 }
 
 // The legs from `line` to `end`, in that order, with the sheet turned so that `line` folds upward.
-fn Profile.fold_side(self, made: [Bool], line: Size, end: End) -> List<Rectangle> {
+fn Profile.fold_wing(self, made: [Bool], line: Size, end: End) -> List<Rectangle> {
   proved require @can_fold(made, line)
 
-  spec half = Half { profile: self, made, line, end, shift: 0 }
+  spec wing = ExactWing { profile: self, made, line, end, shift: 0 }
 
-  claim are_legs(result, half)
+  claim are_legs(result, wing)
   claim result[0].max_x > 0
 
-  var side = List<Rectangle>(), heading = Heading.outward
+  var folded = List<Rectangle>(), heading = Heading.outward
   var last = Rectangle { min_x: 0, max_x: 0, min_r: 0, max_r: @thickness }
   for n in 0..@leg_count(line, end) {
-    invariant side.size == n
+    invariant folded.size == n
     invariant if n > 0 {
-      last.is_leg(half, n - 1) and Int(heading) == shape.start_of(half, n - 1).turns
+      last.is_leg(wing, n - 1) and Int(heading) == shape.start_of(wing, n - 1).turns
     } else {
       heading is :outward and last == Rectangle { min_x: 0, max_x: 0, min_r: 0, max_r: @thickness }
     }
@@ -66,7 +67,7 @@ fn Profile.fold_side(self, made: [Bool], line: Size, end: End) -> List<Rectangle
       last.max_x - last.min_x >= @thickness and last.max_r - last.min_r >= @thickness
     }
 
-    invariant every i, placed in side { placed.is_leg(half, i) and placed.is_within(kilometre) }
+    invariant every i, placed in folded { placed.is_leg(wing, i) and placed.is_within(kilometre) }
 
     proof first_legs_are_limited(self, line, end, n + 1)
     (near_line, leg) = line_and_leg(line, end, n)
@@ -75,10 +76,10 @@ fn Profile.fold_side(self, made: [Bool], line: Size, end: End) -> List<Rectangle
     joint = last.tip(heading, if made[near_line] { @thickness } else { 0 })
     if made[near_line] { heading = turned(heading, @lines[near_line] == @lines[line]) }
     last = joint.extended(heading, @outside_length(made, leg))
-    side.push(last)
+    folded.push(last)
   }
 
-  side
+  folded
 }
 
 fn Profile.leg_count(self, line: Size, end: End) -> Int {

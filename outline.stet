@@ -40,8 +40,8 @@ fn Profile.bend_for(self, made: [Bool], step: Step) -> Bend {
   claim shape.is_bend_for(self, made, step, result)
 
   front_end: End = if step.facing is :a { :b } else { :a }
-  behind = @fold_side(made, step.line, step.facing)
-  in_front = @fold_side(made, step.line, front_end)
+  behind = @fold_wing(made, step.line, step.facing)
+  in_front = @fold_wing(made, step.line, front_end)
   flat_behind = @flat_stretch(made, step.line, step.facing)
   flat_in_front = @flat_stretch(made, step.line, front_end)
 
@@ -54,10 +54,10 @@ fn Profile.bend_for(self, made: [Bool], step: Step) -> Bend {
     in_front: wing_of(in_front, flat_in_front),
   }
 
-  spec back = shape.half_behind(self, made, step)
-  spec front = shape.half_in_front(self, made, step)
-  proof side_moves(behind, flat_behind, back)
-  proof side_moves(in_front, flat_in_front, front)
+  spec back = shape.wing_behind(self, made, step)
+  spec front = shape.wing_in_front(self, made, step)
+  proof wing_moves(behind, flat_behind, back)
+  proof wing_moves(in_front, flat_in_front, front)
   proof gauged_point_is_found(behind, back, gauged)
   proof furthest_swing_is_found(behind, back, furthest_swing)
   proof wing_is_found(behind, flat_behind, back, outline.behind)

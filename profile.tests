@@ -44,7 +44,7 @@ test "the sheet is turned over for a line that folds down" {
   expect depth_and_height(profile_of(legs, [other, same]), making([0, 1])) == (32_000, -18_000)
 }
 
-test "the outline covers the side in front of the die, but the swing doesn't" {
+test "the outline covers the wing in front of the die, but the swing doesn't" {
   expect last_bend(z_section(), making([0, 1], last_facing: :b)).outline == Outline {
     swing: 0,
     gain: 1_800,
@@ -110,7 +110,7 @@ test "a refused step's bend is still made for the steps after it" {
   ]
 }
 
-test "neither side may fold back as far as the centre line" {
+test "neither wing may fold back as far as the centre line" {
   expect last_answer(box_section(36_399), making([0, 1, 2]))
     == "depth 38200, height 0: X 38200 R 15000, back to 58200 at 1521"
   expect last_answer(box_section(36_400), making([0, 1, 2]))

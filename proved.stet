@@ -5,7 +5,7 @@ import ./backgauge {
   Backgauge, Bend, Blank, Coordinate, Die, Direction, Distance, End, Finger, Length, Outcome,
   Outline, Position, Profile, Span, Step, StepAnswer, Stop, Wing,
 }
-import ./shape { Half }
+import ./shape { ExactWing }
 import ./validity
 import ./tipping { Pose, edge_is_in_front, edge_is_under, edge_x, is_air_bend, ram_is_no_deeper }
 
@@ -129,11 +129,11 @@ pub fn plan_with_single_fingers_does_no_harm(
 
 // Past the legs that lie flat, the sheet stays on its own side of the punch, and none of it is in
 // the die.
-spec fn lies_clear(die: Die, half: Half) -> Bool {
-  every n in 0..shape.leg_count(half) {
+spec fn lies_clear(die: Die, wing: ExactWing) -> Bool {
+  every n in 0..shape.leg_count(wing) {
     every x: Int, r: Int {
-      if shape.is_in_leg(half, n, x, r) {
-        (x > 0 or shape.is_flat(half, n)) and (r >= 0 or 2 * x >= max(die.width, die.opening))
+      if shape.is_in_leg(wing, n, x, r) {
+        (x > 0 or shape.is_flat(wing, n)) and (r >= 0 or 2 * x >= max(die.width, die.opening))
       }
     }
   }
@@ -141,26 +141,26 @@ spec fn lies_clear(die: Die, half: Half) -> Bool {
 
 // Once the bend is square, the leg lies at 45 degrees, so its outside has to run for the opening
 // over √2 to get from the middle of the die to the shoulder.
-spec fn stays_on_shoulder(die: Die, half: Half) -> Bool {
-  outside = half.shift + shape.flat_run(half, 0) + half.profile.gain
+spec fn stays_on_shoulder(die: Die, wing: ExactWing) -> Bool {
+  outside = wing.shift + shape.flat_run(wing, 0) + wing.profile.gain
   outside > 0 and 2 * outside * outside >= die.opening * die.opening
 }
 
 // No point of the sheet can swing past a finger that waits here.
-spec fn is_beyond_sheet(half: Half, at: Position) -> Bool {
+spec fn is_beyond_sheet(wing: ExactWing, at: Position) -> Bool {
   every x: Int, r: Int {
-    if shape.is_sheet(half, x, r) { x <= at.x and x - r <= at.x }
+    if shape.is_sheet(wing, x, r) { x <= at.x and x - r <= at.x }
   }
 }
 
 // The sheet is pushed in against the finger, and only swings past there once the finger has gone.
-spec fn escapes_sheet(half: Half, stop: Stop) -> Bool {
-  (any r: Int { shape.is_sheet(half, stop.position.x, r) })
+spec fn escapes_sheet(wing: ExactWing, stop: Stop) -> Bool {
+  (any r: Int { shape.is_sheet(wing, stop.position.x, r) })
     and (every x: Int, r: Int {
-      if shape.is_sheet(half, x, r) { x <= stop.position.x }
+      if shape.is_sheet(wing, x, r) { x <= stop.position.x }
     })
-    and (stop.retract.finish_depth == 0 or is_beyond_sheet(half, stop.position))
-    and is_beyond_sheet(half, stop.retract.to)
+    and (stop.retract.finish_depth == 0 or is_beyond_sheet(wing, stop.position))
+    and is_beyond_sheet(wing, stop.retract.to)
 }
 
 spec fn is_harmless_step(
@@ -172,8 +172,8 @@ spec fn is_harmless_step(
 ) -> Bool {
   opaque
 
-  behind = shape.half_behind(profile, made, step)
-  in_front = shape.half_in_front(profile, made, step)
+  behind = shape.wing_behind(profile, made, step)
+  in_front = shape.wing_in_front(profile, made, step)
   fits = lies_clear(die, behind)
     and lies_clear(die, in_front)
     and stays_on_shoulder(die, behind)

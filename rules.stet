@@ -30,7 +30,7 @@ spec fn is_safe_stop(finger: Finger, die: Die, thickness: Int, bend: Bend, stop:
     and edge_is_below(die, thickness, bend, stop.retract.finish_depth, stop.position.r)
 }
 
-// The flat length from the centre line to the next made bend or the end, on the shorter side.
+// The flat length from the centre line to the next made bend or the end, on the shorter wing.
 spec fn shortest_leg(outline: Outline, correction: Int) -> Int {
   min(outline.behind.flat_length + correction, outline.in_front.flat_length - correction)
 }

@@ -1,21 +1,22 @@
 // Which points the sheet covers as it lies for a step, and what a step's bend has to say about
-// them. Only the claims use these, and they call nothing that folding.stet does.
+// them. Only the claims use these, and they call nothing that the planner does.
 
 import ./backgauge { Bend, End, Length, Profile, Span, Step, Wing }
 import ./validity { is_named }
 
-// The sheet from a step's line to one end. Its legs are counted from the line, and its X is from
-// the die's centre line toward that end. The step's line is at an X of `shift`.
-pub spec data Half { profile: Profile, made: [Bool], line: Int, end: End, shift: Int }
+// A wing, which is the sheet from a step's line to one end. This gives every point of it, where an
+// outline's `Wing` only sums it up. Its legs are counted from the line, and its X is from the die's
+// centre line toward that end. The step's line is at an X of `shift`.
+pub spec data ExactWing { profile: Profile, made: [Bool], line: Int, end: End, shift: Int }
 
 // A correction takes the step's line toward the fingers, and so away from the front.
-pub spec fn half_behind(profile: Profile, made: [Bool], step: Step) -> Half {
-  Half { profile, made, line: step.line, end: step.facing, shift: step.correction }
+pub spec fn wing_behind(profile: Profile, made: [Bool], step: Step) -> ExactWing {
+  ExactWing { profile, made, line: step.line, end: step.facing, shift: step.correction }
 }
 
-pub spec fn half_in_front(profile: Profile, made: [Bool], step: Step) -> Half {
+pub spec fn wing_in_front(profile: Profile, made: [Bool], step: Step) -> ExactWing {
   end: End = if step.facing is :a { :b } else { :a }
-  Half { profile, made, line: step.line, end, shift: -step.correction }
+  ExactWing { profile, made, line: step.line, end, shift: -step.correction }
 }
 
 // Which lines these steps make.
@@ -23,55 +24,57 @@ pub spec fn made_by(profile: Profile, steps: [Step]) -> [Bool] {
   range_list(0, profile.lines.size).map(line => is_named(steps, line))
 }
 
-pub spec fn leg_count(half: Half) -> Int {
-  if half.end is :a { half.line + 1 } else { half.profile.legs.size - half.line - 1 }
+pub spec fn leg_count(wing: ExactWing) -> Int {
+  if wing.end is :a { wing.line + 1 } else { wing.profile.legs.size - wing.line - 1 }
 }
 
 // The line that leg `n` starts at.
-spec fn line_before(half: Half, n: Int) -> Int {
-  if half.end is :a { half.line - n } else { half.line + n }
+spec fn line_before(wing: ExactWing, n: Int) -> Int {
+  if wing.end is :a { wing.line - n } else { wing.line + n }
 }
 
-spec fn is_bent_before(half: Half, n: Int) -> Bool { half.made.get(line_before(half, n)) == true }
+spec fn is_bent_before(wing: ExactWing, n: Int) -> Bool {
+  wing.made.get(line_before(wing, n)) == true
+}
 
 // No made bend comes between the step's line and leg `n`, so it lies on the die.
-pub spec fn is_flat(half: Half, n: Int) -> Bool {
-  every k in 0..=n { not is_bent_before(half, k) }
+pub spec fn is_flat(wing: ExactWing, n: Int) -> Bool {
+  every k in 0..=n { not is_bent_before(wing, k) }
 }
 
-spec fn flat_length(half: Half, n: Int) -> Int {
-  half.profile.legs.get(if half.end is :a { half.line - n } else { half.line + 1 + n }) else 0
+spec fn flat_length(wing: ExactWing, n: Int) -> Int {
+  wing.profile.legs.get(if wing.end is :a { wing.line - n } else { wing.line + 1 + n }) else 0
 }
 
-pub spec fn outside_length(half: Half, n: Int) -> Int {
-  flat_length(half, n)
-    + (if is_bent_before(half, n) { half.profile.gain } else { 0 })
-    + (if is_bent_before(half, n + 1) { half.profile.gain } else { 0 })
+pub spec fn outside_length(wing: ExactWing, n: Int) -> Int {
+  flat_length(wing, n)
+    + (if is_bent_before(wing, n) { wing.profile.gain } else { 0 })
+    + (if is_bent_before(wing, n + 1) { wing.profile.gain } else { 0 })
 }
 
 // From the start of leg `n` to the next made bend, or the end.
-pub spec fn flat_run(half: Half, n: Int) -> Int {
-  decreases leg_count(half) - n
+pub spec fn flat_run(wing: ExactWing, n: Int) -> Int {
+  decreases leg_count(wing) - n
 
-  if n >= leg_count(half) or is_bent_before(half, n) {
+  if n >= leg_count(wing) or is_bent_before(wing, n) {
     0
   } else {
-    flat_length(half, n) + flat_run(half, n + 1)
+    flat_length(wing, n) + flat_run(wing, n + 1)
   }
 }
 
 // Where a leg's underside starts, and how many quarter turns it has made toward the top face.
 pub spec data Start { x: Int, r: Int, turns: Int }
 
-pub spec fn start_of(half: Half, n: Int) -> Start {
+pub spec fn start_of(wing: ExactWing, n: Int) -> Start {
   claim 0 <= result.turns < 4
 
-  if n <= 0 { return Start { x: half.shift, r: 0, turns: 0 } }
-  last = start_of(half, n - 1)
-  (length, thickness) = (outside_length(half, n - 1), half.profile.thickness)
-  if not is_bent_before(half, n) {
+  if n <= 0 { return Start { x: wing.shift, r: 0, turns: 0 } }
+  last = start_of(wing, n - 1)
+  (length, thickness) = (outside_length(wing, n - 1), wing.profile.thickness)
+  if not is_bent_before(wing, n) {
     moved(last, length, 0, 0)
-  } else if half.profile.lines.get(line_before(half, n)) == half.profile.lines.get(half.line) {
+  } else if wing.profile.lines.get(line_before(wing, n)) == wing.profile.lines.get(wing.line) {
     // The sheet curls toward its top face, so its underside is the outside of the corner.
     moved(last, length, 0, 1)
   } else {
@@ -94,21 +97,21 @@ spec fn rotated(x: Int, r: Int, turns: Int) -> (Int, Int) {
   }
 }
 
-pub spec fn is_in_leg(half: Half, n: Int, x: Int, r: Int) -> Bool {
-  start = start_of(half, n)
+pub spec fn is_in_leg(wing: ExactWing, n: Int, x: Int, r: Int) -> Bool {
+  start = start_of(wing, n)
   (along, across) = rotated(x - start.x, r - start.r, 4 - start.turns)
-  0 <= along <= outside_length(half, n) and 0 <= across <= half.profile.thickness
+  0 <= along <= outside_length(wing, n) and 0 <= across <= wing.profile.thickness
 }
 
-pub spec fn is_sheet(half: Half, x: Int, r: Int) -> Bool {
-  any n in 0..leg_count(half) { is_in_leg(half, n, x, r) }
+pub spec fn is_sheet(wing: ExactWing, x: Int, r: Int) -> Bool {
+  any n in 0..leg_count(wing) { is_in_leg(wing, n, x, r) }
 }
 
 pub spec fn is_bend_for(profile: Profile, made: [Bool], step: Step, bend: Bend) -> Bool {
   opaque
 
-  behind = half_behind(profile, made, step)
-  in_front = half_in_front(profile, made, step)
+  behind = wing_behind(profile, made, step)
+  in_front = wing_in_front(profile, made, step)
   depth = bend.flange_length + step.correction
   bend.edge == profile.edge
     and bend.sag == step.sag
@@ -124,13 +127,13 @@ pub spec fn is_bend_for(profile: Profile, made: [Bool], step: Step, bend: Bend) 
 
 // So long as the flat length ends on its own side of the centre line, the spans tell just when the
 // sheet is in the punch's way, or in a die of any width.
-pub spec fn is_wing(half: Half, wing: Wing) -> Bool {
+pub spec fn is_wing(exact: ExactWing, wing: Wing) -> Bool {
   opaque
 
-  wing.flat_length == flat_run(half, 0)
-    and if half.shift + wing.flat_length > 0 {
-      reaches_punch(half) == enters(wing.overhead, half.shift, 1) and every width: Length {
-        hangs_in(half, width) == enters(wing.hanging, half.shift, width)
+  wing.flat_length == flat_run(exact, 0)
+    and if exact.shift + wing.flat_length > 0 {
+      reaches_punch(exact) == enters(wing.overhead, exact.shift, 1) and every width: Length {
+        hangs_in(exact, width) == enters(wing.hanging, exact.shift, width)
       }
     }
 }
@@ -144,35 +147,35 @@ pub spec fn enters(spans: [Span], shift: Int, width: Int) -> Bool {
 }
 
 // The greatest X, and the lowest R at that depth.
-pub spec fn is_gauged_point(half: Half, depth: Int, height: Int) -> Bool {
+pub spec fn is_gauged_point(wing: ExactWing, depth: Int, height: Int) -> Bool {
   opaque
 
-  is_sheet(half, depth, height) and every x: Int, r: Int {
-    if is_sheet(half, x, r) { x < depth or (x == depth and r >= height) }
+  is_sheet(wing, depth, height) and every x: Int, r: Int {
+    if is_sheet(wing, x, r) { x < depth or (x == depth and r >= height) }
   }
 }
 
 // A point can swing back by as far as it hangs below the die's top.
-pub spec fn is_furthest_swing(half: Half, furthest: Int) -> Bool {
+pub spec fn is_furthest_swing(wing: ExactWing, furthest: Int) -> Bool {
   opaque
 
-  (any x: Int, r: Int { is_sheet(half, x, r) and x + max(-r, 0) == furthest })
+  (any x: Int, r: Int { is_sheet(wing, x, r) and x + max(-r, 0) == furthest })
     and every x: Int, r: Int {
-      if is_sheet(half, x, r) { x + max(-r, 0) <= furthest }
+      if is_sheet(wing, x, r) { x + max(-r, 0) <= furthest }
     }
 }
 
 // A leg other than those that lie flat there is on the centre line, above the die.
-pub spec fn reaches_punch(half: Half) -> Bool {
+pub spec fn reaches_punch(wing: ExactWing) -> Bool {
   opaque
 
-  any n in 0..leg_count(half) {
-    not is_flat(half, n) and any r: Int { r > 0 and is_in_leg(half, n, 0, r) }
+  any n in 0..leg_count(wing) {
+    not is_flat(wing, n) and any r: Int { r > 0 and is_in_leg(wing, n, 0, r) }
   }
 }
 
-pub spec fn hangs_in(half: Half, width: Int) -> Bool {
+pub spec fn hangs_in(wing: ExactWing, width: Int) -> Bool {
   opaque
 
-  any x: Int, r: Int { is_sheet(half, x, r) and r < 0 and 2 * x.abs() < width }
+  any x: Int, r: Int { is_sheet(wing, x, r) and r < 0 and 2 * x.abs() < width }
 }

@@ -1,4 +1,5 @@
-// What the proofs in folding.stet need, to tie its rectangles to the points in shape.stet.
+// What the proofs in folding.stet and outline.stet need, to tie the legs' rectangles to the points
+// in shape.stet.
 
 part of backgauge
 
@@ -25,12 +26,12 @@ proof fn first_legs_are_limited(profile: Profile, line: Size, end: End, n: Size)
   claim first_legs(profile, line, end, n).sum() + 2 * profile.gain * n <= kilometre
 }
 
-// The rectangle is where leg `n` of the half lies, measured from the step's line.
-spec fn Rectangle.is_leg(self, half: Half, n: Int) -> Bool {
+// The rectangle is where leg `n` of the wing lies, measured from the step's line.
+spec fn Rectangle.is_leg(self, wing: ExactWing, n: Int) -> Bool {
   opaque
 
-  Start { x, r, turns } = shape.start_of(half, n)
-  (length, thickness) = (shape.outside_length(half, n), half.profile.thickness)
+  Start { x, r, turns } = shape.start_of(wing, n)
+  (length, thickness) = (shape.outside_length(wing, n), wing.profile.thickness)
   bounds = match turns {
     0 => (x, x + length, r, r + thickness)
     1 => (x - thickness, x, r, r + length)
@@ -38,75 +39,75 @@ spec fn Rectangle.is_leg(self, half: Half, n: Int) -> Bool {
     else => (x, x + thickness, r - length, r)
   }
 
-  @min_x + half.shift == bounds.0
-    and @max_x + half.shift == bounds.1
+  @min_x + wing.shift == bounds.0
+    and @max_x + wing.shift == bounds.1
     and @min_r == bounds.2
     and @max_r == bounds.3
 }
 
-spec fn are_legs(side: [Rectangle], half: Half) -> Bool {
-  side.size == shape.leg_count(half)
-    and half.shift.abs() <= kilometre
-    and every n, leg in side { leg.is_leg(half, n) and leg.is_within(kilometre) }
+spec fn are_legs(legs: [Rectangle], wing: ExactWing) -> Bool {
+  legs.size == shape.leg_count(wing)
+    and wing.shift.abs() <= kilometre
+    and every n, leg in legs { leg.is_leg(wing, n) and leg.is_within(kilometre) }
 }
 
 spec fn Rectangle.has(self, x: Int, r: Int) -> Bool {
   @min_x <= x <= @max_x and @min_r <= r <= @max_r
 }
 
-proof fn legs_cover_sheet(side: [Rectangle], half: Half) {
-  require are_legs(side, half)
+proof fn legs_cover_sheet(legs: [Rectangle], wing: ExactWing) {
+  require are_legs(legs, wing)
 
-  claim every n, leg in side {
-    every x: Int, r: Int { shape.is_in_leg(half, n, x, r) == leg.has(x - half.shift, r) }
+  claim every n, leg in legs {
+    every x: Int, r: Int { shape.is_in_leg(wing, n, x, r) == leg.has(x - wing.shift, r) }
   }
 
   claim every x: Int, r: Int {
-    if shape.is_sheet(half, x, r) {
-      any leg in side { leg.has(x - half.shift, r) }
+    if shape.is_sheet(wing, x, r) {
+      any leg in legs { leg.has(x - wing.shift, r) }
     }
   }
 
-  claim every leg in side { shape.is_sheet(half, leg.max_x + half.shift, leg.min_r) }
-  claim every leg in side {
-    shape.is_sheet(half, max(leg.min_x + half.shift, min(leg.max_x + half.shift, 0)), leg.min_r)
+  claim every leg in legs { shape.is_sheet(wing, leg.max_x + wing.shift, leg.min_r) }
+  claim every leg in legs {
+    shape.is_sheet(wing, max(leg.min_x + wing.shift, min(leg.max_x + wing.shift, 0)), leg.min_r)
   }
 }
 
 // Just the first `count` legs lie flat.
-spec fn are_flat_legs(half: Half, count: Int) -> Bool {
-  0 < count <= shape.leg_count(half)
-    and every n in 0..shape.leg_count(half) { shape.is_flat(half, n) == (n < count) }
+spec fn are_flat_legs(wing: ExactWing, count: Int) -> Bool {
+  0 < count <= shape.leg_count(wing)
+    and every n in 0..shape.leg_count(wing) { shape.is_flat(wing, n) == (n < count) }
 }
 
-proof fn punch_is_reached(side: [Rectangle], half: Half, flat_count: Int) {
-  require are_legs(side, half), are_flat_legs(half, flat_count)
+proof fn punch_is_reached(legs: [Rectangle], wing: ExactWing, flat_count: Int) {
+  require are_legs(legs, wing), are_flat_legs(wing, flat_count)
 
-  claim shape.reaches_punch(half)
-    == any leg in side[flat_count..] { leg.min_x <= -half.shift <= leg.max_x and leg.max_r > 0 }
+  claim shape.reaches_punch(wing)
+    == any leg in legs[flat_count..] { leg.min_x <= -wing.shift <= leg.max_x and leg.max_r > 0 }
 
-  prove every n, leg in side {
-    shape.is_in_leg(half, n, 0, leg.max_r) == (leg.min_x <= -half.shift <= leg.max_x)
+  prove every n, leg in legs {
+    shape.is_in_leg(wing, n, 0, leg.max_r) == (leg.min_x <= -wing.shift <= leg.max_x)
   }
 }
 
-proof fn gauged_point_is_found(side: [Rectangle], half: Half, gauged: Rectangle) {
-  require are_legs(side, half), side.has(gauged)
-  require every leg in side {
+proof fn gauged_point_is_found(legs: [Rectangle], wing: ExactWing, gauged: Rectangle) {
+  require are_legs(legs, wing), legs.has(gauged)
+  require every leg in legs {
     leg.max_x < gauged.max_x or (leg.max_x == gauged.max_x and leg.min_r >= gauged.min_r)
   }
 
-  claim shape.is_gauged_point(half, gauged.max_x + half.shift, gauged.min_r)
+  claim shape.is_gauged_point(wing, gauged.max_x + wing.shift, gauged.min_r)
 }
 
-proof fn furthest_swing_is_found(side: [Rectangle], half: Half, furthest: Int) {
-  require are_legs(side, half)
-  require any leg in side { leg.max_x + max(-leg.min_r, 0) == furthest }
-  require every leg in side { leg.max_x + max(-leg.min_r, 0) <= furthest }
+proof fn furthest_swing_is_found(legs: [Rectangle], wing: ExactWing, furthest: Int) {
+  require are_legs(legs, wing)
+  require any leg in legs { leg.max_x + max(-leg.min_r, 0) == furthest }
+  require every leg in legs { leg.max_x + max(-leg.min_r, 0) <= furthest }
 
-  claim shape.is_furthest_swing(half, furthest + half.shift)
+  claim shape.is_furthest_swing(wing, furthest + wing.shift)
 
-  legs_cover_sheet(side, half)
+  legs_cover_sheet(legs, wing)
 }
 
 // Once it's moved by `shift`, the leg is less than half of `width` from the centre line.
@@ -122,60 +123,60 @@ spec fn are_spans_of(legs: [Rectangle], flat_length: Int, spans: [Span]) -> Bool
   }
 }
 
-spec fn is_wing_for(side: [Rectangle], flat: Stretch, wing: Wing) -> Bool {
+spec fn is_wing_for(legs: [Rectangle], flat: Stretch, wing: Wing) -> Bool {
   wing.flat_length == flat.length
-    and flat.leg_count <= side.size
-    and are_spans_of(side.filter(leg => leg.min_r < 0), flat.length, wing.hanging)
+    and flat.leg_count <= legs.size
+    and are_spans_of(legs.filter(leg => leg.min_r < 0), flat.length, wing.hanging)
     and are_spans_of(
-      side[flat.leg_count..].filter(leg => leg.max_r > 0),
+      legs[flat.leg_count..].filter(leg => leg.max_r > 0),
       flat.length,
       wing.overhead,
     )
 }
 
-proof fn wing_is_found(side: [Rectangle], flat: Stretch, half: Half, wing: Wing) {
-  require are_legs(side, half), are_flat_legs(half, flat.leg_count)
-  require flat.length == shape.flat_run(half, 0), is_wing_for(side, flat, wing)
+proof fn wing_is_found(legs: [Rectangle], flat: Stretch, exact: ExactWing, wing: Wing) {
+  require are_legs(legs, exact), are_flat_legs(exact, flat.leg_count)
+  require flat.length == shape.flat_run(exact, 0), is_wing_for(legs, flat, wing)
 
-  claim shape.is_wing(half, wing)
+  claim shape.is_wing(exact, wing)
 
-  punch_is_reached(side, half, flat.leg_count)
+  punch_is_reached(legs, exact, flat.leg_count)
   prove every width: Length {
-    shape.hangs_in(half, width)
-      == any leg in side { leg.min_r < 0 and leg.enters(half.shift, width) }
+    shape.hangs_in(exact, width)
+      == any leg in legs { leg.min_r < 0 and leg.enters(exact.shift, width) }
   } by {
-    die_is_reached(side, half, width)
+    die_is_reached(legs, exact, width)
   }
 }
 
-proof fn die_is_reached(side: [Rectangle], half: Half, width: Length) {
-  require are_legs(side, half)
+proof fn die_is_reached(legs: [Rectangle], wing: ExactWing, width: Length) {
+  require are_legs(legs, wing)
 
-  claim shape.hangs_in(half, width)
-    == any leg in side { leg.min_r < 0 and leg.enters(half.shift, width) }
+  claim shape.hangs_in(wing, width)
+    == any leg in legs { leg.min_r < 0 and leg.enters(wing.shift, width) }
 
-  legs_cover_sheet(side, half)
+  legs_cover_sheet(legs, wing)
 }
 
-spec fn unshifted(half: Half) -> Half { Half { ..half, shift: 0 } }
+spec fn unshifted(wing: ExactWing) -> ExactWing { ExactWing { ..wing, shift: 0 } }
 
-// A side is folded with no correction, which would only move all of it along X.
-proof fn side_moves(side: [Rectangle], flat: Stretch, half: Half) {
-  require half.shift.abs() <= kilometre
-  require are_legs(side, unshifted(half)), are_flat_legs(unshifted(half), flat.leg_count)
+// A wing is folded with no correction, which would only move all of it along X.
+proof fn wing_moves(legs: [Rectangle], flat: Stretch, wing: ExactWing) {
+  require wing.shift.abs() <= kilometre
+  require are_legs(legs, unshifted(wing)), are_flat_legs(unshifted(wing), flat.leg_count)
 
-  claim are_legs(side, half) and are_flat_legs(half, flat.leg_count)
-  claim shape.flat_run(half, 0) == shape.flat_run(unshifted(half), 0)
+  claim are_legs(legs, wing) and are_flat_legs(wing, flat.leg_count)
+  claim shape.flat_run(wing, 0) == shape.flat_run(unshifted(wing), 0)
 
-  prove every n, leg in side { leg.is_leg(half, n) } by { start_moves(half, n) }
+  prove every n, leg in legs { leg.is_leg(wing, n) } by { start_moves(wing, n) }
 }
 
-proof fn start_moves(half: Half, n: Int) {
-  still = shape.start_of(unshifted(half), n)
+proof fn start_moves(wing: ExactWing, n: Int) {
+  still = shape.start_of(unshifted(wing), n)
 
-  claim shape.start_of(half, n) == Start { ..still, x: still.x + half.shift }
+  claim shape.start_of(wing, n) == Start { ..still, x: still.x + wing.shift }
 
-  if n > 0 { start_moves(half, n - 1) }
+  if n > 0 { start_moves(wing, n - 1) }
 }
 
 // A step's correction is only copied to its bend.

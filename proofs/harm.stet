@@ -60,115 +60,115 @@ proof fn outline_is_enough(
   claim is_harmless_step(die, profile, made, step, outcome)
 
   if outcome is not :refused(_) {
-    half_lies_clear(die, shape.half_behind(profile, made, step))
+    wing_lies_clear(die, shape.wing_behind(profile, made, step))
 
-    // The side in front is clear for the same reasons.
-    half_lies_clear(die, shape.half_in_front(profile, made, step))
-    long_leg_stays_on_shoulder(die, shape.half_behind(profile, made, step))
-    long_leg_stays_on_shoulder(die, shape.half_in_front(profile, made, step))
+    // The wing in front is clear for the same reasons.
+    wing_lies_clear(die, shape.wing_in_front(profile, made, step))
+    long_leg_stays_on_shoulder(die, shape.wing_behind(profile, made, step))
+    long_leg_stays_on_shoulder(die, shape.wing_in_front(profile, made, step))
   }
 }
 
-proof fn long_leg_stays_on_shoulder(die: Die, half: Half) {
-  require 100 * (half.shift + shape.flat_run(half, 0) + half.profile.gain) >= 71 * die.opening
+proof fn long_leg_stays_on_shoulder(die: Die, wing: ExactWing) {
+  require 100 * (wing.shift + shape.flat_run(wing, 0) + wing.profile.gain) >= 71 * die.opening
 
-  claim stays_on_shoulder(die, half)
+  claim stays_on_shoulder(die, wing)
 }
 
 // The step's line is there to be made, and its correction is within the limits.
-spec fn is_real_half(half: Half) -> Bool {
-  validity.has_valid_sizes(half.profile)
-    and 0 <= half.line < half.profile.lines.size
-    and shape.is_flat(half, 0)
-    and half.shift.abs() <= 1_000_000_000
+spec fn is_real_wing(wing: ExactWing) -> Bool {
+  validity.has_valid_sizes(wing.profile)
+    and 0 <= wing.line < wing.profile.lines.size
+    and shape.is_flat(wing, 0)
+    and wing.shift.abs() <= 1_000_000_000
 }
 
-proof fn half_lies_clear(die: Die, half: Half) {
-  require is_real_half(half), half.shift + shape.flat_run(half, 0) > 0
-  require not shape.reaches_punch(half)
+proof fn wing_lies_clear(die: Die, wing: ExactWing) {
+  require is_real_wing(wing), wing.shift + shape.flat_run(wing, 0) > 0
+  require not shape.reaches_punch(wing)
   require every x: Int, r: Int {
-    if shape.is_sheet(half, x, r) and r < 0 { 2 * x.abs() >= max(die.width, die.opening) }
+    if shape.is_sheet(wing, x, r) and r < 0 { 2 * x.abs() >= max(die.width, die.opening) }
   }
 
-  claim lies_clear(die, half)
+  claim lies_clear(die, wing)
 
-  prove every n in 0..shape.leg_count(half) {
+  prove every n in 0..shape.leg_count(wing) {
     every x: Int, r: Int {
-      if shape.is_in_leg(half, n, x, r) {
-        if shape.is_flat(half, n) { r >= 0 } else { x > 0 }
+      if shape.is_in_leg(wing, n, x, r) {
+        if shape.is_flat(wing, n) { r >= 0 } else { x > 0 }
       }
     }
   } by {
-    stays_on_its_side(half, n)
+    stays_off_centre_line(wing, n)
   }
 }
 
 // Each leg touches the next, so the sheet can't get past the centre line without being on it.
-proof fn stays_on_its_side(half: Half, n: Int) {
-  require is_real_half(half), half.shift + shape.flat_run(half, 0) > 0
-  require 0 <= n < shape.leg_count(half)
-  require not shape.reaches_punch(half)
+proof fn stays_off_centre_line(wing: ExactWing, n: Int) {
+  require is_real_wing(wing), wing.shift + shape.flat_run(wing, 0) > 0
+  require 0 <= n < shape.leg_count(wing)
+  require not shape.reaches_punch(wing)
   require every r: Int {
-    if shape.is_sheet(half, 0, r) { r >= 0 }
+    if shape.is_sheet(wing, 0, r) { r >= 0 }
   }
 
   claim every x: Int, r: Int {
-    if shape.is_in_leg(half, n, x, r) {
-      if shape.is_flat(half, n) { r >= 0 } else { x > 0 }
+    if shape.is_in_leg(wing, n, x, r) {
+      if shape.is_flat(wing, n) { r >= 0 } else { x > 0 }
     }
   }
 
-  start_is_limited(half, n)
-  start = shape.start_of(half, n)
-  if shape.is_flat(half, n) {
-    flat_leg_is_on_die(half, n)
-  } else if shape.is_flat(half, n - 1) {
+  start_is_limited(wing, n)
+  start = shape.start_of(wing, n)
+  if shape.is_flat(wing, n) {
+    flat_leg_is_on_die(wing, n)
+  } else if shape.is_flat(wing, n - 1) {
     // The first made bend's outside face is where the flat legs end.
-    flat_leg_is_on_die(half, n - 1)
-    leg_crosses_centre(half, n, half.shift + shape.flat_run(half, 0) + half.profile.gain, start.r)
+    flat_leg_is_on_die(wing, n - 1)
+    leg_crosses_centre(wing, n, wing.shift + shape.flat_run(wing, 0) + wing.profile.gain, start.r)
   } else {
-    stays_on_its_side(half, n - 1)
-    legs_touch(half, n)
-    leg_crosses_centre(half, n, start.x, start.r)
+    stays_off_centre_line(wing, n - 1)
+    legs_touch(wing, n)
+    leg_crosses_centre(wing, n, start.x, start.r)
   }
 }
 
-proof fn flat_leg_is_on_die(half: Half, n: Int) {
-  require is_real_half(half), 0 <= n < shape.leg_count(half), shape.is_flat(half, n)
+proof fn flat_leg_is_on_die(wing: ExactWing, n: Int) {
+  require is_real_wing(wing), 0 <= n < shape.leg_count(wing), shape.is_flat(wing, n)
 
-  claim shape.start_of(half, n).r == 0 and shape.start_of(half, n).turns == 0
-  claim shape.start_of(half, n).x + shape.flat_run(half, n) == half.shift + shape.flat_run(half, 0)
+  claim shape.start_of(wing, n).r == 0 and shape.start_of(wing, n).turns == 0
+  claim shape.start_of(wing, n).x + shape.flat_run(wing, n) == wing.shift + shape.flat_run(wing, 0)
 
-  if n > 0 { flat_leg_is_on_die(half, n - 1) }
+  if n > 0 { flat_leg_is_on_die(wing, n - 1) }
 }
 
-proof fn legs_touch(half: Half, n: Int) {
-  require is_real_half(half), 0 < n < shape.leg_count(half)
+proof fn legs_touch(wing: ExactWing, n: Int) {
+  require is_real_wing(wing), 0 < n < shape.leg_count(wing)
 
-  claim shape.is_in_leg(half, n - 1, shape.start_of(half, n).x, shape.start_of(half, n).r)
+  claim shape.is_in_leg(wing, n - 1, shape.start_of(wing, n).x, shape.start_of(wing, n).r)
 }
 
 // A leg that has a point on each side of the centre line is on it, above or below the die's top.
-proof fn leg_crosses_centre(half: Half, n: Int, near_x: Int, near_r: Int) {
-  require is_real_half(half), 0 < n < shape.leg_count(half)
-  require shape.is_in_leg(half, n, near_x, near_r), near_x > 0
+proof fn leg_crosses_centre(wing: ExactWing, n: Int, near_x: Int, near_r: Int) {
+  require is_real_wing(wing), 0 < n < shape.leg_count(wing)
+  require shape.is_in_leg(wing, n, near_x, near_r), near_x > 0
 
   claim every x: Int, r: Int {
-    if shape.is_in_leg(half, n, x, r) and x <= 0 {
-      (r != 0 and shape.is_in_leg(half, n, 0, r))
-        or shape.is_in_leg(half, n, 0, 1)
-        or shape.is_in_leg(half, n, 0, -1)
+    if shape.is_in_leg(wing, n, x, r) and x <= 0 {
+      (r != 0 and shape.is_in_leg(wing, n, 0, r))
+        or shape.is_in_leg(wing, n, 0, 1)
+        or shape.is_in_leg(wing, n, 0, -1)
     }
   }
 }
 
 // An `every` only covers 64 bits, and this loose limit keeps each leg's start within those.
-proof fn start_is_limited(half: Half, n: Int) {
-  require is_real_half(half), 0 <= n < shape.leg_count(half)
+proof fn start_is_limited(wing: ExactWing, n: Int) {
+  require is_real_wing(wing), 0 <= n < shape.leg_count(wing)
 
   claim n <= 1_000_000_000
-  claim (shape.start_of(half, n).x - half.shift).abs() <= n * 4_000_000_000
-  claim shape.start_of(half, n).r.abs() <= n * 4_000_000_000
+  claim (shape.start_of(wing, n).x - wing.shift).abs() <= n * 4_000_000_000
+  claim shape.start_of(wing, n).r.abs() <= n * 4_000_000_000
 
-  if n > 0 { start_is_limited(half, n - 1) }
+  if n > 0 { start_is_limited(wing, n - 1) }
 }
