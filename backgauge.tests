@@ -1,4 +1,5 @@
-// The machine, the die, the parts and the helpers that all of the test files share.
+// The machine, the die, the parts and the helpers that all of the test files share, and then the
+// tests of whole jobs and of corrections. Each other rule is tested beside the file that has it.
 
 // README.md's machine and die.
 const shop_finger = Finger {
@@ -72,6 +73,16 @@ fn making(
     + [Step { line: lines[last], facing: last_facing, sag, ram_waits, correction }]
 }
 
+// The bend for the last of these steps.
+fn last_bend(profile: Profile, steps: [Step]) -> Bend { fold(profile, steps).bends[steps.size - 1] }
+
+// A folded blank, whose last bend is then given this correction.
+fn fold_and_correct(profile: Profile, steps: [Step], correction: Coordinate) -> Blank {
+  var blank = fold(profile, steps)
+  blank.bends[steps.size - 1].correction = correction
+  blank
+}
+
 // How the tests write an outcome. It's only for two fingers if they do the same thing at the two
 // ends of the wide edge, so a test of any other pair looks at their stops.
 fn Outcome.summary(self) -> Text {
@@ -90,6 +101,9 @@ fn Outcome.summary(self) -> Text {
 fn Stop.summary(self) -> Text {
   "X {@position.x} R {@position.r}, back to {@retract.to.x} at {@retract.start_depth}"
 }
+
+// What a finger can do for a bend in 2 mm sheet.
+fn reach(finger: Finger, bend: Bend) -> Reach { finger.reach(shop_die, 2_000, bend) }
 
 // Plans a blank. It also checks that choosing a bend for one finger changes nothing, unless that
 // bend was refused because of the fingers.
@@ -128,6 +142,8 @@ fn last_answer(profile: Profile, steps: [Step], die: Die = shop_die) -> Text {
   answers_of(profile, steps, die)[steps.size - 1]
 }
 
+// Whole jobs.
+
 test "a bend that's refused doesn't stop the ones after it" {
   outcomes = plan(shop_gauge, shop_die, blank_of([flange(9_999), flange(10_000)]))
   expect outcomes is [:refused(:flange_too_short(10_000)), :two_fingers(_, _)]
@@ -149,6 +165,15 @@ test "a hat is bent from both ends, and its last two edges hang" {
     "depth 18200, height 0: X 18200 R 15000, back to 38200 at 4898",
     "depth 38200, height -18000: X 38200 R -3000, back to 58200 at 0",
     "depth 38200, height -18000: X 38200 R -3000, back to 58200 at 0",
+  ]
+}
+
+test "a step's sag and its waiting ram apply to that step alone" {
+  expect last_answer(channel(396_400), making([0, 1]))
+    == "depth 398200, height 0: the left finger can't finish pulling back by a ram depth of 133 µm"
+  expect answers_of(channel(396_400), making([0, 1], sag: 3_000, ram_waits: true)) == [
+    "depth 23200, height 0: X 23200 R 15000, back to 43200 at 3221",
+    "depth 398200, height 0: X 398200 R 12000, back to 418200 at 102",
   ]
 }
 
@@ -195,44 +220,7 @@ test "the largest numbers are still exact" {
     and right.retract.finish_depth == 499_994_999
 }
 
-const flat_wing = Wing { flat_length: 48_000, hanging: [], overhead: [] }
-const flat_outline = Outline { swing: 0, gain: 1_800, behind: flat_wing, in_front: flat_wing }
-
-fn outlined(outline: Outline) -> Bend { Bend { ..flange(48_000), outline } }
-
-// A flat edge, with this in front of the die.
-fn fronted(in_front: Wing) -> Bend { outlined(Outline { ..flat_outline, in_front }) }
-
-fn hanging_from(x: Distance) -> Wing {
-  Wing { ..flat_wing, hanging: [Span { min: x, max: 50_000 }] }
-}
-
-test "a part that can't lie on the die has one reason, even if the bend was chosen" {
-  (wing, words) = each(
-    (Wing { ..flat_wing, flat_length: 8_000 }, "a leg is too short to rest on the die"),
-    (hanging_from(29_999), "the part would hit the die"),
-    (
-      Wing { ..flat_wing, overhead: [Span { min: 0, max: 50_000 }] },
-      "the part is in the punch's way",
-    ),
-    (
-      Wing { ..flat_wing, flat_length: 9_559 },
-      "a leg would slip into the die before the bend is square",
-    ),
-  )
-
-  expect outcome_of(fronted(wing)).summary() == words
-  expect outcome_if_chosen(fronted(wing)).summary() == words
-}
-
-test "the sheet may touch the die's body, which is at least as wide as the opening" {
-  (width, nearest) = each((0, 8_000), (60_000, 30_000), (60_001, 30_001))
-  die = Die { ..shop_die, width }
-  touching = fronted(hanging_from(nearest))
-  inside = fronted(hanging_from(nearest - 1))
-  expect plan(shop_gauge, die, blank_of([touching, inside]))
-    is [:two_fingers(_, _), :refused(:part_hits_die)]
-}
+// Corrections. How one moves the rest of a profile is tested with each rule in outline.tests.
 
 fn corrected(length: Length, correction: Coordinate) -> Bend {
   Bend { ..flange(length), correction }
@@ -245,12 +233,33 @@ test "both fingers gauge at the corrected depth, and pull back from there" {
     == "X 200000 R 15000, back to 220000 at 70"
 }
 
+test "a hanging edge can be corrected" {
+  expect outcome_of(Bend { ..corrected(60_000, -300), edge_height: -18_000, ram_waits: true })
+      .summary()
+    == "X 59700 R -3000, back to 79700 at 0"
+}
+
+test "a step is gauged at its corrected depth, and still gives the depth that it folds to" {
+  expect answers_of(channel(), making([0, 1], correction: -60)) == [
+    "depth 23200, height 0: X 23200 R 15000, back to 43200 at 3221",
+    "depth 98200, height 0: X 98140 R 15000, back to 118140 at 376",
+  ]
+}
+
 test "each bend has its own correction" {
   blank = blank_of([corrected(120_000, 1), flange(120_000), corrected(120_000, -1)])
   expect outcomes_of(blank).map(Outcome.summary) == [
     "X 120001 R 15000, back to 140001 at 264",
     "X 120000 R 15000, back to 140000 at 264",
     "X 119999 R 15000, back to 139999 at 264",
+  ]
+}
+
+test "later steps fold the profile as it's given, whatever an earlier one's correction" {
+  steps = [Step { line: 1, facing: :a, correction: 100 }, Step { line: 0, facing: :b }]
+  expect answers_of(channel(), steps) == [
+    "depth 119600, height 0: X 119700 R 15000, back to 139700 at 265",
+    "depth 98200, height 0: X 98200 R 15000, back to 118200 at 376",
   ]
 }
 
@@ -264,10 +273,24 @@ test "a single finger takes the correction too" {
   expect outcome_of(bend) == :refused(:no_room_for_two)
 }
 
-test "a hanging edge can be corrected" {
-  expect outcome_of(Bend { ..corrected(60_000, -300), edge_height: -18_000, ram_waits: true })
-      .summary()
-    == "X 59700 R -3000, back to 79700 at 0"
+test "a step that's chosen for one finger takes its correction too" {
+  blank = fold(Profile { ..channel(), edge: narrow_edge }, making([0, 1], correction: -60))
+  expect blank.bends.map(bend => bend.flange_length) == [23_200, 98_200]
+  expect plan_allowing_single_finger(shop_gauge, shop_die, blank, [0, 1])
+      is [:one_finger(:left, first, _), :one_finger(:left, second, _)]
+    and first.position == Position { x: 23_200, r: 15_000, z: 625_000 }
+    and second.position == Position { x: 98_140, r: 15_000, z: 625_000 }
+}
+
+test "a correction that's put on a folded bend reaches a single finger, or stops it" {
+  steps = making([0, 1], last_facing: :b, correction: 150)
+  var blank = fold(Profile { ..z_section(), edge: narrow_edge }, steps)
+  expect plan_allowing_single_finger(shop_gauge, shop_die, blank, [1])[1]
+    == :refused(:part_hits_die)
+  blank.bends[1].correction = -150
+  expect plan_allowing_single_finger(shop_gauge, shop_die, blank, [1])[1]
+      is :one_finger(:left, stop, _)
+    and stop.position == Position { x: 38_050, r: 15_000, z: 625_000 }
 }
 
 test "a corrected flange rises as fast as its new length makes it" {

@@ -1,6 +1,3 @@
-// What a finger can do for a bend in 2 mm sheet.
-fn reach(finger: Finger, bend: Bend) -> Reach { finger.reach(shop_die, 2_000, bend) }
-
 test "a finger stands at the flange's length, and pulls straight back in time" {
   found = reach(shop_finger, flange(48_000))
   expect found.min_z == 445_000 and found.max_z == 805_000
@@ -93,38 +90,6 @@ test "a finger has to pull back beyond the swing of a lowered edge" {
     ..flange(48_000),
     edge_height: -20_001,
   }) fails :retract_too_short(20_001)
-}
-
-// A flat edge, with a trough before it that can swing this far behind it.
-fn swinging(swing: Distance) -> Bend { outlined(Outline { ..flat_outline, swing }) }
-
-test "if any of the part can swing behind the edge, the retract has to finish at the pinch" {
-  expect reach(shop_finger, swinging(0)).finish_depth == 1_299
-  expect reach(shop_finger, swinging(1)) fails :retract_too_slow(0)
-  expect reach(shop_finger, Bend { ..swinging(1), ram_waits: true }).finish_depth == 0
-}
-
-test "a finger pulls back beyond the edge or the rest of the part, whichever swings further" {
-  expect reach(awaited_finger, swinging(20_000)) succeeds
-  expect reach(awaited_finger, swinging(20_001)) fails :retract_too_short(20_001)
-  hanging = Bend { ..swinging(20_001), edge_height: -25_000 }
-  expect reach(awaited_finger, hanging) fails :retract_too_short(25_000)
-}
-
-test "a trough only hurries the retract if it can swing past the depth" {
-  steps = making([0, 1, 2, 3, 4])
-  expect last_answer(trough(38_200), steps)
-    == "depth 124200, height 0: X 124200 R 15000, back to 144200 at 247"
-  expect last_answer(trough(38_199), steps)
-    == "depth 124199, height 0: the left finger can't finish pulling back by a ram depth of 0 µm"
-}
-
-test "the fingers have to pull back as far as a trough can swing" {
-  steps = making([0, 1, 2, 3, 4], ram_waits: true)
-  expect last_answer(trough(18_200), steps)
-    == "depth 104200, height 0: X 104200 R 15000, back to 124200 at 0"
-  expect last_answer(trough(18_199), steps)
-    == "depth 104199, height 0: the left finger has to pull back 20001 µm to clear the edge as it swings"
 }
 
 // The die's body.

@@ -1,7 +1,50 @@
-// Compares the planner with a slow model, which follows README.md's account of a profile. It folds
-// the whole part from end A, a stretch at a time, and only then lays it on the die.
-
 import random
+
+fn depth_and_height(profile: Profile, steps: [Step]) -> (Int, Int) {
+  bend = last_bend(profile, steps)
+  (bend.flange_length, bend.edge_height)
+}
+
+test "a made bend adds its gain, and a line that isn't made yet stays flat" {
+  expect depth_and_height(channel(), making([0])) == (23_200, 0)
+  expect depth_and_height(channel(), making([0, 1])) == (98_200, 0)
+  expect depth_and_height(channel(), making([1])) == (119_600, 0)
+}
+
+test "the sheet is turned over for a line that folds down" {
+  (same, other) = each((Direction.up, Direction.down), (Direction.down, Direction.up))
+  legs = [18_200, 30_200, 38_200]
+  expect depth_and_height(profile_of(legs, [same, same]), making([0, 1])) == (32_000, 0)
+  expect depth_and_height(profile_of(legs, [other, same]), making([0, 1])) == (32_000, -18_000)
+}
+
+test "a channel is gauged on its first flange's outside face" {
+  expect answers_of(channel(), making([0, 1])) == [
+    "depth 23200, height 0: X 23200 R 15000, back to 43200 at 3221",
+    "depth 98200, height 0: X 98200 R 15000, back to 118200 at 376",
+  ]
+  expect last_answer(channel(), making([1]))
+    == "depth 119600, height 0: X 119600 R 15000, back to 139600 at 265"
+}
+
+test "a refused step's bend is still made for the steps after it" {
+  profile = profile_of([38_200, 26_400, 46_400, 23_200], [:down, :up, :up])
+  expect answers_of(profile, making([0, 1, 2]))[1..] == [
+    "depth 28200, height -38000: the part would hit the die",
+    "depth 86200, height 28000: X 86200 R 43000, back to 106200 at 464",
+  ]
+}
+
+test "a profile that's a kilometre long is still exact" {
+  profile = profile_of([kilometre - 67_200, 30_000, 30_000], [:up, :down])
+  expect answers_of(profile, making([0, 1])) == [
+    "depth 999932800, height 0: the left finger can't reach the edge within its X travel",
+    "depth 31800, height -999932600: the part would hit the die",
+  ]
+}
+
+// The rest compares the planner with a slow model, which follows README.md's account of a profile.
+// It folds the whole part from end A, a stretch at a time, and only then lays it on the die.
 
 // The middle of a 1 µm square of sheet. Everything is doubled, so that it's a whole number.
 data Cell { x: Int, r: Int, end: End, is_on_die: Bool }
