@@ -189,8 +189,8 @@ For every machine, die and blank, through both `plan` and the single-finger call
 - The two fingers are at least `finger_gap` apart along Z, and a parked one is at least its retract stroke behind the edge.
 - Each retract starts at or after the pinch. Until it has finished, the edge stays below the top of that finger and doesn't push into it.
 - The edge never swings back past a finger that's pulled back or parked. If it hangs below the die's top, both fingers are behind it by at least as much as it hangs before the ram passes the pinch point.
-- A bend is only refused if no placement meets the conditions in rules.stet. Besides the rules above, those ask that the flange reaches past the die's shoulder, that a finger pulls back by its whole stroke, and that a bend's `outline`, if it has one, fits the die.
-- A refusal's reason is true of the bend and of the finger that it names, and so is any number in it. The least length for a short flange is what its length plus its correction has to reach. A chosen bend's refusal gives an obstacle for each finger, unless its flange is too short or the part doesn't fit the die. reasons.stet says what each reason means.
+- A bend is only refused if no placement meets the conditions in claims/rules.stet. Besides the rules above, those ask that the flange reaches past the die's shoulder, that a finger pulls back by its whole stroke, and that a bend's `outline`, if it has one, fits the die.
+- A refusal's reason is true of the bend and of the finger that it names, and so is any number in it. The least length for a short flange is what its length plus its correction has to reach. A chosen bend's refusal gives an obstacle for each finger, unless its flange is too short or the part doesn't fit the die. claims/reasons.stet says what each reason means.
 
 Where several placements are safe, it's proved that these rules pick just one:
 - Two fingers stand as far apart as they can.
@@ -199,7 +199,7 @@ Where several placements are safe, it's proved that these rules pick just one:
 
 The next list is for every profile and its steps, through `plan_profile`, or through `fold` and the single-finger call. **It only holds for a blank that's passed on as `fold` returned it, apart from its bends' corrections.** Nothing notices if you change anything else.
 - `plan_profile` and `fold` never panic or run forever. They fail just when the profile or a step has one of the faults in "Planning from a profile", and the one that they name is real. Otherwise each step gets one answer, in order.
-- A step's depth and edge height are those of the folded sheet, without its correction. What its `outline` says of the legs, the die and the punch is true of that sheet once the correction has moved it. The proofs take the sheet's shape from shape.stet, which is only tested against this page.
+- A step's depth and edge height are those of the folded sheet, without its correction. What its `outline` says of the legs, the die and the punch is true of that sheet once the correction has moved it. The proofs take the sheet's shape from claims/shape.stet, which is only tested against this page.
 - A step is gauged or refused as a bend with that depth, edge height, correction and outline would be, under all of the rules above. Its "edge" is one thickness of sheet at the edge height, so a leg that's turned up there may already stand above the finger's top.
 - A finger that gauges stands at exactly the step's depth plus its correction, and the sheet reaches that far back and no further. One step's correction changes no other step's answer.
 - A folded bend whose correction is set or changed gets exactly the outcome that its step gets with that correction, through either call.
@@ -208,7 +208,7 @@ The next list is for every profile and its steps, through `plan_profile`, or thr
 - No point on the fingers' side can swing past a finger that's pulled back or parked. If any can swing past a gauging finger, its retract finishes at the pinch. It's assumed here that each point swings back no further than it hangs, as is proved for the edge.
 
 ### How the sheet is taken to move
-The proofs about the moving edge are for an ideal air bend in a symmetric V-die, which tipping.stet describes. The sheet curves with any radius under the punch, and the flange stays rigid as it tips about the die's shoulder, from flat to upright. It starts from its undrooped height, and its underside doesn't stretch. **That a real sheet moves this way is assumed.** Nothing has been tried on a press.
+The proofs about the moving edge are for an ideal air bend in a symmetric V-die, which claims/tipping.stet describes. The sheet curves with any radius under the punch, and the flange stays rigid as it tips about the die's shoulder, from flat to upright. It starts from its undrooped height, and its underside doesn't stretch. **That a real sheet moves this way is assumed.** Nothing has been tried on a press.
 
 Two limits are proved from that:
 - An edge that doesn't hang below the die's top rises by at most `4 × ram depth × overhang / opening`, where the overhang is the flange's length beyond the shoulder.
@@ -220,7 +220,7 @@ Refusals, their reasons and the best placement all go by those two limits, which
 
 ## What's only tested
 - That the two limits also hold with real sines and cosines. The proofs use fractions, as fine as you like, so the rise and the swing are each compared with separate trigonometry, for sharp and curved air bends.
-- That shape.stet folds a sheet as this page says. The steps of 1,500 random profiles are compared with a separate model, which folds the whole part square by square. Each is tried with no corrections, small ones and large ones.
+- That claims/shape.stet folds a sheet as this page says. The steps of 1,500 random profiles are compared with a separate model, which folds the whole part square by square. Each is tried with no corrections, small ones and large ones.
 - That a folded blank can be saved and loaded, and that one from before outlines had wings fails to load.
 - That a die with no width neither builds nor loads.
 - The words for each reason and each failure. Every reason's sentence is checked on a bend that causes it.

@@ -1,11 +1,14 @@
 // Places a press brake's backgauge fingers for each bend of a part.
+//
+// The planner is this file and the parts beside it. Nothing in claims/ or proofs/ runs when a part
+// is planned. The first says what the claims mean, and the second has lemmas that help prove them.
 
 pub module
 
 must not panic
 
-import ./shape { ExactWing, Start }
-import ./validity { are_valid_steps, has_valid_sizes, is_named, is_true_fault }
+import ./claims/shape { ExactWing, Start }
+import ./claims/validity { are_valid_steps, has_valid_sizes, is_named, is_true_fault }
 
 part setup
 part profile
@@ -16,9 +19,10 @@ part finger
 part placement
 part single
 part messages
-part rules
-part choices
-part reasons
+
+part claims/rules
+part claims/choices
+part claims/reasons
 part proofs/folding
 
 // A shop bans one finger by naming that one call, so no other public function may lead to it.

@@ -1,13 +1,15 @@
 // Harm that must never happen, as a caller would see it. These claims use none of the definitions
-// in rules.stet, so a mistake there can't hide here too.
+// in claims/rules.stet, so a mistake there can't hide here too.
 
 import ./backgauge {
   Backgauge, Bend, Blank, Coordinate, Die, Direction, Distance, End, Finger, Length, Outcome,
   Outline, Position, Profile, Span, Step, StepAnswer, Stop, Wing,
 }
-import ./shape { ExactWing }
-import ./validity
-import ./tipping { Pose, edge_is_in_front, edge_is_under, edge_x, is_air_bend, ram_is_no_deeper }
+import ./claims/shape { ExactWing }
+import ./claims/validity
+import ./claims/tipping {
+  Pose, edge_is_in_front, edge_is_under, edge_x, is_air_bend, ram_is_no_deeper,
+}
 
 part proofs/harm
 

@@ -1,5 +1,5 @@
 // What the proofs in folding.stet and outline.stet need, to tie the legs' rectangles to the points
-// in shape.stet.
+// in claims/shape.stet.
 
 part of backgauge
 

@@ -1,7 +1,7 @@
 // Which points the sheet covers as it lies for a step, and what a step's bend has to say about
 // them. Only the claims use these, and they call nothing that the planner does.
 
-import ./backgauge { Bend, End, Length, Profile, Span, Step, Wing }
+import ../backgauge { Bend, End, Length, Profile, Span, Step, Wing }
 import ./validity { is_named }
 
 // A wing, which is the sheet from a step's line to one end. This gives every point of it, where an

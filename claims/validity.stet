@@ -1,7 +1,7 @@
 // Which profiles and steps can be planned, and what each failure says about the others. Only the
 // claims use these.
 
-import ./backgauge { BadProfile, Profile, Step }
+import ../backgauge { BadProfile, Profile, Step }
 
 pub spec fn has_valid_sizes(profile: Profile) -> Bool {
   profile.legs.size >= 2

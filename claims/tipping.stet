@@ -1,7 +1,7 @@
 // Where a flange's edge really is during an air bend. The planner and rules.stet use simple limits
 // on its rise and its swing, and the lemmas here show that the geometry keeps within them.
 
-import ./backgauge { Bend, Die }
+import ../backgauge { Bend, Die }
 
 // One moment of the bend. The sheet's underside curves with `radius` under the punch, runs straight
 // for `run` to the die's shoulder, and carries on for `overhang` to the edge. `sin` and `cos` are
