@@ -1,5 +1,5 @@
 // Why fingers that keep to the limits on the edge's rise and swing, and a step that keeps to its
-// bend's outline, do no harm. These are for proved.stet.
+// bend's outline, do no harm. These are for claims/harm.stet.
 
 part of proved
 
