@@ -3,8 +3,7 @@
 
 part of backgauge
 
-// A bend that needs two fingers is refused for a reason about one of them, or about the pair. An
-// outline only tells of the die and the punch while the part rests on the die.
+// A bend that needs two fingers is refused for a reason about one of them, the pair or the part.
 spec fn has_true_reason_for_two(
   gauge: Backgauge,
   die: Die,
@@ -14,17 +13,12 @@ spec fn has_true_reason_for_two(
 ) -> Bool {
   if outcome is :refused(reason) {
     match reason {
-      :flange_too_short(shortest) => is_too_short(die, bend, shortest)
-      :leg_too_short_to_rest => drops_into_die(die, bend)
-      :part_hits_die => hangs_in_die(die, bend) and not drops_into_die(die, bend)
-      :part_in_punch_way => blocks_punch(bend) and not drops_into_die(die, bend)
-      :leg_slips_into_die => slips_into_die(die, bend)
       :finger_blocked(side, obstacle) =>
         is_true_of_finger(finger_on(gauge, side), die, thickness, bend, obstacle)
       :no_room_for_two => has_safe_stop(gauge.left, die, thickness, bend)
         and has_safe_stop(gauge.right, die, thickness, bend)
         and has_no_safe_pair(gauge, die, thickness, bend)
-      :both_fingers_blocked(_, _) => false
+      else => is_true_of_part(die, bend, reason)
     }
   }
 }
@@ -39,16 +33,24 @@ spec fn has_true_reason_for_one(
 ) -> Bool {
   if outcome is :refused(reason) {
     match reason {
-      :flange_too_short(shortest) => is_too_short(die, bend, shortest)
-      :leg_too_short_to_rest => drops_into_die(die, bend)
-      :part_hits_die => hangs_in_die(die, bend) and not drops_into_die(die, bend)
-      :part_in_punch_way => blocks_punch(bend) and not drops_into_die(die, bend)
-      :leg_slips_into_die => slips_into_die(die, bend)
       :both_fingers_blocked(left, right) => is_true_of_side(
         gauge, die, thickness, bend, :left, left,
       ) and is_true_of_side(gauge, die, thickness, bend, :right, right)
-      :finger_blocked(_, _) | :no_room_for_two => false
+      else => is_true_of_part(die, bend, reason)
     }
+  }
+}
+
+// These reasons hold however many fingers would do. An outline only tells of the die and the punch
+// while the part rests on the die.
+spec fn is_true_of_part(die: Die, bend: Bend, reason: Refusal) -> Bool {
+  match reason {
+    :flange_too_short(shortest) => is_too_short(die, bend, shortest)
+    :leg_too_short_to_rest => drops_into_die(die, bend)
+    :part_hits_die => hangs_in_die(die, bend) and not drops_into_die(die, bend)
+    :part_in_punch_way => blocks_punch(bend) and not drops_into_die(die, bend)
+    :leg_slips_into_die => slips_into_die(die, bend)
+    :finger_blocked(_, _) | :no_room_for_two | :both_fingers_blocked(_, _) => false
   }
 }
 
@@ -137,14 +139,4 @@ spec fn is_latest_deadline(
 
 spec fn has_safe_stop(finger: Finger, die: Die, thickness: Int, bend: Bend) -> Bool {
   any stop: Stop { is_safe_stop(finger, die, thickness, bend, stop) }
-}
-
-// With its top at `r`, the face covers the sag and the sheet's thickness, and stands above them.
-spec fn covers_edge(finger: Finger, thickness: Int, bend: Bend, r: Int) -> Bool {
-  r - finger.face_height <= bend.edge_height - bend.sag and bend.edge_height + thickness < r
-}
-
-// With its middle at `z`, the face's whole width is on the edge.
-spec fn is_on_edge(finger: Finger, bend: Bend, z: Int) -> Bool {
-  2 * bend.edge.min <= 2 * z - finger.width and 2 * z + finger.width <= 2 * bend.edge.max
 }

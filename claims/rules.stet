@@ -65,10 +65,19 @@ spec fn corrected_depth(bend: Bend) -> Int { bend.flange_length + bend.correctio
 spec fn edge_rests_on(finger: Finger, die: Die, thickness: Int, bend: Bend, at: Position) -> Bool {
   2 * corrected_depth(bend) > die.opening
     and at.x == corrected_depth(bend)
-    and at.r - finger.face_height <= bend.edge_height - bend.sag
-    and bend.edge_height + thickness <= at.r
-    and 2 * bend.edge.min <= 2 * at.z - finger.width
-    and 2 * at.z + finger.width <= 2 * bend.edge.max
+    and covers_edge(finger, thickness, bend, at.r)
+    and is_on_edge(finger, bend, at.z)
+}
+
+// With its top at `r`, the face covers the sag and the sheet's thickness, and stands above them. A
+// top that's level with the sheet's won't do, since the edge has reached it before the ram moves.
+spec fn covers_edge(finger: Finger, thickness: Int, bend: Bend, r: Int) -> Bool {
+  r - finger.face_height <= bend.edge_height - bend.sag and bend.edge_height + thickness < r
+}
+
+// With its middle at `z`, the face's whole width is on the edge.
+spec fn is_on_edge(finger: Finger, bend: Bend, z: Int) -> Bool {
+  2 * bend.edge.min <= 2 * z - finger.width and 2 * z + finger.width <= 2 * bend.edge.max
 }
 
 spec fn clears_die(finger: Finger, die: Die, at: Position) -> Bool {
