@@ -1,68 +1,56 @@
 #!/bin/sh
-# Tries README.md's ban in a shop's project that has a web page, with a limits block of its own.
-set -e
+# Tries each way that a shop with one program can stop the single-finger call.
+. test/helpers.sh
 
-package=$PWD
-shop=$(mktemp -d)
-trap 'rm -rf "$shop"' EXIT
+banned='plan_allowing_single_finger, which nobody may use'
 
-# Prints the block of README.md that's marked with the given words.
-readme_block() { sed -n "/^\`\`\`$1\$/,/^\`\`\`\$/p" "$package/README.md" | sed '1d;$d'; }
-
-two_fingers='plan(gauge, die, blank)'
-one_finger='plan_allowing_single_finger(gauge, die, blank, [1])'
-
-# Each of these prints README.md's first example, making the given call.
-program() { readme_block stet | sed "s/$two_fingers/$1/"; }
-page() {
-  readme_block stet | sed '/^  for outcome in/,$d; s/^fn main() {/fn bend_count() -> Int {/'
-  echo "  (backgauge.$1.size)$2"
-  printf '}\n\nview Page() {\n  <p>{bend_count()}</p>\n}\n'
+expect_one_finger() {
+  stet build
+  tmp/main | grep -x 'only the left finger'
 }
 
-# The build has to fail, because of the call in the given file.
-expect_ban() {
-  file=$1
-  shift
-  if stet build "$@" > refusal 2>&1; then
-    echo "It was built, and should have been refused."
-    exit 1
-  fi
-  grep "^$file:.*over-limits.*plan_allowing_single_finger" refusal || { cat refusal; exit 1; }
+echo "With no ban, a program can gauge the tab on one finger."
+example_calling "$one_finger" > src/main.stet
+expect_one_finger
+
+echo "README.md's ban stops that program."
+readme_block limits | set_limits
+expect_refusal "$banned"
+
+echo "So does a ban on every opt-out, which doesn't name the call."
+printf 'limits\n  nobody may use other opt-outs\n' | set_limits
+expect_refusal 'refuses .*plan_allowing_single_finger'
+
+echo "With no ban, a program can gauge a step on one finger."
+set_limits < /dev/null
+{
+  profile_example | sed '/^  for answer in/,$d; s/min: 425_000, max: 825_000/min: 595_000, max: 655_000/'
+  echo '  outcomes = backgauge.plan_allowing_single_finger(gauge, die, backgauge.fold(profile, steps), [0])'
+  echo '  if outcomes[0] is :one_finger(side, _, _) { Console.print("only the {side} finger") }'
+  echo '}'
+} > src/main.stet
+expect_one_finger
+
+echo "README.md's ban stops that program too."
+readme_block limits | set_limits
+expect_refusal "$banned"
+
+echo "Even with no ban, someone else's package needs the shop's grant to make the call."
+set_limits < /dev/null
+vendor=$scratch/vendor
+mkdir "$vendor"
+cp "$package/package.stet" "$vendor"
+cat > "$vendor/cam.stet" <<'END'
+pub module
+
+import shop/backgauge { Backgauge, Blank, Die, NoSuchBend, Outcome }
+
+pub fn plan(gauge: Backgauge, die: Die, blank: Blank) -> List<Outcome> fails NoSuchBend
+  uses backgauge.plan_allowing_single_finger {
+  backgauge.plan_allowing_single_finger(gauge, die, blank, [1])
 }
-
-cd "$shop"
-mkdir src
-cp "$package/package.stet" .
-program "$two_fingers" > src/main.stet
-stet add "$package" shop/backgauge
-stet new site web
-rm site/src/app.tests
-page "$two_fingers" > site/src/app.stet
-
-# The page's block gains its line, and the main program gets a block.
-sed '/^limits site$/,/^$/d' package.stet > without-blocks
-{ cat without-blocks; echo; readme_block 'limits with a page'; } > package.stet
-
-echo "It builds if the program and the page both plan on two fingers."
-stet build
-
-echo "The page can't make the single-finger call."
-page "$one_finger" ' catch _ { 0 }' > site/src/app.stet
-expect_ban site/src/app.stet
-page "$two_fingers" > site/src/app.stet
-
-echo "Nor can the main program."
-program "$one_finger" > src/main.stet
-expect_ban src/main.stet
-program "$two_fingers" > src/main.stet
-
-for folder in src/report tools/report; do
-  echo "Nor can a program that's added later in $folder, though it builds on two fingers."
-  mkdir -p $folder
-  program "$two_fingers" > $folder/main.stet
-  stet build $folder/main.stet --dev -o tmp/report
-  program "$one_finger" > $folder/main.stet
-  expect_ban $folder/main.stet $folder/main.stet -o tmp/report
-  rm -r $folder
-done
+END
+(cd "$vendor" && stet add "$package" shop/backgauge)
+stet add "$vendor" acme/cam
+{ echo 'import acme/cam'; example_calling 'cam.plan(gauge, die, blank)'; } > src/main.stet
+expect_refusal 'package-not-granted.*plan_allowing_single_finger'
