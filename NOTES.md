@@ -13,12 +13,10 @@
 ## Other rules
 - A finger may stand exactly at the end of the die's clearance, behind the opening or behind the body.
 - A finger's middle is at a whole micrometre, so a finger of odd width needs an edge that's 1 µm longer than it is wide.
-- An edge that hangs below the die's top swings back into the fingers as soon as the ram moves, so it can only be gauged if the ram waits.
 - A short flange may never reach the finger, and its bend may be finished before the ram is at the retract's `start_depth`.
 - A bend may have more faults than its refusal gives, so putting one right doesn't promise that it can be gauged.
 - A step is refused for the way that the part lies on the die before anything is asked of the fingers.
 - The die's body is only named as the obstacle for a finger that has the travel in X and R, and the height of face, to gauge the edge.
 - A refusal says that "the edge" swings, even if it's another point of the part that swings furthest.
 - A short flange's refusal mentions its correction, even if that's 0. A correction that leaves no flange at all is refused in the same way.
-- A saved blank doesn't load if its outlines have no `gain`, `behind` and `in_front`, as older ones don't. Fold its profile again.
 - If a profile has several faults, one is named. Legs and steps are numbered from 0, and a line that's named twice is blamed on the later step.

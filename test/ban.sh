@@ -24,7 +24,8 @@ expect_refusal 'refuses .*plan_allowing_single_finger'
 echo "With no ban, a program can gauge a step on one finger."
 set_limits < /dev/null
 {
-  profile_example | sed '/^  for answer in/,$d; s/min: 425_000, max: 825_000/min: 595_000, max: 655_000/'
+  example_with_main 'stet profile' |
+    sed '/^  for answer in/,$d; s/min: 425_000, max: 825_000/min: 595_000, max: 655_000/'
   echo '  outcomes = backgauge.plan_allowing_single_finger(gauge, die, backgauge.fold(profile, steps), [0])'
   echo '  if outcomes[0] is :one_finger(side, _, _) { Console.print("only the {side} finger") }'
   echo '}'

@@ -15,17 +15,13 @@ echo "The first example prints what README.md says."
 expect_output text
 
 echo "So does the profile's."
-profile_example > src/main.stet
+example_with_main 'stet profile' > src/main.stet
 expect_output 'text profile'
 
 echo "So does the correction's."
-{
-  readme_block stet | sed '/^  die = /q'
-  readme_block 'stet correction'
-  echo '}'
-} > src/main.stet
+example_with_main 'stet correction' > src/main.stet
 expect_output 'text correction'
 
 echo "The first example doesn't build if its die has no width."
-readme_block stet | sed '/^  die = /s/, width: 60_000//' > src/main.stet
+readme_block stet | sed '/^const die = /s/, width: 60_000//' > src/main.stet
 expect_refusal 'missing-field: This `Die`'

@@ -15,11 +15,10 @@ one_finger='backgauge.plan_allowing_single_finger(gauge, die, blank, [1])'
 # Prints README.md's first example, making the given call.
 example_calling() { readme_block stet | sed "s/$two_fingers/$1/"; }
 
-# Prints README.md's example of a profile, as a whole program.
-profile_example() {
-  readme_block stet | sed 's/Bend, Blank, Die, Finger, Span/Die, Finger, Profile, Span, Step/; /^  die = /q'
-  readme_block 'stet profile'
-  echo '}'
+# Prints README.md's first example, with the `main` from the block that's marked with these words.
+example_with_main() {
+  readme_block stet | sed '/^fn main() {/,$d'
+  readme_block "$1"
 }
 
 # Gives the shop the limits that are on standard input, in place of any that it had.
