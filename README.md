@@ -210,7 +210,7 @@ Every answer goes by those limits, which are cautious. So a bend may be refused 
 - The folding is compared with a separate model of this page's words, on 1,500 random profiles, with and without corrections. That's the only check that claims/shape.stet describes the right sheet.
 - The words of each refusal and failure are tested, and so are the examples here.
 - Saving and loading are tested, including that a die with no width and an older folded blank don't load.
-- The ban, the ban on every opt-out and the need for a grant are tried in shops' projects, including one with a web page and several programs.
+- The ban, the ban on every opt-out and the need for a grant are tried in shops' projects, including one with a web page and several programs, and one with a vendor's renamed copy.
 
 ## What isn't checked
 - **A plain flange may be too short to finish its bend.** The least length in a refusal only clears the die. A square bend needs an outside length of 71% of the opening, or the leg slips into the die. On the die above, that's a flat length plus a gain of 11,360, where the refusal says 10,000.

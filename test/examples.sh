@@ -25,3 +25,11 @@ expect_output 'text correction'
 echo "The first example doesn't build if its die has no width."
 readme_block stet | sed '/^const die = /s/, width: 60_000//' > src/main.stet
 expect_refusal 'missing-field: This `Die`'
+
+echo "Nor does a program that puts an outcome in a JSON record, as README.md warns."
+{
+  echo 'import json { Json }'
+  readme_block stet
+  echo 'data Saved is Json { outcome: backgauge.Outcome }'
+} > src/main.stet
+expect_refusal 'refused: This is about `Refusal`, inside `Outcome`'
